@@ -1,0 +1,38 @@
+// These tests break each rule in `State.rules` on purpose. The routes never do, so nothing else
+// would notice if a rule were weakened or removed.
+
+// Tess trains the game "g".
+fn one_game() -> State {
+  var state = State {}
+  add_game(edit state, "g", "tess")
+  state
+}
+
+fn add_game(edit state: State, id: Str, trainer: Str) { state.games.put(id, Game { trainer }) }
+
+fn is_allowed(user_id: Str, make_edit: fn(edit State)) -> Bool {
+  before = one_game()
+  var after = copy before, tx = saved_state.fake_tx(user_id, Moment.epoch())
+  make_edit(edit after)
+  saved_state.run_rules(before, after, edit tx)
+  tx.broken_rule is none
+}
+
+test "only its trainer creates or deletes a game" {
+  expect is_allowed("tess", state => state.remove_game("g"))
+  expect not is_allowed("ann", state => state.remove_game("g"))
+  expect not is_allowed("ann", state => add_game(edit state, "h", "tess"))
+  expect not is_allowed("ann", state => add_game(edit state, "g", "ann"))
+}
+
+test "a trainer has at most 50 games" {
+  expect is_allowed("tess", state => for i in 1..50 { add_game(edit state, "{i}", "tess") })
+  expect not is_allowed("tess", state => for i in 1..51 { add_game(edit state, "{i}", "tess") })
+}
+
+test "a removed trainer's games are deleted, and nobody else's are" {
+  var state = one_game(), tx = saved_state.fake_tx("tess", Moment.epoch())
+  add_game(edit state, "h", "ann")
+  state.remove_member(edit tx, "tess")
+  expect state.games.all().keys() == ["h"]
+}
