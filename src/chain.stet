@@ -1,0 +1,69 @@
+// A supply chain: its workshops, the parts that they make, and what customers order. It's fixed for
+// the whole of a game. Every quantity is a number of bins.
+
+pub const shift_minutes = 480
+
+pub const max_shifts = 31
+pub const max_cards = 40
+
+// Positions in `Chain.workshops` and `Chain.parts`.
+pub type WorkshopId = Size
+pub type PartId = Size
+
+// Working minutes since the game began. The clock stands still between shifts.
+pub type Minute = Int
+
+pub type CardCount = Int where 1 <= it <= max_cards
+pub type BinsNeeded = Int where 1 <= it <= 10
+
+// What one bin of a part takes of another.
+pub data Need { part: PartId, bins: BinsNeeded }
+
+pub data Part {
+  name: Text,
+  maker: WorkshopId,
+  minutes_per_bin: Int,
+  travel_minutes: Int,  // each way, between the maker and the part's store
+  changeover_minutes: Int,
+  changeover_from: List<(PartId, Int)>,  // exceptions, by the part that was made before
+  needs: List<Need>,
+  sales: List<Int>,  // customers' orders in shift 1, 2 and so on
+}
+
+pub data Workshop { name: Text, parts: List<PartId> }
+
+// Suppliers come before the workshops that they supply, and so do their parts.
+pub data Chain { workshops: List<Workshop>, parts: List<Part> }
+
+// How long an emptied bin takes to come back full, if its card never has to wait.
+pub fn Part.round_trip(self) -> Int { @travel_minutes + @minutes_per_bin + @travel_minutes }
+
+pub fn Part.changeover_after(self, previous: PartId) -> Int {
+  (_, minutes) =
+    @changeover_from.first_where(((from, _)) => from == previous) else return @changeover_minutes
+  minutes
+}
+
+// The last figure goes on for the rest of the game. Shift 0, the rehearsal, sells what shift 1
+// does.
+pub fn Part.orders_in(self, shift: Int) -> Int {
+  if @sales.is_empty() { 0 } else { @sales[shift.clamp(1, @sales.size) - 1] }
+}
+
+pub fn Chain.find_workshop(self, name: Str) -> WorkshopId? {
+  @workshops.find_where(workshop => workshop.name == name)
+}
+
+pub fn Chain.find_part(self, name: Str) -> PartId? { @parts.find_where(part => part.name == name) }
+
+// The most bins that anyone takes from this part's store at once. A customer takes one.
+pub fn Chain.largest_draw(self, id: PartId) -> Int {
+  var largest = 1
+  for part in @parts {
+    for need in part.needs {
+      if need.part == id { largest = max(largest, need.bins) }
+    }
+  }
+
+  largest
+}
