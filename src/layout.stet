@@ -1,7 +1,10 @@
 // A chain as a trainer writes it, with parts that refer to each other by name.
 import error
 import json { Json }
-import ./chain { BinsNeeded, Chain, Need, Part, PartId, Workshop, WorkshopId, max_shifts }
+import ./chain {
+  BinsNeeded, CardCount, Chain, Need, Part, PartId, Workshop, WorkshopId, max_shifts,
+}
+import ./plan { Plan, Setting }
 
 const max_orders_per_shift = 480
 
@@ -26,6 +29,8 @@ pub data PartLayout {
   changeover_from: Map<Text, ChangeoverMinutes> = Map(),
   needs: Needs = Map(),
   sales: Sales = [],
+  cards: CardCount = 10,
+  batch: CardCount = 1,
 }
 
 pub type PartLayouts = List<PartLayout> where 1 <= it.size <= 5
@@ -74,6 +79,32 @@ pub fn Layout.to_chain(self) -> Chain {
 
   check_sales(built)
   built
+}
+
+// Returns the plan that each workshop starts with. `built` is this layout's chain.
+pub fn Layout.starting_plans(self, built: Chain) -> List<Plan> {
+  var plans = List<Plan>()
+  for id, workshop in @workshops {
+    var starting = Plan { order: [] }
+    for at, part in workshop.parts {
+      starting.order.push(Setting {
+        part: built.workshops[id].parts[at],
+        cards: part.cards,
+        batch: part.batch,
+      })
+    }
+
+    if starting.flaw(built, id) is some(:too_few_cards(at, fewest)) {
+      fail invalid(
+        "chain.workshops[{id}].parts[{at}].cards",
+        "must be at least {fewest}, or the line could jam",
+      )
+    }
+
+    plans.push(starting)
+  }
+
+  plans
 }
 
 // Taking parts only from earlier workshops rules out a chain that waits on itself.

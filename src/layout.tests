@@ -52,3 +52,16 @@ test "a chain sells something, and at most 480 bins in a shift" {
   expect field_at_fault(`"changeover_minutes": 15`, `"sales": [469]`) is none
   expect field_at_fault(`"changeover_minutes": 15`, `"sales": [470]`) == "chain"
 }
+
+fn starting_plans_with(rim_settings: Str) -> List<Plan> {
+  layout =
+    json.decode<Layout>(two_workshops.replace(`"name": "rim"`, `"name": "rim", ` + rim_settings))
+  layout.starting_plans(layout.to_chain())
+}
+
+test "workshops start on the layout's cards and batches, unless those could jam" {
+  expect starting_plans_with(`"cards": 4, "batch": 3`)[0].order
+    == [Setting { part: 0, cards: 10, batch: 1 }, Setting { part: 1, cards: 4, batch: 3 }]
+  expect starting_plans_with(`"cards": 1`) fails error.Error(e)
+    and error.field_of(e) == "chain.workshops[0].parts[1].cards"
+}
