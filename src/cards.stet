@@ -1,0 +1,116 @@
+// The loop that one part's cards go around. Only this module can move a card.
+//
+//     free -> in work -> shipping -> stocked -> returning -> free
+import server/store
+import ./chain { CardCount, Minute, max_cards }
+
+pub data Card {
+  number: Int,
+  emptied_at: Minute = 0,  // when its bin last left the store
+  due: Minute = 0,         // when it arrives, if it's shipping or returning
+}
+
+// A part's deck of cards, which are numbered from 1. Each place is a queue, with the card that came
+// first at the front.
+pub type Loop {
+  pub readonly free: List<Card> = [],       // on the maker's board, as permission to fill a bin
+  pub readonly in_work: List<Card> = [],    // on the bin that's being filled
+  pub readonly shipping: List<Card> = [],   // on a full bin, on its way to the store
+  pub readonly stocked: List<Card> = [],    // on a full bin in the store
+  pub readonly returning: List<Card> = [],  // on an empty bin, on its way to the maker
+  pub readonly withdrawn: List<Card> = [],  // out of circulation
+  pub readonly wanted: CardCount,           // how many the maker's plan keeps in circulation
+}
+  // Every card is in exactly one place, and no place has any other card.
+  claim every number in 1..=max_cards {
+    @free.count(card => card.number == number)
+        + @in_work.count(card => card.number == number)
+        + @shipping.count(card => card.number == number)
+        + @stocked.count(card => card.number == number)
+        + @returning.count(card => card.number == number)
+        + @withdrawn.count(card => card.number == number)
+      == 1
+  }
+  claim @free.size
+      + @in_work.size
+      + @shipping.size
+      + @stocked.size
+      + @returning.size
+      + @withdrawn.size
+    == max_cards
+
+pub Loop is store.Row
+
+// Every card starts on a full bin in the store.
+pub fn Loop.new(wanted: CardCount) -> Loop {
+  claim result.stocked.size == wanted and result.circulating() == wanted
+
+  var stocked = List<Card>(), withdrawn = List<Card>()
+  for number in 1..max_cards + 1 {
+    invariant stocked.size == min(number - 1, wanted)
+      and stocked.size + withdrawn.size == number - 1
+    invariant every other: Int {
+      (stocked + withdrawn).count(card => card.number == other)
+        == if 1 <= other < number { 1 } else { 0 }
+    }
+
+    if number <= wanted { stocked.push(Card { number }) } else { withdrawn.push(Card { number }) }
+  }
+
+  Loop { stocked, withdrawn, wanted }
+}
+
+pub fn Loop.circulating(self) -> Int { max_cards - @withdrawn.size }
+
+// Full bins, whether they're in the store or on their way to it.
+pub fn Loop.stock(self) -> Int { @shipping.size + @stocked.size }
+
+// Added cards leave the store on empty bins. Surplus ones are withdrawn by `receive`, once they're
+// free.
+pub fn Loop.set_count(edit self, wanted: CardCount, now: Minute, due: Minute) {
+  claim @wanted == wanted and @circulating() == max(old @circulating(), wanted)
+  claim @in_work == old @in_work and @shipping == old @shipping and @stocked == old @stocked
+
+  @wanted = wanted
+  while @circulating() < wanted {
+    @returning.push(Card { number: @withdrawn.remove(0).number, emptied_at: now, due })
+  }
+}
+
+// Full bins that are due reach the store, and empty ones reach the maker.
+pub fn Loop.receive(edit self, now: Minute) {
+  claim @stock() == old @stock() and @in_work == old @in_work
+  claim @circulating() >= min(old @circulating(), @wanted)
+  claim @circulating() <= @wanted or @free.is_empty()
+
+  while @shipping.size > 0 and @shipping[0].due <= now { @stocked.push(@shipping.remove(0)) }
+  while @returning.size > 0 and @returning[0].due <= now { @free.push(@returning.remove(0)) }
+  while @circulating() > @wanted { @withdrawn.push(@free.pop() else break) }
+}
+
+pub fn Loop.start_bin(edit self) {
+  require @free.size > 0
+  claim @free.size == old @free.size - 1 and @in_work.size == old @in_work.size + 1
+  claim @shipping == old @shipping and @stocked == old @stocked
+
+  @in_work.push(@free.remove(0))
+}
+
+pub fn Loop.ship_bin(edit self, due: Minute) {
+  require @in_work.size > 0
+  claim @in_work.size == old @in_work.size - 1 and @stock() == old @stock() + 1
+
+  @shipping.push(Card { ..@in_work.remove(0), due })
+}
+
+// Uses up the oldest bins in the store, and sends their cards back.
+pub fn Loop.empty_bins(edit self, bins: Size, now: Minute, due: Minute) {
+  require @stocked.size >= bins
+  claim @stocked.size == old @stocked.size - bins and @returning.size == old @returning.size + bins
+  claim @free == old @free
+  claim @in_work == old @in_work and @shipping == old @shipping
+
+  for _ in 0..bins {
+    @returning.push(Card { number: @stocked.remove(0).number, emptied_at: now, due })
+  }
+}
