@@ -1,0 +1,184 @@
+// The factory floor, a minute at a time. In each minute the caller calls `deliver`, `sell` for each
+// order, `work` and then `tick`.
+import server/store
+import ./cards { Loop }
+import ./chain { Chain, Minute, Need, PartId, WorkshopId }
+import ./plan { Plan }
+
+pub type Activity = making | changing_over | waiting_for_parts | waiting_for_cards
+
+pub type Task = idle | changing_over | making
+
+// Each workshop has one machine.
+pub data Machine {
+  part: PartId,          // what it's set up for, or is changing over to
+  batch_left: Size = 0,  // bins of its batch that it hasn't started
+  task: Task = :idle,
+  until: Minute = 0,  // when its task ends, or its last one did
+}
+
+pub type Floor {
+  pub readonly now: Minute = 0,
+  pub readonly loops: List<Loop>,        // by part
+  pub readonly machines: List<Machine>,  // by workshop
+  pub readonly plans: List<Plan>,        // by workshop
+}
+
+pub Floor is store.Row
+
+// Every store starts full. None of `plans` may have a flaw, here or in `adopt`.
+pub fn Floor.new(take plans: List<Plan>) -> Floor {
+  settings = plans.flat_map(plan => plan.order).sorted_by(setting => setting.part)
+  Floor {
+    loops: settings.map(setting => Loop(setting.cards)),
+    machines: plans.map(plan => Machine { part: plan.order[0].part }),
+    plans,
+  }
+}
+
+pub fn Floor.adopt(edit self, chain: Chain, take plans: List<Plan>) {
+  // New plans neither add stock nor take any away.
+  claim @loops.size == old @loops.size
+  claim every part in 0..@loops.size { @loops[part].stock() == (old @loops)[part].stock() }
+
+  for setting in plans.flat_map(plan => plan.order) {
+    @loops[setting.part].set_count(
+      setting.cards,
+      @now,
+      @now + chain.parts[setting.part].travel_minutes,
+    )
+  }
+
+  @plans = plans
+}
+
+// Ends the tasks that are done, and lets the bins that are due arrive.
+pub fn Floor.deliver(edit self, chain: Chain) {
+  for edit machine in @machines {
+    if machine.until > @now { continue }
+    if machine.task is :making {
+      @loops[machine.part].ship_bin(@now + chain.parts[machine.part].travel_minutes)
+    }
+
+    machine.task = :idle
+  }
+
+  for edit cards in @loops { cards.receive(@now) }
+}
+
+// Gives a customer one bin. Returns false if the store is empty.
+pub fn Floor.sell(edit self, chain: Chain, part: PartId) -> Bool {
+  claim result == ((old @loops)[part].stocked.size > 0)
+  claim @loops[part].stocked.size == (old @loops)[part].stocked.size - if result { 1 } else { 0 }
+
+  if @loops[part].stocked.is_empty() { return false }
+  @loops[part].empty_bins(1, @now, @now + chain.parts[part].travel_minutes)
+  true
+}
+
+// Gives each idle machine its next task, if it can have one. The one that has stood longest goes
+// first, so that workshops take turns at a part that's scarce.
+pub fn Floor.work(edit self, chain: Chain) {
+  idle =
+    List<WorkshopId>.filled_by(@machines.size, id => id).filter(id => @machines[id].task is :idle)
+  for workshop in idle.sorted_by(id => @machines[id].until) {
+    // A batch ends early only if a new plan has withdrawn its cards.
+    if @loops[@machines[workshop].part].free.is_empty() { @machines[workshop].batch_left = 0 }
+    if @machines[workshop].batch_left == 0 { @begin_batch(chain, workshop) }
+
+    Machine { part, batch_left, task, .. } = @machines[workshop]
+    if task is :idle and batch_left > 0 and @start_bin(chain, part) {
+      until = @now + chain.parts[part].minutes_per_bin
+      @machines[workshop] = Machine { part, batch_left: batch_left - 1, task: :making, until }
+    }
+  }
+}
+
+pub fn Floor.tick(edit self) { @now += 1 }
+
+// Goes around the plan's order to the next part that has a batch of free cards, and what it needs
+// for one bin. The part that was made last comes last.
+fn Floor.begin_batch(edit self, chain: Chain, workshop: WorkshopId) {
+  order = @plans[workshop].order
+  previous = @machines[workshop].part
+  position = order.find_where(setting => setting.part == previous)
+    else panic("a plan has each of its workshop's parts")
+
+  for step in 1..=order.size {
+    next = order[(position + step) % order.size]
+    if @loops[next.part].free.size < next.batch or not @has_parts_for(chain, next.part) { continue }
+
+    minutes = if next.part == previous {
+      0
+    } else {
+      chain.parts[next.part].changeover_after(previous)
+    }
+
+    @machines[workshop] = Machine {
+      part: next.part,
+      batch_left: next.batch,
+      task: if minutes > 0 { :changing_over } else { :idle },
+      until: @now + minutes,
+    }
+
+    return
+  }
+}
+
+// This is the only way that a bin gets made.
+fn Floor.start_bin(edit self, chain: Chain, part: PartId) -> Bool {
+  // It's started just when there's a free card, and all that it needs is in store.
+  claim result
+    == ((old @loops)[part].free.size >= 1 and every need in chain.parts[part].needs {
+      (old @loops).get(need.part) is some(input) and input.stocked.size >= need.bins
+    })
+
+  // It then takes that card and exactly those parts. Otherwise it takes nothing.
+  claim @loops.size == old @loops.size
+  claim if result { @loops[part].free.size == (old @loops)[part].free.size - 1 }
+  claim if result {
+    every input in 0..@loops.size {
+      @loops[input].stocked.size
+        == (old @loops)[input].stocked.size - bins_of(input, chain.parts[part].needs)
+    }
+  }
+
+  claim if not result { identical(self, old self) }
+
+  if @loops[part].free.is_empty() or not @has_parts_for(chain, part) { return false }
+
+  for at, need in chain.parts[part].needs {
+    invariant every input in 0..@loops.size {
+      @loops[input].stocked.size
+        == (old @loops)[input].stocked.size - bins_of(input, chain.parts[part].needs[..at])
+    }
+
+    @loops[need.part].empty_bins(need.bins, @now, @now + chain.parts[need.part].travel_minutes)
+  }
+
+  @loops[part].start_bin()
+  true
+}
+
+spec fn bins_of(part: Int, needs: [Need]) -> Int {
+  needs.sum(need => if need.part == part { need.bins } else { 0 })
+}
+
+fn Floor.has_parts_for(self, chain: Chain, part: PartId) -> Bool {
+  chain.parts[part].needs.all(need => @is_met(need))
+}
+
+fn Floor.is_met(self, need: Need) -> Bool { @loops[need.part].stocked.size >= need.bins }
+
+pub fn Floor.activity(self, workshop: WorkshopId) -> Activity {
+  machine = @machines[workshop]
+  match machine.task {
+    :making => :making
+    :changing_over => :changing_over
+    :idle => {
+      has_cards = machine.batch_left > 0
+        or @plans[workshop].order.any(setting => @loops[setting.part].free.size >= setting.batch)
+      if has_cards { :waiting_for_parts } else { :waiting_for_cards }
+    }
+  }
+}
