@@ -52,18 +52,22 @@ pub fn Floor.adopt(edit self, chain: Chain, take plans: List<Plan>) {
   @plans = plans
 }
 
-// Ends the tasks that are done, and lets the bins that are due arrive.
-pub fn Floor.deliver(edit self, chain: Chain) {
+// Ends the tasks that are done, and lets the bins that are due arrive. Returns the part of each bin
+// that was finished.
+pub fn Floor.deliver(edit self, chain: Chain) -> List<PartId> {
+  var finished = List<PartId>()
   for edit machine in @machines {
     if machine.until > @now { continue }
     if machine.task is :making {
       @loops[machine.part].ship_bin(@now + chain.parts[machine.part].travel_minutes)
+      finished.push(machine.part)
     }
 
     machine.task = :idle
   }
 
   for edit cards in @loops { cards.receive(@now) }
+  finished
 }
 
 // Gives a customer one bin. Returns false if the store is empty.

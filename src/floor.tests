@@ -17,7 +17,7 @@ fn Factory.sell(edit self, parts: [PartId]) {
 fn Factory.watch(edit self, minutes: Int) -> List<Text> {
   var lines = List<Text>.filled(@floor.machines.size, "")
   for _ in 0..minutes {
-    @floor.deliver(@chain)
+    _ = @floor.deliver(@chain)
     @floor.work(@chain)
     for workshop, machine in @floor.machines {
       lines[workshop].add(match @floor.activity(workshop) {

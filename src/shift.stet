@@ -1,0 +1,101 @@
+// Runs one shift, and reports what happened in it.
+import ./chain { Chain, Minute, PartId, shift_minutes }
+import ./floor { Activity, Floor }
+import ./plan { Plan }
+
+pub data TimeSpent {
+  making: Int = 0,
+  changing_over: Int = 0,
+  waiting_for_parts: Int = 0,
+  waiting_for_cards: Int = 0,
+}
+
+fn TimeSpent.add_minute(edit self, activity: Activity) {
+  match activity {
+    :making => @making += 1
+    :changing_over => @changing_over += 1
+    :waiting_for_parts => @waiting_for_parts += 1
+    :waiting_for_cards => @waiting_for_cards += 1
+  }
+}
+
+pub data WorkshopReport { plan: Plan, minutes: TimeSpent = TimeSpent {} }
+
+pub data PartReport {
+  opening_stock: Int,
+  closing_stock: Int,
+  bin_minutes: Int = 0,  // its stock, added up over each minute
+  minutes_empty: Int = 0,
+  made: Int = 0,
+  sold: Int = 0,
+}
+
+pub data Miss { part: PartId, at: Minute }
+
+// `workshops` and `parts` are in the chain's order.
+pub data Report {
+  workshops: List<WorkshopReport>,
+  parts: List<PartReport>,
+  misses: List<Miss> = [],
+}
+
+// Returns the floor as shift 1 finds it. A rehearsal has run, since the stores start full, and the
+// fall from there to their working level would look like a change in sales.
+pub fn opening_floor(chain: Chain, plans: [Plan]) -> Floor {
+  var floor = Floor(plans)
+  _ = run(edit floor, chain, plans)
+  floor
+}
+
+pub fn run(edit floor: Floor, chain: Chain, plans: [Plan]) -> Report {
+  number = floor.now / shift_minutes
+  var report = Report {
+    workshops: plans.map(plan => WorkshopReport { plan }),
+    parts: floor.loops.map(cards => PartReport {
+      opening_stock: cards.stock(),
+      closing_stock: cards.stock(),
+    }),
+  }
+
+  floor.adopt(chain, plans)
+  for minute in 0..shift_minutes {
+    for part in floor.deliver(chain) { report.parts[part].made += 1 }
+    for id, part in chain.parts {
+      if is_order_due(part.orders_in(number), minute) { serve(edit floor, edit report, chain, id) }
+    }
+
+    floor.work(chain)
+    report.observe(floor)
+    floor.tick()
+  }
+
+  report
+}
+
+// Spreads a shift's orders evenly over it. There's at most one a minute.
+fn is_order_due(orders: Int, minute: Int) -> Bool {
+  orders_before(orders, minute + 1) > orders_before(orders, minute)
+}
+
+fn orders_before(orders: Int, minute: Int) -> Int {
+  (orders * minute + shift_minutes / 2) / shift_minutes
+}
+
+fn serve(edit floor: Floor, edit report: Report, chain: Chain, part: PartId) {
+  if floor.sell(chain, part) {
+    report.parts[part].sold += 1
+  } else {
+    report.misses.push(Miss { part, at: floor.now })
+  }
+}
+
+fn Report.observe(edit self, floor: Floor) {
+  for id in 0..@workshops.size { @workshops[id].minutes.add_minute(floor.activity(id)) }
+
+  for id, cards in floor.loops {
+    edit part = @parts[id]
+    part.closing_stock = cards.stock()
+    part.bin_minutes += cards.stock()
+    if cards.stocked.is_empty() { part.minutes_empty += 1 }
+  }
+}
