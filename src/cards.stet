@@ -3,11 +3,13 @@
 //     free -> in work -> shipping -> stocked -> returning -> free
 import server/store
 import ./chain { CardCount, Minute, max_cards }
+import ./trace { Delays, Holdup }
 
 pub data Card {
   number: Int,
   emptied_at: Minute = 0,  // when its bin last left the store
   due: Minute = 0,         // when it arrives, if it's shipping or returning
+  delays: Delays = Delays {},
 }
 
 // A part's deck of cards, which are numbered from 1. Each place is a queue, with the card that came
@@ -113,4 +115,22 @@ pub fn Loop.empty_bins(edit self, bins: Size, now: Minute, due: Minute) {
   for _ in 0..bins {
     @returning.push(Card { number: @stocked.remove(0).number, emptied_at: now, due })
   }
+}
+
+// Counts this minute against each card on the board.
+pub fn Loop.hold_up(edit self, holdup: Holdup) {
+  for edit card in @free { card.delays.add_minute(holdup) }
+}
+
+// Returns the card whose bin will bring the store up to `bins`.
+pub fn Loop.awaited(self, bins: Int) -> read Card {
+  require @stocked.size < bins <= @circulating()
+
+  var ahead = bins - 1 - @stocked.size
+  if ahead < @shipping.size { return @shipping[ahead] }
+  ahead -= @shipping.size
+  if ahead < @in_work.size { return @in_work[ahead] }
+  ahead -= @in_work.size
+  if ahead < @free.size { return @free[ahead] }
+  @returning[ahead - @free.size]
 }

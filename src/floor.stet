@@ -3,7 +3,8 @@
 import server/store
 import ./cards { Loop }
 import ./chain { Chain, Minute, Need, PartId, WorkshopId }
-import ./plan { Plan }
+import ./plan { Plan, Setting }
+import ./trace { EmptyBin, Holdup, Trace, follow }
 
 pub type Activity = making | changing_over | waiting_for_parts | waiting_for_cards
 
@@ -98,7 +99,18 @@ pub fn Floor.work(edit self, chain: Chain) {
   }
 }
 
-pub fn Floor.tick(edit self) { @now += 1 }
+// Ends the minute, and notes on each card that's still free what kept it so.
+pub fn Floor.tick(edit self, chain: Chain) {
+  for workshop, plan in @plans {
+    for setting in plan.order {
+      if @loops[setting.part].free.is_empty() { continue }
+      holdup = @holdup(chain, @machines[workshop], setting)
+      @loops[setting.part].hold_up(holdup)
+    }
+  }
+
+  @now += 1
+}
 
 // Goes around the plan's order to the next part that has a batch of free cards, and what it needs
 // for one bin. The part that was made last comes last.
@@ -185,4 +197,35 @@ pub fn Floor.activity(self, workshop: WorkshopId) -> Activity {
       if has_cards { :waiting_for_parts } else { :waiting_for_cards }
     }
   }
+}
+
+// A lack of parts only counts while the machine stands idle for it.
+fn Floor.holdup(self, chain: Chain, machine: Machine, setting: Setting) -> Holdup {
+  is_in_batch = machine.part == setting.part and machine.batch_left > 0
+  if not is_in_batch and @loops[setting.part].free.size < setting.batch { return :filling_batch }
+
+  match machine.task {
+    :changing_over => :changeover
+    :making => :machine_busy
+    :idle => {
+      stalled = if machine.batch_left > 0 { machine.part } else { setting.part }
+      lacking = chain.parts[stalled].needs.filter(need => not @is_met(need))
+      :lacking(lacking.map(need => Frozen.of(@trace(chain, need))))
+    }
+  }
+}
+
+// Says why a store can't meet this need now.
+pub fn Floor.trace(self, chain: Chain, need: Need) -> Trace {
+  claim result.bins[0].part == need.part and result.bins[0].wanted_at == @now
+
+  card = @loops[need.part].awaited(need.bins)
+  bin = EmptyBin {
+    part: need.part,
+    card: card.number,
+    emptied_at: card.emptied_at,
+    wanted_at: @now,
+  }
+
+  follow(bin, chain.parts[need.part].round_trip(), card.delays)
 }

@@ -28,7 +28,7 @@ fn Factory.watch(edit self, minutes: Int) -> List<Text> {
       })
     }
 
-    @floor.tick()
+    @floor.tick(@chain)
   }
 
   lines

@@ -1,7 +1,8 @@
 // Runs one shift, and reports what happened in it.
-import ./chain { Chain, Minute, PartId, shift_minutes }
+import ./chain { Chain, Need, PartId, shift_minutes }
 import ./floor { Activity, Floor }
 import ./plan { Plan }
+import ./trace { Trace }
 
 pub data TimeSpent {
   making: Int = 0,
@@ -30,13 +31,11 @@ pub data PartReport {
   sold: Int = 0,
 }
 
-pub data Miss { part: PartId, at: Minute }
-
 // `workshops` and `parts` are in the chain's order.
 pub data Report {
   workshops: List<WorkshopReport>,
   parts: List<PartReport>,
-  misses: List<Miss> = [],
+  misses: List<Trace> = [],
 }
 
 // Returns the floor as shift 1 finds it. A rehearsal has run, since the stores start full, and the
@@ -66,7 +65,7 @@ pub fn run(edit floor: Floor, chain: Chain, plans: [Plan]) -> Report {
 
     floor.work(chain)
     report.observe(floor)
-    floor.tick()
+    floor.tick(chain)
   }
 
   report
@@ -82,10 +81,22 @@ fn orders_before(orders: Int, minute: Int) -> Int {
 }
 
 fn serve(edit floor: Floor, edit report: Report, chain: Chain, part: PartId) {
+  // An order is sold if there's a bin for it, and otherwise gets one trace, which starts at that
+  // bin.
+  claim if (old floor).loops[part].stocked.size > 0 {
+    report.parts[part].sold == (old report).parts[part].sold + 1
+      and report.misses == (old report).misses
+  } else {
+    report.misses.last() is some(miss)
+      and report.misses == (old report).misses + [miss]
+      and miss.bins[0].part == part
+      and miss.bins[0].wanted_at == floor.now
+  }
+
   if floor.sell(chain, part) {
     report.parts[part].sold += 1
   } else {
-    report.misses.push(Miss { part, at: floor.now })
+    report.misses.push(floor.trace(chain, Need { part, bins: 1 }))
   }
 }
 

@@ -55,7 +55,7 @@ test "in any chain, every bin, order and minute is accounted for" (sketch: Sketc
 
     for id, part in report.parts {
       expect part.opening_stock + part.made - used[id] == part.closing_stock
-      expect part.sold + report.misses.count(miss => miss.part == id)
+      expect part.sold + report.misses.count(miss => miss.missed().part == id)
         == built.parts[id].orders_in(number)
     }
 
@@ -76,7 +76,7 @@ test "no plans that are accepted can jam a chain" (sketch: Sketch) {
       or floor.loops.any(cards => cards.shipping.size + cards.returning.size > 0) {
     _ = floor.deliver(built)
     floor.work(built)
-    floor.tick()
+    floor.tick(built)
   }
 
   expect floor.loops.all(cards => not cards.stocked.is_empty())

@@ -1,0 +1,108 @@
+// Why a bin was late. A card keeps a tally of what holds it up on the board. When that's a lack of
+// parts, it also keeps the trace of the supplier's bin as it stood then, so a wait can be followed
+// back however long ago the supplier caught up.
+import ./chain { Minute, PartId }
+
+// A bin that was wanted before it had come back full.
+pub data EmptyBin { part: PartId, card: Int, emptied_at: Minute, wanted_at: Minute }
+
+pub type Cause = too_few_cards | filling_batch | changeovers | machine_busy
+
+// Each bin was held up by the next. The wait began at the maker of the last, because of `cause`.
+pub data Trace { bins: List<EmptyBin>, cause: Cause } where bins.size >= 1
+
+pub fn Trace.missed(self) -> EmptyBin { @bins[0] }
+
+pub fn Trace.origin(self) -> EmptyBin { @bins[@bins.size - 1] }
+
+// Why a free card stays on the board for a minute. `lacking` has a trace for each part that the
+// machine stands waiting for.
+pub type Holdup = filling_batch | changeover | machine_busy | lacking(List<Frozen<Trace>>)
+
+pub data Shortage { part: PartId, minutes: Size }
+
+// The minutes that a card has spent on the board since its bin was emptied.
+pub data Delays {
+  filling_batch: Size = 0,
+  changeovers: Size = 0,
+  machine_busy: Size = 0,
+  shortages: List<Shortage> = [],
+  upstream: Frozen<Trace>? = none,  // from the last minute of the longest shortage
+}
+
+pub fn Delays.add_minute(edit self, holdup: Holdup) {
+  // A supplier comes into it only through a minute in which the machine stood waiting for its part.
+  claim @upstream == old @upstream
+    or (holdup is :lacking(traces) and @upstream is some(blamed) and traces.has(blamed))
+
+  match holdup {
+    :filling_batch => @filling_batch += 1
+    :changeover => @changeovers += 1
+    :machine_busy => @machine_busy += 1
+    :lacking(traces) => for supplier in traces {
+      minutes = add_shortage(edit @shortages, supplier.missed().part)
+      if @shortages.all(other => other.minutes <= minutes) { @upstream = supplier }
+    }
+  }
+}
+
+// Returns how long the part has now been lacking.
+fn add_shortage(edit shortages: List<Shortage>, part: PartId) -> Size {
+  if edit shortages.first_where(shortage => shortage.part == part) is some(shortage) {
+    shortage.minutes += 1
+    return shortage.minutes
+  }
+
+  shortages.push(Shortage { part, minutes: 1 })
+  1
+}
+
+// Traces a late bin, whose card has had these delays. `round_trip` is how long it takes with none.
+pub fn follow(bin: EmptyBin, round_trip: Int, delays: Delays) -> Trace {
+  claim result.bins[0] == bin
+
+  // The wait began here just if the bin would have been late with every part at hand. Otherwise the
+  // trace goes on as the supplier's does.
+  claim if bin.emptied_at
+        + round_trip
+        + delays.filling_batch
+        + delays.changeovers
+        + delays.machine_busy
+      > bin.wanted_at {
+    result.bins.size == 1
+  } else {
+    delays.upstream is some(supplier)
+      and result.bins[1..] == supplier.bins
+      and result.cause == supplier.cause
+  }
+
+  // A workshop is never told of a cause that cost it no time, or less than another of its own.
+  claim if result.bins.size == 1 {
+    match result.cause {
+      :too_few_cards => bin.emptied_at + round_trip > bin.wanted_at
+      :filling_batch => is_longest(delays.filling_batch, delays)
+      :changeovers => is_longest(delays.changeovers, delays)
+      :machine_busy => is_longest(delays.machine_busy, delays)
+    }
+  }
+
+  slack = bin.wanted_at - bin.emptied_at - round_trip
+  if slack < 0 { return Trace { bins: [bin], cause: :too_few_cards } }
+
+  Delays { filling_batch, changeovers, machine_busy, .. } = delays
+  if filling_batch + changeovers + machine_busy > slack {
+    return Trace { bins: [bin], cause: delays.longest_of_its_own() }
+  }
+
+  upstream = delays.upstream else panic("a late bin was held up by something")
+  Trace { bins: [bin] + upstream.bins, cause: upstream.cause }
+}
+
+spec fn is_longest(minutes: Int, delays: Delays) -> Bool {
+  minutes > 0 and minutes == max(delays.filling_batch, max(delays.changeovers, delays.machine_busy))
+}
+
+fn Delays.longest_of_its_own(self) -> Cause {
+  if @filling_batch >= max(@changeovers, @machine_busy) { return :filling_batch }
+  if @changeovers >= @machine_busy { :changeovers } else { :machine_busy }
+}

@@ -1,0 +1,133 @@
+import ./chain { Chain, Need }
+import ./floor { Activity, Floor }
+import ./samples { Sketch, layout_of, plan_of }
+import ./shift
+
+// Returns each different path and cause among the misses of a chain's first shift.
+fn findings(workshops: [Str]) -> List<Text> {
+  layout = layout_of(workshops)
+  built = layout.to_chain()
+  plans = layout.starting_plans(built)
+  var floor = shift.opening_floor(built, plans)
+  Set.of(shift.run(edit floor, built, plans).misses.map(miss => describe(built, miss)))
+    .keys()
+    .sorted()
+}
+
+fn describe(built: Chain, miss: Trace) -> Text {
+  "{miss.bins.map(bin => built.parts[bin.part].name).join(" < ")}: {miss.cause.name}"
+}
+
+test "a workshop's own miss names its cause" {
+  expect findings([`{"name":"a","minutes_per_bin":60,"cards":1,"sales":[8]}`])
+    == ["a: too_few_cards"]
+  expect findings([`{"name":"a","minutes_per_bin":60,"cards":5,"sales":[16]}`])
+    == ["a: machine_busy"]
+  expect findings([
+    `{"name":"a","minutes_per_bin":1,"travel_minutes":35,"cards":4,"batch":4,"sales":[8]}`,
+  ]) == ["a: filling_batch"]
+
+  slow_to_change = `"minutes_per_bin":1,"changeover_minutes":100,"cards":2,"sales":[8]}`
+  expect findings([`{"name":"a",` + slow_to_change + `,{"name":"b",` + slow_to_change])
+    == ["a: changeovers", "b: changeovers"]
+}
+
+test "a miss is followed up the branch that starved it, past the workshops that only waited" {
+  expect findings([
+    `{"name":"frame","minutes_per_bin":5}`,
+    `{"name":"hub","minutes_per_bin":60,"cards":3}`,
+    `{"name":"wheel","minutes_per_bin":5,"cards":3,"needs":{"hub":1}}`,
+    `{"name":"bike","minutes_per_bin":5,"cards":3,"needs":{"frame":1,"wheel":1},"sales":[24]}`,
+  ]) == ["bike < wheel < hub: machine_busy"]
+}
+
+test "a supplier that's always just in time isn't blamed, though its store is always empty" {
+  expect findings([
+    `{"name":"hub","minutes_per_bin":20,"cards":1}`,
+    `{"name":"wheel","minutes_per_bin":30,"cards":4,"needs":{"hub":1},"sales":[24]}`,
+  ]) == ["wheel: machine_busy"]
+}
+
+test "a supplier is found after it has caught up, in a later shift" {
+  built = layout_of([
+    `{"name":"hub","minutes_per_bin":1,"travel_minutes":100}`,
+    `{"name":"wheel","minutes_per_bin":1,"travel_minutes":60,"needs":{"hub":1},"sales":[48]}`,
+  ]).to_chain()
+  plans = [plan_of([(0, 1, 1)]), plan_of([(1, 3, 1)])]
+
+  // The only hub is taken at 64, 265 and 466. The wheel that's begun then is shipping until 527.
+  var floor = shift.opening_floor(built, plans)
+  expect shift.run(edit floor, built, plans).misses[0] == Trace {
+    bins: [
+      EmptyBin { part: 1, card: 3, emptied_at: 24, wanted_at: 484 },
+      EmptyBin { part: 0, card: 1, emptied_at: 265, wanted_at: 465 },
+    ],
+    cause: :too_few_cards,
+  }
+}
+
+fn lacking(parts: [PartId]) -> Holdup {
+  :lacking(parts.map(part => {
+    Frozen.of(Trace {
+      bins: [EmptyBin { part, card: 1, emptied_at: 0, wanted_at: 0 }],
+      cause: :machine_busy,
+    })
+  }))
+}
+
+test "of several suppliers, the trace follows the one that was waited for longest" {
+  var delays = Delays {}
+  for holdup in [lacking([1]), lacking([1]), lacking([2, 1]), lacking([2])] {
+    delays.add_minute(holdup)
+  }
+
+  expect delays.upstream?.missed().part == 1
+
+  // In a tie, it's the one that came last.
+  delays.add_minute(lacking([2]))
+  expect delays.upstream?.missed().part == 2
+}
+
+// What someone walking the floor saw at the end of a minute.
+data Sighting { stocked: List<List<Int>>, activities: List<Activity> }
+
+test "every trace agrees with what was seen on the floor at the time" (sketch: Sketch) {
+  built = sketch.chain()
+  var floor = Floor(sketch.plans(built, 0)), seen = List<Sighting>()
+  for minute in 0..600 {
+    if minute % 200 == 0 { floor.adopt(built, sketch.plans(built, minute)) }
+    _ = floor.deliver(built)
+    for part in 0..built.parts.size {
+      if minute % 20 == 0
+          and not built.parts[part].sales.is_empty()
+          and not floor.sell(built, part) {
+        check_links(built, seen, floor.trace(built, Need { part, bins: 1 }))
+      }
+    }
+
+    floor.work(built)
+    seen.push(Sighting {
+      stocked: floor.loops.map(cards => cards.stocked.map(card => card.number)),
+      activities: List.filled_by(built.workshops.size, id => floor.activity(id)),
+    })
+
+    floor.tick(built)
+  }
+}
+
+fn check_links(built: Chain, seen: [Sighting], found: Trace) {
+  // Each bin was away from its store for all of the time that's said.
+  for bin in found.bins {
+    expect seen[bin.emptied_at..bin.wanted_at].all(then => not then.stocked[bin.part].has(bin.card))
+  }
+
+  // While each bin was away, its maker stood idle, and the next one's store had too little for it.
+  for at in 1..found.bins.size {
+    (held, holding) = (found.bins[at - 1], found.bins[at])
+    (maker, then) = (built.parts[held.part].maker, seen[holding.wanted_at])
+    expect held.emptied_at < holding.wanted_at <= held.wanted_at
+    expect then.activities[maker] == :waiting_for_parts
+    needs = built.workshops[maker].parts.flat_map(part => built.parts[part].needs)
+    expect needs.any(need => need.part == holding.part and then.stocked[need.part].size < need.bins)
+  }
+}
