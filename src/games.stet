@@ -1,17 +1,85 @@
 // The routes that create, show and delete games.
 import json { Json }
 import server/http { Created, Reply, Request, Response, SignedIn }
+import server/private_rows { Private }
 import server/verbs { Verbs }
-import ./state { Game, database }
+import ./access { Viewer }
+import ./chain { Chain, Part }
+import ./layout { Layout }
+import ./state { Game, GameName, Setup, ShiftCount, State, database }
 
-pub fn add_routes(edit router: http.Router<Text>) { router.write("POST /games", create) }
+pub fn add_routes(edit router: http.Router<Text>) {
+  router.with(http.Options { max_body: 1 << 20 }, group => group.write("POST /games", create))
+  router.read("GET /games/:game", show)
+  router.write("DELETE /games/:game", delete)
+}
 
-data GameView is Json { id: Text }
+// This leaves out the later sales, which players only learn of as they happen.
+data PartView {
+  name: Text,
+  minutes_per_bin: Int,
+  travel_minutes: Int,
+  changeover_minutes: Int,
+  changeover_from: Map<Text, Int>,
+  needs: Map<Text, Int>,
+  opening_sales: Int,
+}
 
-fn create(caller: SignedIn<Text>, request: Request) -> Response {
+fn part_view(chain: Chain, part: Part) -> PartView {
+  PartView {
+    name: part.name,
+    minutes_per_bin: part.minutes_per_bin,
+    travel_minutes: part.travel_minutes,
+    changeover_minutes: part.changeover_minutes,
+    changeover_from: Map.of(
+      part.changeover_from,
+      ((from, minutes)) => (chain.parts[from].name, minutes),
+    ),
+    needs: Map.of(part.needs, need => (chain.parts[need.part].name, Int(need.bins))),
+    opening_sales: part.orders_in(1),
+  }
+}
+
+data WorkshopView { name: Text, parts: List<PartView> }
+
+data GameView { id: Text, name: Text, shifts: Int, workshops: List<WorkshopView> }
+GameView is Json { writes_null = true }
+
+fn game_view(state: State, viewer: Viewer) -> GameView {
+  Setup { name, shifts, chain } = viewer.setup(state)
+  var workshops = List<WorkshopView>()
+  for workshop in chain.workshops {
+    workshops.push(WorkshopView {
+      name: workshop.name,
+      parts: workshop.parts.map(part => part_view(chain, chain.parts[part])),
+    })
+  }
+
+  GameView { id: viewer.game(), name, shifts, workshops }
+}
+
+data NewGame is Json { name: GameName, shifts: ShiftCount = 20, chain: Layout? }
+
+fn create(caller: SignedIn<Text>, request: Request, new: NewGame) -> Response {
+  chosen = new.chain else layout.bicycles()
+  chain = chosen.to_chain()
+
   database.write(request, caller, (state, tx) => {
     id = tx.new_id()
     state.games.insert(id, Game { trainer: tx.user_id })
-    Created(GameView { id }).respond()
+    state.setups.insert(id, Private(id, Setup { name: new.name, shifts: new.shifts, chain }))
+    Created(game_view(state, access.writer_for(state, tx, id))).respond()
+  })
+}
+
+fn show(caller: SignedIn<Text>, request: Request, game: Str) -> GameView {
+  database.read(request, state => game_view(state, access.viewer_for(state, caller, game)))
+}
+
+fn delete(caller: SignedIn<Text>, request: Request, game: Str) -> Response {
+  database.write(request, caller, (state, tx) => {
+    _ = access.writer_for(state, tx, game)
+    state.remove_game(game)
+    http.empty(204)
   })
 }

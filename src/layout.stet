@@ -40,6 +40,13 @@ pub type WorkshopLayouts = List<WorkshopLayout> where 1 <= it.size <= 40
 pub data Layout { workshops: WorkshopLayouts }
 pub Layout is Json
 
+const bicycles_json: Str = embed "bicycles.json"
+
+// The chain that a game has if its trainer gives none.
+pub fn bicycles() -> Layout {
+  json.try_decode<Layout>(bicycles_json) else panic("bicycles.json is a layout")
+}
+
 // Fails with a 400 that names the field at fault.
 pub fn Layout.to_chain(self) -> Chain {
   var built = Chain { workshops: [], parts: [] }

@@ -1,14 +1,25 @@
 // These tests break each rule in `State.rules` on purpose. The routes never do, so nothing else
 // would notice if a rule were weakened or removed.
 
+import ./samples
+
 // Tess trains the game "g".
 fn one_game() -> State {
   var state = State {}
   add_game(edit state, "g", "tess")
+  set_up(edit state, "March")
   state
 }
 
 fn add_game(edit state: State, id: Str, trainer: Str) { state.games.put(id, Game { trainer }) }
+
+fn set_up(edit state: State, take name: GameName) {
+  state.setups.put("g", Private("g", Setup {
+    name,
+    shifts: 20,
+    chain: samples.mill_and_assembly().to_chain(),
+  }))
+}
 
 fn is_allowed(user_id: Str, make_edit: fn(edit State)) -> Bool {
   before = one_game()
@@ -35,4 +46,9 @@ test "a removed trainer's games are deleted, and nobody else's are" {
   add_game(edit state, "h", "ann")
   state.remove_member(edit tx, "tess")
   expect state.games.all().keys() == ["h"]
+}
+
+test "a game's setup never changes" {
+  expect not is_allowed("tess", state => set_up(edit state, "April"))
+  expect not is_allowed("tess", state => state.setups.remove("g"))
 }
