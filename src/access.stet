@@ -3,10 +3,11 @@ import error
 import server/http { SignedIn }
 import server/private_rows { Private, Reader }
 import server/saved_state { Tx }
+import ./chain { WorkshopId }
 import ./state { Setup, State }
 
-// Someone who takes part in a game.
-pub check Viewer { reader: Reader }
+// Someone who takes part in a game, as its trainer or a player.
+pub check Viewer { reader: Reader, user: Text }
 
 // Anyone else gets 404, as if the game didn't exist.
 pub fn viewer_for(state: State, caller: SignedIn<Text>, game: Str) -> Viewer {
@@ -18,11 +19,23 @@ pub fn writer_for(state: State, tx: Tx, game: Str) -> Viewer { admit(state, tx.u
 
 fn admit(state: State, user: Str, game: Str) -> Viewer {
   claim if succeeds { result.reader.owner == game }
-  claim succeeds == (state.games.get(game) is some(found) and found.trainer == user)
+  claim succeeds == (state.is_trainer(user, game) or state.is_player(user, game))
 
-  is_trainer = error.found(state.games.get(game)).trainer == user
-  if not is_trainer { fail error.not_found() }
-  Viewer { reader: private_rows.read_as(game) }
+  if not state.is_trainer(user, game) and not state.is_player(user, game) { fail error.not_found() }
+  Viewer { reader: private_rows.read_as(game), user }
+}
+
+pub type Action = run_game | unseat(WorkshopId)
+
+// Fails with 403 unless the viewer may do this.
+pub fn Viewer.permit(self, state: State, action: Action) {
+  is_trainer = state.is_trainer(@user, @game())
+  is_allowed = match action {
+    :run_game => is_trainer
+    :unseat(workshop) => is_trainer or state.seats.get((@game(), workshop)) == @user
+  }
+
+  if not is_allowed { fail error.forbidden(code: "not_allowed") }
 }
 
 pub fn Viewer.game(self) -> Str { @reader.owner }

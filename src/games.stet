@@ -1,15 +1,17 @@
 // The routes that create, show and delete games.
 import json { Json }
 import server/http { Created, Reply, Request, Response, SignedIn }
+import server/members { Members }
 import server/private_rows { Private }
 import server/verbs { Verbs }
 import ./access { Viewer }
-import ./chain { Chain, Part }
+import ./chain { Chain, Part, WorkshopId }
 import ./layout { Layout }
 import ./state { Game, GameName, Setup, ShiftCount, State, database }
 
 pub fn add_routes(edit router: http.Router<Text>) {
   router.with(http.Options { max_body: 1 << 20 }, group => group.write("POST /games", create))
+  router.read("GET /games", list)
   router.read("GET /games/:game", show)
   router.write("DELETE /games/:game", delete)
 }
@@ -40,22 +42,28 @@ fn part_view(chain: Chain, part: Part) -> PartView {
   }
 }
 
-data WorkshopView { name: Text, parts: List<PartView> }
+data WorkshopView { name: Text, manager: Text?, parts: List<PartView> }
+WorkshopView is Json { writes_null = true }
 
 data GameView { id: Text, name: Text, shifts: Int, workshops: List<WorkshopView> }
 GameView is Json { writes_null = true }
 
-fn game_view(state: State, viewer: Viewer) -> GameView {
+fn game_view(state: State, people: Members, viewer: Viewer) -> GameView {
   Setup { name, shifts, chain } = viewer.setup(state)
   var workshops = List<WorkshopView>()
-  for workshop in chain.workshops {
+  for id, workshop in chain.workshops {
     workshops.push(WorkshopView {
       name: workshop.name,
+      manager: manager_name(state, people, viewer.game(), id),
       parts: workshop.parts.map(part => part_view(chain, chain.parts[part])),
     })
   }
 
   GameView { id: viewer.game(), name, shifts, workshops }
+}
+
+fn manager_name(state: State, people: Members, game: Str, workshop: WorkshopId) -> Text? {
+  people.get(try state.seats.get((game, workshop)))?.name
 }
 
 data NewGame is Json { name: GameName, shifts: ShiftCount = 20, chain: Layout? }
@@ -68,17 +76,43 @@ fn create(caller: SignedIn<Text>, request: Request, new: NewGame) -> Response {
     id = tx.new_id()
     state.games.insert(id, Game { trainer: tx.user_id })
     state.setups.insert(id, Private(id, Setup { name: new.name, shifts: new.shifts, chain }))
-    Created(game_view(state, access.writer_for(state, tx, id))).respond()
+    Created(game_view(state, tx.members, access.writer_for(state, tx, id))).respond()
+  })
+}
+
+// `workshop` is the one that the caller manages.
+data GameSummary { id: Text, name: Text, is_trainer: Bool, workshop: Text? }
+data GameList { games: List<GameSummary> }
+GameList is Json { writes_null = true }
+
+fn list(caller: SignedIn<Text>, request: Request) -> GameList {
+  database.read(request, state => {
+    var seats = Map<Text, Int?>()
+    for id in state.games.all_with_key(it => it.trainer, caller.id).keys() { seats[id] = none }
+    for (id, workshop) in state.seats_of(caller.id) { seats[id] = workshop }
+
+    GameList {
+      games: seats.map((id, seat) => {
+        setup = access.viewer_for(state, caller, id).setup(state)
+        GameSummary {
+          id,
+          name: setup.name,
+          is_trainer: state.is_trainer(caller.id, id),
+          workshop: seat.map(workshop => setup.chain.workshops[workshop].name),
+        }
+      }),
+    }
   })
 }
 
 fn show(caller: SignedIn<Text>, request: Request, game: Str) -> GameView {
-  database.read(request, state => game_view(state, access.viewer_for(state, caller, game)))
+  people = database.members()
+  database.read(request, state => game_view(state, people, access.viewer_for(state, caller, game)))
 }
 
 fn delete(caller: SignedIn<Text>, request: Request, game: Str) -> Response {
   database.write(request, caller, (state, tx) => {
-    _ = access.writer_for(state, tx, game)
+    access.writer_for(state, tx, game).permit(state, :run_game)
     state.remove_game(game)
     http.empty(204)
   })

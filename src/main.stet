@@ -13,6 +13,7 @@ import server/saved_state
 import ./access
 import ./accounts
 import ./games
+import ./seats
 import ./state { database }
 
 // A game's rows are only read for someone who takes part in it.
@@ -21,6 +22,7 @@ claim never uses private_rows.read_as except [access.viewer_for, access.writer_f
 fn add_routes(edit router: http.Router<Text>) {
   accounts.add_routes(edit router)
   games.add_routes(edit router)
+  seats.add_routes(edit router)
   router.health("/healthz", () => true)
 }
 

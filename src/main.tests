@@ -1,7 +1,8 @@
 // These tests run the real server on a simulated network, disk and clock.
+import tasks
 import server/access_test { Customer }
 import server/request_search
-import server/scenarios { TestClient, anonymous, as_user, day, kill, start, wait }
+import server/scenarios { Reply, TestClient, anonymous, as_user, day, kill, start, wait }
 
 fn with_server(scenario: fn()) { scenarios.run(main, scenario) }
 
@@ -61,6 +62,75 @@ test "a trainer can bring their own chain, and is told what's wrong with it" wit
   })
 }
 
+fn invite(trainer: TestClient, game: Str, workshop: Str) -> Reply {
+  trainer.post("{game}/workshops/{workshop}/invitation", "")
+}
+
+fn seat(trainer: TestClient, game: Str, workshop: Str, player: TestClient) -> Int {
+  player.post("/seats", invite(trainer, game, workshop).body).status()
+}
+
+// Tess trains a knife game, in which Ann has the forge and Bo the shop.
+data Class { game: Text, tess: TestClient, ann: TestClient, bo: TestClient }
+
+fn knife_class(minutes: Int = 10, sales: Str = "[8]") -> Class {
+  (tess, ann, bo) = (sign_up("tess"), sign_up("ann"), sign_up("bo"))
+  game = "/games/" + tess.post("/games", knife_game(minutes, sales)).text_at("id")
+  expect seat(tess, game, "forge", ann) == 201 and seat(tess, game, "shop", bo) == 201
+  Class { game, tess, ann, bo }
+}
+
+test "the trainer gives each player one workshop" with scenarios {
+  with_server(() => {
+    Class { game, tess, ann, bo } = knife_class()
+    expect bo.get(game).text_at("workshops.0.manager") == "ann"
+    expect ann.get("/games").text_at("games.0.workshop") == "forge"
+    expect tess.get("/games").json_at("games.0.is_trainer") == "true"
+
+    expect invite(tess, game, "forge").status() == 409
+    expect invite(tess, game, "canteen").status() == 404
+    expect invite(ann, game, "shop").status() == 403 and ann.delete(game).status() == 403
+
+    other = new_game(tess)
+    expect seat(tess, other, "mill", ann) == 201 and seat(tess, other, "paint", ann) == 409
+  })
+}
+
+test "only a workshop's latest invitation works" with scenarios {
+  with_server(() => {
+    (tess, ann) = (sign_up("tess"), sign_up("ann"))
+    game = new_game(tess)
+    (first, second) = (invite(tess, game, "paint"), invite(tess, game, "paint"))
+    expect ann.post("/seats", first.body).status() == 404
+    expect ann.post("/seats", second.body).text_at("workshop") == "paint"
+  })
+}
+
+test "a player who leaves or is removed no longer sees the game" with scenarios {
+  with_server(() => {
+    Class { game, tess, ann, bo } = knife_class()
+    forge = "{game}/workshops/forge/manager"
+    expect bo.delete(forge).status() == 403
+    expect ann.delete(forge).status() == 204
+    expect ann.get(game).status() == 404 and ann.get("/games").int_at("games.size") == 0
+
+    expect bo.delete("/me").status() == 204
+    wait(1m)
+    expect tess.get(game).json_at("workshops.1.manager") == "null"
+    expect tess.delete("{game}/workshops/shop/manager").status() == 404
+  })
+}
+
+test "when two players use one invitation at once, one gets the workshop" with scenarios {
+  with_server(() => {
+    (tess, players) = (sign_up("tess"), [sign_up("ann"), sign_up("bo")])
+    code = invite(tess, new_game(tess), "mill").body
+    statuses =
+      simulate(only: [], () => tasks.map_index(2, i => players[i].post("/seats", code).status()))
+    expect statuses.sorted() == [201, 404]
+  })
+}
+
 test "an old session needs the password to delete the account" with scenarios {
   with_server(() => {
     ann = sign_up("ann")
@@ -73,13 +143,22 @@ test "an old session needs the password to delete the account" with scenarios {
 // Makes one game and its people. The tests below find each route by themselves.
 fn set_up_customer(name: Str) -> Customer {
   trainer = sign_up(name)
-  _ = trainer.post("/games", knife_game(60, "[16]").replace("Knives", "{name}'s knives"))
-  Customer { people: [trainer] }
+  (player, leaver) = (sign_up("{name}-player"), sign_up("{name}-leaver"))
+  created = trainer.post("/games", knife_game(60, "[16]").replace("Knives", "{name}'s knives"))
+  game = "/games/" + created.text_at("id")
+  expect seat(trainer, game, "forge", player) == 201
+  expect seat(trainer, game, "shop", leaver) == 201
+  Customer {
+    people: [trainer, player],
+    leavers: [(leaver, trainer.new_request("DELETE", "{game}/workshops/shop/manager", ""))],
+  }
 }
 
 test "each route keeps games apart" with scenarios {
   set_time_limit(5m)
-  access_test.run(with_server, set_up_customer)
+
+  // An invitation is meant to work for whoever is given it.
+  access_test.run(with_server, set_up_customer, [:shared_input("POST /seats", "code")])
 }
 
 // This fails if a generated request breaks a rule in state.stet, causes a panic or gets a 500.

@@ -1,10 +1,12 @@
 // The stored data, and the rules that every change to it has to pass.
+import error
 import server/private_rows { Private }
 import server/saved_state { Tx }
 import server/store
-import ./chain { Chain, max_shifts }
+import ./chain { Chain, WorkshopId, max_shifts }
 
 const max_games_per_trainer = 50
+const max_seats_per_player = 50
 
 pub data Game { trainer: Text }
 pub data GameIndexes { trainer: store.Index<Text> }
@@ -19,33 +21,77 @@ pub type ShiftCount = Int where 1 <= it <= max_shifts
 // What the trainer chose, which never changes.
 pub data Setup { name: GameName, shifts: ShiftCount, chain: Chain }
 
+// Fails with 404 if the game has no such workshop.
+pub fn Setup.workshop_named(self, name: Str) -> WorkshopId {
+  error.found(@chain.find_workshop(name))
+}
+
+pub data SeatIndexes { member_and_game: store.Index<(Text, Text)> }
+
+pub SeatIndexes is store.Indexes<(Text, Int), Text> {
+  fn add_keys(edit self, seat: (Text, Int), member: Text) {
+    @member_and_game.add_unique((member, seat.0))  // A player manages one workshop in a game.
+  }
+}
+
+pub data InvitationIndexes { hash: store.Index<Text> }
+
+pub InvitationIndexes is store.Indexes<(Text, Int), Text> {
+  fn add_keys(edit self, _seat: (Text, Int), hash: Text) { @hash.add_unique(hash) }
+}
+
 // Each key is, or begins with, a game's id. A `Private` row belongs to that game, and can only be
 // read through access.stet.
 pub type State {
   pub games: store.Table<Text, Game, store.InMemory, GameIndexes> = store.Table(),
   pub setups: store.Table<Text, Private<Setup>> = store.Table(),
+
+  // The id of each workshop's manager.
+  pub seats: store.Table<(Text, Int), Text, store.InMemory, SeatIndexes> = store.Table(),
+
+  // The hash of the code that lets someone take a vacant workshop.
+  pub invitations: store.Table<(Text, Int), Text, store.InMemory, InvitationIndexes> =
+    store.Table(),
 }
 
 pub State is store.Tables
 
 pub const database = saved_state.Database<State>.new()
 
-pub fn State.remove_game(edit self, id: Str) {
-  State { games: _, setups: _ } = self  // A new table won't compile until it's listed here.
-  @games.remove(id)
-  @setups.remove(id)
+pub fn State.seats_of(self, member: Str) -> List<(Text, Int)> {
+  @seats.all_by(it => it.member_and_game).under(member).keys()
 }
 
-// A removed member's games go with them. The library calls this as that member.
+pub fn State.is_trainer(self, member: Str, game: Str) -> Bool {
+  @games.get(game)?.trainer == member
+}
+
+pub fn State.is_player(self, member: Str, game: Str) -> Bool {
+  @seats.count_by(it => it.member_and_game, (member, game)) > 0
+}
+
+pub fn State.remove_game(edit self, id: Str) {
+  // A new table won't compile until it's listed here.
+  State { games: _, setups: _, seats: _, invitations: _ } = self
+  @games.remove(id)
+  @setups.remove(id)
+  _ = @seats.remove_range(:under(id))
+  _ = @invitations.remove_range(:under(id))
+}
+
+// A removed member's games go with them, and their workshops are left vacant. The library calls
+// this as that member.
 pub fn State.remove_member(edit self, edit tx: Tx, _member_id: Str) {
   for id in @games.all_with_key(it => it.trainer, tx.user_id).keys() { @remove_game(id) }
+  for seat in @seats_of(tx.user_id) { @seats.remove(seat) }
 }
 
 pub State is saved_state.Stored {
   keeps_members = true
 
   fn rules(before: State, after: State, edit tx: Tx) {
-    State { games, setups } = after  // A new table won't compile until it's listed here.
+    // A new table won't compile until it's listed here.
+    State { games, setups, seats, invitations } = after
 
     only_trainer = games.all_changes(before.games, (_, was, now) => match (was, now) {
       (some(old_game), some(new_game)) => old_game.trainer == new_game.trainer
@@ -58,6 +104,29 @@ pub State is saved_state.Stored {
     setup_is_fixed =
       setups.all_changes(before.setups, (id, _, _) => games.has(id) != before.games.has(id))
     tx.guard_rule("a game's setup never changes", setup_is_fixed)
+
+    trainer_invites = invitations.all_changes(before.invitations, ((game, _), _, now) => {
+      now is none or before.is_trainer(tx.user_id, game)
+    })
+
+    tx.guard_rule("only the trainer invites players", trainer_invites)
+
+    seated_fairly = seats.all_changes(before.seats, (seat, was, now) => match now {
+      some(member) =>
+        member == tx.user_id and before.invitations.has(seat) and not invitations.has(seat)
+      none => was == tx.user_id or before.is_trainer(tx.user_id, seat.0)
+    })
+
+    tx.guard_rule(
+      "a seat uses up an invitation, and only its player or trainer ends it",
+      seated_fairly,
+    )
+
+    tx.guard_rule(
+      "a player's seats are within the quota",
+      after.seats_of(tx.user_id).size <= max_seats_per_player,
+      message: "You're in too many games. Leave an old one first.",
+    )
 
     tx.guard_rule(
       "a trainer's games are within the quota",

@@ -3,11 +3,13 @@
 
 import ./samples
 
-// Tess trains the game "g".
+// Tess trains the game "g", and Ann manages its workshop 0. There's an invitation to workshop 1.
 fn one_game() -> State {
   var state = State {}
   add_game(edit state, "g", "tess")
   set_up(edit state, "March")
+  state.seats.put(("g", 0), "ann")
+  state.invitations.put(("g", 1), "hash")
   state
 }
 
@@ -51,4 +53,23 @@ test "a removed trainer's games are deleted, and nobody else's are" {
 test "a game's setup never changes" {
   expect not is_allowed("tess", state => set_up(edit state, "April"))
   expect not is_allowed("tess", state => state.setups.remove("g"))
+}
+
+test "only the trainer invites players" {
+  expect is_allowed("tess", state => state.invitations.put(("g", 1), "other"))
+  expect not is_allowed("ann", state => state.invitations.put(("g", 1), "other"))
+}
+
+fn take_seat(edit state: State, workshop: Int, member: Str) {
+  state.invitations.remove(("g", workshop))
+  state.seats.put(("g", workshop), member)
+}
+
+test "a seat uses up an invitation, and only its player or trainer ends it" {
+  expect is_allowed("bo", state => take_seat(edit state, 1, "bo"))
+  expect not is_allowed("bo", state => take_seat(edit state, 0, "bo"))
+  expect not is_allowed("tess", state => take_seat(edit state, 1, "bo"))
+  expect not is_allowed("bo", state => state.seats.put(("g", 1), "bo"))
+  expect is_allowed(each("ann", "tess"), state => state.seats.remove(("g", 0)))
+  expect not is_allowed("bo", state => state.seats.remove(("g", 0)))
 }
