@@ -4,6 +4,8 @@ import server/http { SignedIn }
 import server/private_rows { Private, Reader }
 import server/saved_state { Tx }
 import ./chain { WorkshopId }
+import ./floor { Floor }
+import ./plan { Plan }
 import ./state { Setup, State }
 
 // Someone who takes part in a game, as its trainer or a player.
@@ -25,7 +27,7 @@ fn admit(state: State, user: Str, game: Str) -> Viewer {
   Viewer { reader: private_rows.read_as(game), user }
 }
 
-pub type Action = run_game | unseat(WorkshopId)
+pub type Action = run_game | unseat(WorkshopId) | plan(WorkshopId)
 
 // Fails with 403 unless the viewer may do this.
 pub fn Viewer.permit(self, state: State, action: Action) {
@@ -33,6 +35,7 @@ pub fn Viewer.permit(self, state: State, action: Action) {
   is_allowed = match action {
     :run_game => is_trainer
     :unseat(workshop) => is_trainer or state.seats.get((@game(), workshop)) == @user
+    :plan(workshop) => state.planner(@game(), workshop) == @user
   }
 
   if not is_allowed { fail error.forbidden(code: "not_allowed") }
@@ -41,6 +44,12 @@ pub fn Viewer.permit(self, state: State, action: Action) {
 pub fn Viewer.game(self) -> Str { @reader.owner }
 
 pub fn Viewer.setup(self, state: State) -> Setup { @open(state.setups.get(@game())) }
+
+pub fn Viewer.floor(self, state: State) -> Floor { @open(state.floors.get(@game())) }
+
+pub fn Viewer.plan(self, state: State, workshop: WorkshopId) -> Plan {
+  @open(state.plans.get((@game(), workshop)))
+}
 
 fn Viewer.open<T: Copy + Owned>(self, row: Private<T>?) -> T {
   stored = row else panic("a game has all of its rows")

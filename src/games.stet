@@ -7,6 +7,7 @@ import server/verbs { Verbs }
 import ./access { Viewer }
 import ./chain { Chain, Part, WorkshopId }
 import ./layout { Layout }
+import ./shift
 import ./state { Game, GameName, Setup, ShiftCount, State, database }
 
 pub fn add_routes(edit router: http.Router<Text>) {
@@ -71,11 +72,15 @@ data NewGame is Json { name: GameName, shifts: ShiftCount = 20, chain: Layout? }
 fn create(caller: SignedIn<Text>, request: Request, new: NewGame) -> Response {
   chosen = new.chain else layout.bicycles()
   chain = chosen.to_chain()
+  plans = chosen.starting_plans(chain)
+  floor = request.compute(() => shift.opening_floor(chain, plans))
 
   database.write(request, caller, (state, tx) => {
     id = tx.new_id()
     state.games.insert(id, Game { trainer: tx.user_id })
     state.setups.insert(id, Private(id, Setup { name: new.name, shifts: new.shifts, chain }))
+    state.floors.insert(id, Private(id, floor))
+    for workshop, plan in plans { state.plans.insert((id, workshop), Private(id, plan)) }
     Created(game_view(state, tx.members, access.writer_for(state, tx, id))).respond()
   })
 }

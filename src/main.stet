@@ -14,6 +14,7 @@ import ./access
 import ./accounts
 import ./games
 import ./seats
+import ./workshops
 import ./state { database }
 
 // A game's rows are only read for someone who takes part in it.
@@ -23,6 +24,7 @@ fn add_routes(edit router: http.Router<Text>) {
   accounts.add_routes(edit router)
   games.add_routes(edit router)
   seats.add_routes(edit router)
+  workshops.add_routes(edit router)
   router.health("/healthz", () => true)
 }
 

@@ -131,6 +131,48 @@ test "when two players use one invitation at once, one gets the workshop" with s
   })
 }
 
+fn one_part_plan(part: Str, cards: Int, batch: Int) -> Text {
+  "\{\"order\":[\{\"part\":\"{part}\",\"cards\":{cards},\"batch\":{batch}}]}"
+}
+
+test "a plan is set by the workshop's manager, and moves no card until the next shift"
+    with scenarios {
+  with_server(() => {
+    Class { game, tess, ann, bo } = knife_class()
+    (forge, plan) = ("{game}/workshops/forge", one_part_plan("blade", 5, 2))
+    expect bo.put("{forge}/plan", plan).status() == 403
+    expect tess.put("{forge}/plan", plan).status() == 403
+    expect ann.put("{forge}/plan", plan).status() == 200
+
+    board = bo.get(forge)
+    expect board.json_at("plan") == plan
+    expect board.json_at("cards.blade")
+      == `{"free":[],"in_work":[],"shipping":[],"stocked":[3,1,2],"returning":[]}`
+
+    expect ann.delete("{forge}/manager").status() == 204
+    expect tess.put("{forge}/plan", one_part_plan("blade", 4, 1)).status() == 200
+  })
+}
+
+test "a plan that can't run is refused, and the last one stands" with scenarios {
+  with_server(() => {
+    Class { game, ann, .. } = knife_class()
+    forge = "{game}/workshops/forge"
+    for (plan, field) in [
+      (one_part_plan("knife", 3, 1), "order"),
+      (one_part_plan("spoon", 3, 1), "order"),
+      (one_part_plan("blade", 3, 4), "order[0].cards"),
+      (one_part_plan("blade", 41, 1), "order[0].cards"),
+      (one_part_plan("blade", 3, 0), "order[0].batch"),
+    ] {
+      refused = ann.put("{forge}/plan", plan)
+      expect refused.status() == 400 and refused.text_at("field") == field
+    }
+
+    expect ann.get(forge).json_at("plan") == one_part_plan("blade", 3, 1)
+  })
+}
+
 test "an old session needs the password to delete the account" with scenarios {
   with_server(() => {
     ann = sign_up("ann")
@@ -148,6 +190,7 @@ fn set_up_customer(name: Str) -> Customer {
   game = "/games/" + created.text_at("id")
   expect seat(trainer, game, "forge", player) == 201
   expect seat(trainer, game, "shop", leaver) == 201
+  expect player.put("{game}/workshops/forge/plan", one_part_plan("blade", 2, 2)).status() == 200
   Customer {
     people: [trainer, player],
     leavers: [(leaver, trainer.new_request("DELETE", "{game}/workshops/shop/manager", ""))],

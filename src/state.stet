@@ -4,6 +4,8 @@ import server/private_rows { Private }
 import server/saved_state { Tx }
 import server/store
 import ./chain { Chain, WorkshopId, max_shifts }
+import ./floor { Floor }
+import ./plan { Plan }
 
 const max_games_per_trainer = 50
 const max_seats_per_player = 50
@@ -45,6 +47,10 @@ pub InvitationIndexes is store.Indexes<(Text, Int), Text> {
 pub type State {
   pub games: store.Table<Text, Game, store.InMemory, GameIndexes> = store.Table(),
   pub setups: store.Table<Text, Private<Setup>> = store.Table(),
+  pub floors: store.Table<Text, Private<Floor>> = store.Table(),
+
+  // Each workshop's plan for the next shift.
+  pub plans: store.Table<(Text, Int), Private<Plan>> = store.Table(),
 
   // The id of each workshop's manager.
   pub seats: store.Table<(Text, Int), Text, store.InMemory, SeatIndexes> = store.Table(),
@@ -70,11 +76,18 @@ pub fn State.is_player(self, member: Str, game: Str) -> Bool {
   @seats.count_by(it => it.member_and_game, (member, game)) > 0
 }
 
+// A workshop is planned by its manager, or by the trainer while it has none.
+pub fn State.planner(self, game: Str, workshop: Int) -> Text? {
+  @seats.get((game, workshop)) else @games.get(game)?.trainer
+}
+
 pub fn State.remove_game(edit self, id: Str) {
   // A new table won't compile until it's listed here.
-  State { games: _, setups: _, seats: _, invitations: _ } = self
+  State { games: _, setups: _, floors: _, plans: _, seats: _, invitations: _ } = self
   @games.remove(id)
   @setups.remove(id)
+  @floors.remove(id)
+  _ = @plans.remove_range(:under(id))
   _ = @seats.remove_range(:under(id))
   _ = @invitations.remove_range(:under(id))
 }
@@ -91,7 +104,7 @@ pub State is saved_state.Stored {
 
   fn rules(before: State, after: State, edit tx: Tx) {
     // A new table won't compile until it's listed here.
-    State { games, setups, seats, invitations } = after
+    State { games, setups, floors: _, plans, seats, invitations } = after
 
     only_trainer = games.all_changes(before.games, (_, was, now) => match (was, now) {
       (some(old_game), some(new_game)) => old_game.trainer == new_game.trainer
@@ -104,6 +117,12 @@ pub State is saved_state.Stored {
     setup_is_fixed =
       setups.all_changes(before.setups, (id, _, _) => games.has(id) != before.games.has(id))
     tx.guard_rule("a game's setup never changes", setup_is_fixed)
+
+    only_planner = plans.all_changes(before.plans, ((game, workshop), _, _) => {
+      games.has(game) != before.games.has(game) or before.planner(game, workshop) == tx.user_id
+    })
+
+    tx.guard_rule("only its manager changes a workshop's plan", only_planner)
 
     trainer_invites = invitations.all_changes(before.invitations, ((game, _), _, now) => {
       now is none or before.is_trainer(tx.user_id, game)

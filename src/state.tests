@@ -8,6 +8,7 @@ fn one_game() -> State {
   var state = State {}
   add_game(edit state, "g", "tess")
   set_up(edit state, "March")
+  for workshop in 0..2 { replan(edit state, workshop, 1) }
   state.seats.put(("g", 0), "ann")
   state.invitations.put(("g", 1), "hash")
   state
@@ -21,6 +22,10 @@ fn set_up(edit state: State, take name: GameName) {
     shifts: 20,
     chain: samples.mill_and_assembly().to_chain(),
   }))
+}
+
+fn replan(edit state: State, workshop: Int, cards: Int) {
+  state.plans.put(("g", workshop), Private("g", samples.plan_of([(0, cards, 1)])))
 }
 
 fn is_allowed(user_id: Str, make_edit: fn(edit State)) -> Bool {
@@ -72,4 +77,11 @@ test "a seat uses up an invitation, and only its player or trainer ends it" {
   expect not is_allowed("bo", state => state.seats.put(("g", 1), "bo"))
   expect is_allowed(each("ann", "tess"), state => state.seats.remove(("g", 0)))
   expect not is_allowed("bo", state => state.seats.remove(("g", 0)))
+}
+
+test "only its manager changes a workshop's plan, or the trainer if it has none" {
+  expect is_allowed("ann", state => replan(edit state, 0, 2))
+  expect not is_allowed(each("tess", "bo"), state => replan(edit state, 0, 2))
+  expect is_allowed("tess", state => replan(edit state, 1, 2))
+  expect not is_allowed("ann", state => replan(edit state, 1, 2))
 }

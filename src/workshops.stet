@@ -1,0 +1,114 @@
+// The routes for a player's day: seeing where their cards are, and setting their plan.
+import error
+import json { Json }
+import server/http { Request, Response, SignedIn }
+import server/private_rows { Private }
+import server/verbs { Verbs }
+import ./access
+import ./cards { Card, Loop }
+import ./chain { CardCount, Chain, WorkshopId }
+import ./plan { Flaw, Plan, Setting }
+import ./state { database }
+
+pub fn add_routes(edit router: http.Router<Text>) {
+  router.read("GET /games/:game/workshops/:workshop", show)
+  router.write("PUT /games/:game/workshops/:workshop/plan", set_plan)
+}
+
+pub data SettingView { part: Text, cards: CardCount, batch: CardCount }
+
+// A plan as it's sent and shown, with its parts named.
+pub data PlanView { order: List<SettingView> }
+pub PlanView is Json
+
+pub fn plan_view(chain: Chain, plan: Plan) -> PlanView {
+  PlanView {
+    order: plan.order.map(setting => SettingView {
+      part: chain.parts[setting.part].name,
+      cards: setting.cards,
+      batch: setting.batch,
+    }),
+  }
+}
+
+fn PlanView.to_plan(self, chain: Chain, workshop: WorkshopId) -> Plan {
+  var named = Plan { order: [] }
+  for setting in @order {
+    part = chain.find_part(setting.part) else fail refusal(:not_each_part_once)
+    named.order.push(Setting { part, cards: setting.cards, batch: setting.batch })
+  }
+
+  if named.flaw(chain, workshop) is some(flaw) { fail refusal(flaw) }
+  named
+}
+
+fn refusal(flaw: Flaw) -> error.Error {
+  match flaw {
+    :not_each_part_once => error.with_field(
+      error.bad_request("must list each of the workshop's parts once", code: "bad_plan"),
+      "order",
+    )
+    :too_few_cards(at, fewest) => error.with_field(
+      error.bad_request("must be at least {fewest}, or the line could jam", code: "bad_plan"),
+      "order[{at}].cards",
+    )
+  }
+}
+
+// The numbers of the cards that are in each place.
+data Places {
+  free: List<Int>,
+  in_work: List<Int>,
+  shipping: List<Int>,
+  stocked: List<Int>,
+  returning: List<Int>,
+}
+
+fn places(cards: Loop) -> Places {
+  Places {
+    free: numbers(cards.free),
+    in_work: numbers(cards.in_work),
+    shipping: numbers(cards.shipping),
+    stocked: numbers(cards.stocked),
+    returning: numbers(cards.returning),
+  }
+}
+
+fn numbers(place: [Card]) -> List<Int> { place.map(card => card.number) }
+
+// `plan` is for the next shift, and the rest is as the last shift left it.
+data Board is Json { plan: PlanView, set_up_for: Text, cards: Map<Text, Places> }
+
+fn show(caller: SignedIn<Text>, request: Request, game: Str, workshop: Str) -> Board {
+  database.read(request, state => {
+    viewer = access.viewer_for(state, caller, game)
+    (setup, floor) = (viewer.setup(state), viewer.floor(state))
+    (chain, id) = (setup.chain, setup.workshop_named(workshop))
+    Board {
+      plan: plan_view(chain, viewer.plan(state, id)),
+      set_up_for: chain.parts[floor.machines[id].part].name,
+      cards: Map.of(
+        chain.workshops[id].parts,
+        part => (chain.parts[part].name, places(floor.loops[part])),
+      ),
+    }
+  })
+}
+
+fn set_plan(
+  caller: SignedIn<Text>,
+  request: Request,
+  game: Str,
+  workshop: Str,
+  sent: PlanView,
+) -> Response {
+  database.write(request, caller, (state, tx) => {
+    viewer = access.writer_for(state, tx, game)
+    setup = viewer.setup(state)
+    id = setup.workshop_named(workshop)
+    viewer.permit(state, :plan(id))
+
+    state.plans.put((game, id), Private(game, sent.to_plan(setup.chain, id)))
+    http.json_of(200, sent)
+  })
+}
