@@ -6,6 +6,7 @@ import server/saved_state { Tx }
 import ./chain { WorkshopId }
 import ./floor { Floor }
 import ./plan { Plan }
+import ./shift { Report }
 import ./state { Setup, State }
 
 // Someone who takes part in a game, as its trainer or a player.
@@ -49,6 +50,11 @@ pub fn Viewer.floor(self, state: State) -> Floor { @open(state.floors.get(@game(
 
 pub fn Viewer.plan(self, state: State, workshop: WorkshopId) -> Plan {
   @open(state.plans.get((@game(), workshop)))
+}
+
+// Returns none if that shift hasn't run.
+pub fn Viewer.report(self, state: State, shift: Int) -> Report? {
+  @open(try state.reports.get((@game(), shift)))
 }
 
 fn Viewer.open<T: Copy + Owned>(self, row: Private<T>?) -> T {

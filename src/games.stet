@@ -46,7 +46,7 @@ fn part_view(chain: Chain, part: Part) -> PartView {
 data WorkshopView { name: Text, manager: Text?, parts: List<PartView> }
 WorkshopView is Json { writes_null = true }
 
-data GameView { id: Text, name: Text, shifts: Int, workshops: List<WorkshopView> }
+data GameView { id: Text, name: Text, shifts: Int, shifts_run: Int, workshops: List<WorkshopView> }
 GameView is Json { writes_null = true }
 
 fn game_view(state: State, people: Members, viewer: Viewer) -> GameView {
@@ -60,7 +60,13 @@ fn game_view(state: State, people: Members, viewer: Viewer) -> GameView {
     })
   }
 
-  GameView { id: viewer.game(), name, shifts, workshops }
+  GameView {
+    id: viewer.game(),
+    name,
+    shifts,
+    shifts_run: state.shifts_run(viewer.game()),
+    workshops,
+  }
 }
 
 fn manager_name(state: State, people: Members, game: Str, workshop: WorkshopId) -> Text? {

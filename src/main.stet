@@ -14,6 +14,7 @@ import ./access
 import ./accounts
 import ./games
 import ./seats
+import ./shifts
 import ./workshops
 import ./state { database }
 
@@ -25,6 +26,7 @@ fn add_routes(edit router: http.Router<Text>) {
   games.add_routes(edit router)
   seats.add_routes(edit router)
   workshops.add_routes(edit router)
+  shifts.add_routes(edit router)
   router.health("/healthz", () => true)
 }
 

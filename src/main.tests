@@ -45,6 +45,7 @@ fn knife_game(minutes: Int, sales: Str) -> Text {
       \{"name": "forge", "parts": [\{"name": "blade", "minutes_per_bin": {minutes}, "cards": 3}]},
       \{"name": "shop", "parts": [
         \{"name": "knife", "minutes_per_bin": 5, "cards": 3, "needs": \{"blade": 1},
+          "batch": 1, "travel_minutes": 5, "changeover_minutes": 0, "changeover_from": \{},
           "sales": {sales}}]}]}}
     """
 }
@@ -173,6 +174,83 @@ test "a plan that can't run is refused, and the last one stands" with scenarios 
   })
 }
 
+fn run_shift(client: TestClient, game: Str, number: Int) -> Reply {
+  client.post("{game}/shifts", "\{\"shift\":{number}}")
+}
+
+test "the trainer runs each shift once and in order, until the game is over" with scenarios {
+  with_server(() => {
+    Class { game, tess, ann, .. } = knife_class()
+    expect run_shift(ann, game, 1).status() == 403
+    expect run_shift(tess, game, 2).text_at("error") == "not_next"
+    expect ann.get("{game}/shifts/1").status() == 404
+
+    for number in 1..=3 { expect run_shift(tess, game, number).status() == 201 }
+    expect ann.get(game).int_at("shifts_run") == 3
+    expect run_shift(tess, game, 4).text_at("error") == "game_over"
+    expect ann.put("{game}/workshops/forge/plan", one_part_plan("blade", 5, 2)).status() == 409
+    expect tess.delete(game).status() == 204
+  })
+}
+
+test "the debrief shows deliveries, stock and idle time, on the plan that was set" with scenarios {
+  with_server(() => {
+    Class { game, tess, ann, bo } = knife_class()
+    _ = ann.put("{game}/workshops/forge/plan", one_part_plan("blade", 5, 1))
+    _ = run_shift(tess, game, 1)
+
+    // The forge makes a blade for each of 8 knives, and for each of its 2 new cards.
+    debrief = bo.get("{game}/shifts/1")
+    expect debrief.json_at("deliveries")
+      == `[{"part":"knife","ordered":8,"delivered":8,"missed":0}]`
+    expect debrief.json_at("workshops.0.plan") == one_part_plan("blade", 5, 1)
+    expect debrief.int_at("workshops.0.idle_minutes") == 480 - 10 * 10
+    expect debrief.json_at("workshops.0.stock.0")
+      == `{"part":"blade","opening":3,"made":10,"taken":8,"closing":5,"average":4.7,"minutes_empty":0}`
+  })
+}
+
+test "the debrief traces the shop's misses to the forge, across a restart" with scenarios {
+  with_server(() => {
+    Class { game, tess, bo, .. } = knife_class(minutes: 60, sales: "[16]")
+    _ = run_shift(tess, game, 1)
+    kill()
+    start([])
+    _ = run_shift(tess, game, 2)
+
+    debrief = bo.get("{game}/shifts/2")
+    expect debrief.int_at("deliveries.0.missed") == 8 and debrief.int_at("misses.size") == 8
+    expect debrief.int_at("workshops.0.misses_begun_here") == 8
+    expect debrief.int_at("workshops.1.misses_begun_here") == 0
+    expect debrief.int_at("workshops.1.minutes.waiting_for_parts") == 480 - 8 * 5
+    expect debrief.text_at("misses.0.part") == "knife"
+    expect debrief.text_at("misses.0.began_at") == "forge"
+    expect debrief.text_at("misses.0.cause") == "machine_busy"
+    expect debrief.text_at("misses.0.empty_bins.1.part") == "blade"
+    expect debrief.int_at("misses.0.empty_bins.1.emptied.shift") == 1
+  })
+}
+
+test "plans and two calls for one shift, all at once, lose no plan and run one shift"
+    with scenarios {
+  with_server(() => {
+    Class { game, tess, ann, bo } = knife_class()
+    (blades, knives) = (one_part_plan("blade", 5, 2), one_part_plan("knife", 6, 3))
+    replies = simulate(only: [], () => tasks.map_index(4, i => match i {
+      0 => ann.put("{game}/workshops/forge/plan", blades)
+      1 => bo.put("{game}/workshops/shop/plan", knives)
+      else => run_shift(tess, game, 1)
+    }))
+
+    expect replies.map(reply => reply.status()).sorted() == [200, 200, 201, 409]
+
+    expect run_shift(tess, game, 2).status() == 201
+    debrief = tess.get("{game}/shifts/2")
+    expect debrief.json_at("workshops.0.plan") == blades
+    expect debrief.json_at("workshops.1.plan") == knives
+  })
+}
+
 test "an old session needs the password to delete the account" with scenarios {
   with_server(() => {
     ann = sign_up("ann")
@@ -191,6 +269,8 @@ fn set_up_customer(name: Str) -> Customer {
   expect seat(trainer, game, "forge", player) == 201
   expect seat(trainer, game, "shop", leaver) == 201
   expect player.put("{game}/workshops/forge/plan", one_part_plan("blade", 2, 2)).status() == 200
+  expect run_shift(trainer, game, 1).status() == 201
+  expect player.get("{game}/shifts/1").status() == 200
   Customer {
     people: [trainer, player],
     leavers: [(leaver, trainer.new_request("DELETE", "{game}/workshops/shop/manager", ""))],

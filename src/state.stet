@@ -6,6 +6,7 @@ import server/store
 import ./chain { Chain, WorkshopId, max_shifts }
 import ./floor { Floor }
 import ./plan { Plan }
+import ./shift { Report }
 
 const max_games_per_trainer = 50
 const max_seats_per_player = 50
@@ -28,6 +29,10 @@ pub fn Setup.workshop_named(self, name: Str) -> WorkshopId {
   error.found(@chain.find_workshop(name))
 }
 
+pub fn Setup.check_not_over(self, shifts_run: Int) {
+  if shifts_run >= @shifts { fail error.conflict("the game is over", code: "game_over") }
+}
+
 pub data SeatIndexes { member_and_game: store.Index<(Text, Text)> }
 
 pub SeatIndexes is store.Indexes<(Text, Int), Text> {
@@ -48,6 +53,7 @@ pub type State {
   pub games: store.Table<Text, Game, store.InMemory, GameIndexes> = store.Table(),
   pub setups: store.Table<Text, Private<Setup>> = store.Table(),
   pub floors: store.Table<Text, Private<Floor>> = store.Table(),
+  pub reports: store.Table<(Text, Int), Private<Report>> = store.Table(),
 
   // Each workshop's plan for the next shift.
   pub plans: store.Table<(Text, Int), Private<Plan>> = store.Table(),
@@ -63,6 +69,8 @@ pub type State {
 pub State is store.Tables
 
 pub const database = saved_state.Database<State>.new()
+
+pub fn State.shifts_run(self, game: Str) -> Int { @reports.count_under(game) }
 
 pub fn State.seats_of(self, member: Str) -> List<(Text, Int)> {
   @seats.all_by(it => it.member_and_game).under(member).keys()
@@ -83,10 +91,11 @@ pub fn State.planner(self, game: Str, workshop: Int) -> Text? {
 
 pub fn State.remove_game(edit self, id: Str) {
   // A new table won't compile until it's listed here.
-  State { games: _, setups: _, floors: _, plans: _, seats: _, invitations: _ } = self
+  State { games: _, setups: _, floors: _, reports: _, plans: _, seats: _, invitations: _ } = self
   @games.remove(id)
   @setups.remove(id)
   @floors.remove(id)
+  _ = @reports.remove_range(:under(id))
   _ = @plans.remove_range(:under(id))
   _ = @seats.remove_range(:under(id))
   _ = @invitations.remove_range(:under(id))
@@ -104,7 +113,7 @@ pub State is saved_state.Stored {
 
   fn rules(before: State, after: State, edit tx: Tx) {
     // A new table won't compile until it's listed here.
-    State { games, setups, floors: _, plans, seats, invitations } = after
+    State { games, setups, floors, reports, plans, seats, invitations } = after
 
     only_trainer = games.all_changes(before.games, (_, was, now) => match (was, now) {
       (some(old_game), some(new_game)) => old_game.trainer == new_game.trainer
@@ -117,6 +126,18 @@ pub State is saved_state.Stored {
     setup_is_fixed =
       setups.all_changes(before.setups, (id, _, _) => games.has(id) != before.games.has(id))
     tx.guard_rule("a game's setup never changes", setup_is_fixed)
+
+    run_once = reports.all_changes(before.reports, ((game, number), _, _) => {
+      not games.has(game) or number == before.shifts_run(game) + 1
+    })
+
+    tx.guard_rule("shifts run once and in order, and their reports never change", run_once)
+
+    moved_by_shift = floors.all_changes(before.floors, (game, _, _) => {
+      games.has(game) != before.games.has(game) or after.shifts_run(game) > before.shifts_run(game)
+    })
+
+    tx.guard_rule("only a shift moves cards", moved_by_shift)
 
     only_planner = plans.all_changes(before.plans, ((game, workshop), _, _) => {
       games.has(game) != before.games.has(game) or before.planner(game, workshop) == tx.user_id

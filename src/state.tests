@@ -3,11 +3,13 @@
 
 import ./samples
 
-// Tess trains the game "g", and Ann manages its workshop 0. There's an invitation to workshop 1.
+// Tess trains the game "g", which has had one shift, and Ann manages its workshop 0. There's an
+// invitation to workshop 1.
 fn one_game() -> State {
   var state = State {}
   add_game(edit state, "g", "tess")
   set_up(edit state, "March")
+  add_report(edit state, 1)
   for workshop in 0..2 { replan(edit state, workshop, 1) }
   state.seats.put(("g", 0), "ann")
   state.invitations.put(("g", 1), "hash")
@@ -26,6 +28,10 @@ fn set_up(edit state: State, take name: GameName) {
 
 fn replan(edit state: State, workshop: Int, cards: Int) {
   state.plans.put(("g", workshop), Private("g", samples.plan_of([(0, cards, 1)])))
+}
+
+fn add_report(edit state: State, shift: Int) {
+  state.reports.put(("g", shift), Private("g", Report { workshops: [], parts: [] }))
 }
 
 fn is_allowed(user_id: Str, make_edit: fn(edit State)) -> Bool {
@@ -84,4 +90,14 @@ test "only its manager changes a workshop's plan, or the trainer if it has none"
   expect not is_allowed(each("tess", "bo"), state => replan(edit state, 0, 2))
   expect is_allowed("tess", state => replan(edit state, 1, 2))
   expect not is_allowed("ann", state => replan(edit state, 1, 2))
+}
+
+test "shifts run once and in order, and their reports never change" {
+  expect is_allowed("tess", state => add_report(edit state, 2))
+  expect not is_allowed("tess", state => add_report(edit state, 3))
+  expect not is_allowed("tess", state => state.reports.remove(("g", 1)))
+}
+
+test "only a shift moves cards" {
+  expect not is_allowed("tess", state => state.floors.put("g", Private("g", Floor([]))))
 }

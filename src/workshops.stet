@@ -107,6 +107,7 @@ fn set_plan(
     setup = viewer.setup(state)
     id = setup.workshop_named(workshop)
     viewer.permit(state, :plan(id))
+    setup.check_not_over(state.shifts_run(game))
 
     state.plans.put((game, id), Private(game, sent.to_plan(setup.chain, id)))
     http.json_of(200, sent)

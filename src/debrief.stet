@@ -1,0 +1,119 @@
+// A shift's report as the players read it.
+import json { Json }
+import ./chain { Chain, Minute, Part, shift_minutes }
+import ./shift { PartReport, Report, TimeSpent }
+import ./trace { Cause, EmptyBin, Trace }
+import ./workshops { PlanView, plan_view }
+
+pub type Debrief {
+  shift: Int,
+  deliveries: List<Deliveries>,
+  workshops: List<WorkshopDebrief>,
+  misses: List<Miss>,
+}
+
+pub Debrief is Json
+
+pub fn Debrief.new(chain: Chain, shift: Int, report: Report) -> Debrief {
+  Debrief {
+    shift,
+    deliveries: deliveries(chain, report),
+    workshops: workshop_debriefs(chain, report),
+    misses: report.misses.map(trace => Miss(chain, trace)),
+  }
+}
+
+data Deliveries { part: Text, ordered: Int, delivered: Int, missed: Int }
+
+fn deliveries(chain: Chain, report: Report) -> List<Deliveries> {
+  var all = List<Deliveries>()
+  for id, part in chain.parts {
+    (delivered, missed) =
+      (report.parts[id].sold, report.misses.count(miss => miss.missed().part == id))
+    ordered = delivered + missed
+    if ordered > 0 {
+      all.push(Deliveries { part: part.name, ordered, delivered, missed })
+    }
+  }
+
+  all
+}
+
+type Tenths = Decimal(1)
+
+data Stock {
+  part: Text,
+  opening: Int,
+  made: Int,
+  taken: Int,
+  closing: Int,
+  average: Tenths,
+  minutes_empty: Int,
+}
+
+fn Stock.new(part: Part, report: PartReport) -> Stock {
+  Stock {
+    part: part.name,
+    opening: report.opening_stock,
+    made: report.made,
+    taken: report.opening_stock + report.made - report.closing_stock,
+    closing: report.closing_stock,
+    average: Tenths(report.bin_minutes).div(shift_minutes, :half_up),
+    minutes_empty: report.minutes_empty,
+  }
+}
+
+data WorkshopDebrief {
+  name: Text,
+  plan: PlanView,
+  minutes: TimeSpent,
+  idle_minutes: Int,
+  stock: List<Stock>,
+  misses_begun_here: Int,
+}
+
+fn workshop_debriefs(chain: Chain, report: Report) -> List<WorkshopDebrief> {
+  List.filled_by(chain.workshops.size, id => {
+    (workshop, minutes) = (chain.workshops[id], report.workshops[id].minutes)
+    WorkshopDebrief {
+      name: workshop.name,
+      plan: plan_view(chain, report.workshops[id].plan),
+      minutes,
+      idle_minutes: minutes.waiting_for_parts + minutes.waiting_for_cards,
+      stock: workshop.parts.map(part => Stock(chain.parts[part], report.parts[part])),
+      misses_begun_here: report.misses.count(miss => chain.parts[miss.origin().part].maker == id),
+    }
+  })
+}
+
+data When { shift: Int, minute: Int }
+
+fn When.new(at: Minute) -> When {
+  When { shift: at / shift_minutes, minute: at % shift_minutes }
+}
+
+data Link { workshop: Text, part: Text, card: Int, emptied: When, wanted: When }
+
+fn Link.new(chain: Chain, bin: EmptyBin) -> Link {
+  part = chain.parts[bin.part]
+  Link {
+    workshop: chain.workshops[part.maker].name,
+    part: part.name,
+    card: bin.card,
+    emptied: When(bin.emptied_at),
+    wanted: When(bin.wanted_at),
+  }
+}
+
+data Miss { part: Text, minute: Int, began_at: Text, cause: Cause, empty_bins: List<Link> }
+
+fn Miss.new(chain: Chain, trace: Trace) -> Miss {
+  missed = Link(chain, trace.missed())
+  Miss {
+    part: missed.part,
+    minute: missed.wanted.minute,
+    began_at: Link(chain, trace.origin()).workshop,
+    cause: trace.cause,
+    empty_bins: trace.bins.map(bin => Link(chain, bin)),
+  }
+}
