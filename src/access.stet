@@ -20,6 +20,13 @@ pub fn viewer_for(state: State, caller: SignedIn<Text>, game: Str) -> Viewer {
 // The same for whoever a change is made for.
 pub fn writer_for(state: State, tx: Tx, game: Str) -> Viewer { admit(state, tx.user_id, game) }
 
+// The service itself, when a game's shift is due. It's nobody, so `permit` allows it nothing.
+pub fn night_shift(state: State, tx: Tx, game: Str) -> Viewer {
+  require tx.user_id == "" and state.games.get(game)?.next_shift_at is some(at) and at <= tx.now
+
+  Viewer { reader: private_rows.read_as(game), user: "" }
+}
+
 fn admit(state: State, user: Str, game: Str) -> Viewer {
   claim if succeeds { result.reader.owner == game }
   claim succeeds == (state.is_trainer(user, game) or state.is_player(user, game))

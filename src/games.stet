@@ -1,10 +1,13 @@
 // The routes that create, show and delete games.
+import error
 import json { Json }
+import time { Date }
 import server/http { Created, Reply, Request, Response, SignedIn }
 import server/members { Members }
 import server/private_rows { Private }
 import server/verbs { Verbs }
 import ./access { Viewer }
+import ./calendar { TimeZone }
 import ./chain { Chain, Part, WorkshopId }
 import ./layout { Layout }
 import ./shift
@@ -46,11 +49,20 @@ fn part_view(chain: Chain, part: Part) -> PartView {
 data WorkshopView { name: Text, manager: Text?, parts: List<PartView> }
 WorkshopView is Json { writes_null = true }
 
-data GameView { id: Text, name: Text, shifts: Int, shifts_run: Int, workshops: List<WorkshopView> }
+data GameView {
+  id: Text,
+  name: Text,
+  shifts: Int,
+  shifts_run: Int,
+  time_zone: Text,
+  next_shift_at: Moment?,
+  workshops: List<WorkshopView>,
+}
+
 GameView is Json { writes_null = true }
 
 fn game_view(state: State, people: Members, viewer: Viewer) -> GameView {
-  Setup { name, shifts, chain } = viewer.setup(state)
+  Setup { name, shifts, time_zone, chain } = viewer.setup(state)
   var workshops = List<WorkshopView>()
   for id, workshop in chain.workshops {
     workshops.push(WorkshopView {
@@ -65,6 +77,8 @@ fn game_view(state: State, people: Members, viewer: Viewer) -> GameView {
     name,
     shifts,
     shifts_run: state.shifts_run(viewer.game()),
+    time_zone,
+    next_shift_at: state.games.get(viewer.game())?.next_shift_at,
     workshops,
   }
 }
@@ -73,7 +87,23 @@ fn manager_name(state: State, people: Members, game: Str, workshop: WorkshopId) 
   people.get(try state.seats.get((game, workshop)))?.name
 }
 
-data NewGame is Json { name: GameName, shifts: ShiftCount = 20, chain: Layout? }
+data NewGame is Json {
+  name: GameName,
+  shifts: ShiftCount = 20,
+  time_zone: TimeZone = "UTC",
+  first_day: Date?,
+  chain: Layout?,
+}
+
+fn NewGame.first_night(self, now: Moment) -> Moment {
+  today = calendar.today(@time_zone, now)
+  first_day = @first_day else today
+  if not 0 <= time.days_between(today, first_day) <= 366 {
+    fail error.with_field(error.bad_request("must be within the coming year"), "first_day")
+  }
+
+  calendar.night_after(@time_zone, first_day)
+}
 
 fn create(caller: SignedIn<Text>, request: Request, new: NewGame) -> Response {
   chosen = new.chain else layout.bicycles()
@@ -83,8 +113,14 @@ fn create(caller: SignedIn<Text>, request: Request, new: NewGame) -> Response {
 
   database.write(request, caller, (state, tx) => {
     id = tx.new_id()
-    state.games.insert(id, Game { trainer: tx.user_id })
-    state.setups.insert(id, Private(id, Setup { name: new.name, shifts: new.shifts, chain }))
+    state.games.insert(id, Game { trainer: tx.user_id, next_shift_at: new.first_night(tx.now) })
+    state.setups.insert(id, Private(id, Setup {
+      name: new.name,
+      shifts: new.shifts,
+      time_zone: new.time_zone,
+      chain,
+    }))
+
     state.floors.insert(id, Private(id, floor))
     for workshop, plan in plans { state.plans.insert((id, workshop), Private(id, plan)) }
     Created(game_view(state, tx.members, access.writer_for(state, tx, id))).respond()

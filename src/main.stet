@@ -18,8 +18,12 @@ import ./shifts
 import ./workshops
 import ./state { database }
 
-// A game's rows are only read for someone who takes part in it.
-claim never uses private_rows.read_as except [access.viewer_for, access.writer_for]
+// A game's rows are only read for someone who takes part in it, or for a shift that's due.
+claim never uses private_rows.read_as except [
+  access.viewer_for,
+  access.writer_for,
+  access.night_shift,
+]
 
 fn add_routes(edit router: http.Router<Text>) {
   accounts.add_routes(edit router)

@@ -2,7 +2,9 @@
 import tasks
 import server/access_test { Customer }
 import server/request_search
-import server/scenarios { Reply, TestClient, anonymous, as_user, day, kill, start, wait }
+import server/scenarios {
+  Reply, TestClient, anonymous, as_user, day, kill, move_clock, start, wait,
+}
 
 fn with_server(scenario: fn()) { scenarios.run(main, scenario) }
 
@@ -248,6 +250,74 @@ test "plans and two calls for one shift, all at once, lose no plan and run one s
     debrief = tess.get("{game}/shifts/2")
     expect debrief.json_at("workshops.0.plan") == blades
     expect debrief.json_at("workshops.1.plan") == knives
+  })
+}
+
+// A scene starts on Monday 1 March 2027, at 09:00 UTC.
+test "a shift runs in the night after each working day" with scenarios {
+  with_server(() => {
+    tess = sign_up("tess")
+    created = tess.post(
+      "/games",
+      `{"name":"Osaka","shifts":3,"time_zone":"Asia/Tokyo","first_day":"2027-03-04"}`,
+    )
+    expect created.text_at("next_shift_at") == "2027-03-04T17:00:00.000Z"
+
+    game = "/games/" + created.text_at("id")
+    for shifts_run in [0, 0, 0, 1, 2, 2, 2, 3, 3] {
+      move_clock(day)
+      wait(5s)
+      expect tess.get(game).int_at("shifts_run") == shifts_run
+    }
+
+    expect tess.get(game).json_at("next_shift_at") == "null"
+  })
+}
+
+test "a game needs a real time zone, and a first day within the coming year" with scenarios {
+  with_server(() => {
+    tess = sign_up("tess")
+    for (field, value) in [
+      ("time_zone", "Mars/Olympus"),
+      ("first_day", "2027-02-28"),
+      ("first_day", "9999-12-31"),
+    ] {
+      refused = tess.post("/games", "\{\"name\":\"March\",\"{field}\":\"{value}\"}")
+      expect refused.status() == 400 and refused.text_at("field") == field
+    }
+  })
+}
+
+test "after an outage one shift runs, and the rest wait for their own nights" with scenarios {
+  with_server(() => {
+    Class { game, ann, .. } = knife_class()
+    kill()
+    move_clock(day * 3)
+    start([])
+    wait(1m)
+    expect ann.get(game).int_at("shifts_run") == 1
+    expect ann.get(game).text_at("next_shift_at") == "2027-03-05T02:00:00.000Z"
+  })
+}
+
+test "whatever fails in the night, the shift runs once and comes out the same" with scenarios {
+  with_server(() => {
+    tess = sign_up("tess")
+    body = knife_game(60, "[16]")
+    game = "/games/" + tess.post("/games", body).text_at("id")
+    twin = "/games/" + tess.post("/games", body.replace(`"shifts": 3`, `"shifts": 1`)).text_at("id")
+    _ = run_shift(tess, twin, 1)
+
+    simulate(() => {
+      move_clock(day)
+      wait(5s)
+    })
+
+    wait(2m)
+    expect tess.get(game).int_at("shifts_run") == 1
+    for path in ["shifts/1", "workshops/forge", "workshops/shop"] {
+      expect tess.get("{game}/{path}").body == tess.get("{twin}/{path}").body
+    }
   })
 }
 

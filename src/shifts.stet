@@ -2,9 +2,12 @@
 import error
 import json { Json }
 import server/http { Created, Reply, Request, Response, SignedIn }
+import server/jobs
 import server/private_rows { Private }
+import server/saved_state { Tx }
 import server/verbs { Verbs }
 import ./access { Viewer }
+import ./calendar
 import ./debrief { Debrief }
 import ./shift
 import ./state { ShiftCount, State, database }
@@ -12,6 +15,9 @@ import ./state { ShiftCount, State, database }
 pub fn add_routes(edit router: http.Router<Text>) {
   router.write("POST /games/:game/shifts", run_now)
   router.read("GET /games/:game/shifts/:number", show)
+  router.background(
+    () => jobs.when_due(database, state => state.games.times(it => it.next_shift), run_overnight)
+  )
 }
 
 // The floor and the report are saved in one change, so a shift has either run or it hasn't.
@@ -24,6 +30,20 @@ fn run_next(edit state: State, viewer: Viewer) {
   report = shift.run(edit floor, setup.chain, plans)
   state.floors.put(game, Private(game, floor))
   state.reports.insert((game, number), Private(game, report))
+  if number == setup.shifts { schedule(edit state, game, none) }
+}
+
+fn schedule(edit state: State, game: Str, at: Moment?) {
+  _ = state.games.update(game, row => { row.next_shift_at = at })
+}
+
+// The next night is counted from today, and not from when this one was due. So after an outage the
+// players still get a day to plan each shift.
+fn run_overnight(edit state: State, edit tx: Tx, game: Str) {
+  viewer = access.night_shift(state, tx, game)
+  time_zone = viewer.setup(state).time_zone
+  schedule(edit state, game, calendar.night_after(time_zone, calendar.today(time_zone, tx.now)))
+  run_next(edit state, viewer)
 }
 
 // The trainer says which shift they mean, so that asking twice can't run two.

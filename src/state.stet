@@ -3,6 +3,7 @@ import error
 import server/private_rows { Private }
 import server/saved_state { Tx }
 import server/store
+import ./calendar { TimeZone }
 import ./chain { Chain, WorkshopId, max_shifts }
 import ./floor { Floor }
 import ./plan { Plan }
@@ -11,18 +12,22 @@ import ./shift { Report }
 const max_games_per_trainer = 50
 const max_seats_per_player = 50
 
-pub data Game { trainer: Text }
-pub data GameIndexes { trainer: store.Index<Text> }
+// `next_shift_at` is none once the game is over.
+pub data Game { trainer: Text, next_shift_at: Moment? }
+pub data GameIndexes { trainer: store.Index<Text>, next_shift: store.Due }
 
 pub GameIndexes is store.Indexes<Text, Game> {
-  fn add_keys(edit self, _id: Text, game: Game) { @trainer.add(game.trainer) }
+  fn add_keys(edit self, _id: Text, game: Game) {
+    @trainer.add(game.trainer)
+    @next_shift.add(game.next_shift_at)
+  }
 }
 
 pub type GameName = Text where 1 <= it.char_count() <= 100
 pub type ShiftCount = Int where 1 <= it <= max_shifts
 
 // What the trainer chose, which never changes.
-pub data Setup { name: GameName, shifts: ShiftCount, chain: Chain }
+pub data Setup { name: GameName, shifts: ShiftCount, time_zone: TimeZone, chain: Chain }
 
 // Fails with 404 if the game has no such workshop.
 pub fn Setup.workshop_named(self, name: Str) -> WorkshopId {

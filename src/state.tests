@@ -16,12 +16,15 @@ fn one_game() -> State {
   state
 }
 
-fn add_game(edit state: State, id: Str, trainer: Str) { state.games.put(id, Game { trainer }) }
+fn add_game(edit state: State, id: Str, trainer: Str) {
+  state.games.put(id, Game { trainer, next_shift_at: none })
+}
 
 fn set_up(edit state: State, take name: GameName) {
   state.setups.put("g", Private("g", Setup {
     name,
     shifts: 20,
+    time_zone: "UTC",
     chain: samples.mill_and_assembly().to_chain(),
   }))
 }
