@@ -59,9 +59,8 @@ pub fn Viewer.plan(self, state: State, workshop: WorkshopId) -> Plan {
   @open(state.plans.get((@game(), workshop)))
 }
 
-// Returns none if that shift hasn't run.
-pub fn Viewer.report(self, state: State, shift: Int) -> Report? {
-  @open(try state.reports.get((@game(), shift)))
+pub fn Viewer.report(self, state: State, shift: Int) -> Report {
+  @open(state.reports.get((@game(), shift)))
 }
 
 fn Viewer.open<T: Copy + Owned>(self, row: Private<T>?) -> T {

@@ -50,6 +50,8 @@ pub fn Part.orders_in(self, shift: Int) -> Int {
   if @sales.is_empty() { 0 } else { @sales[shift.clamp(1, @sales.size) - 1] }
 }
 
+pub fn Chain.orders_in(self, shift: Int) -> Int { @parts.sum(part => part.orders_in(shift)) }
+
 pub fn Chain.find_workshop(self, name: Str) -> WorkshopId? {
   @workshops.find_where(workshop => workshop.name == name)
 }

@@ -1,6 +1,7 @@
 // A shift's report as the players read it.
 import json { Json }
 import ./chain { Chain, Minute, Part, shift_minutes }
+import ./ripple { Ripple, Tenths }
 import ./shift { PartReport, Report, TimeSpent }
 import ./trace { Cause, EmptyBin, Trace }
 import ./workshops { PlanView, plan_view }
@@ -9,16 +10,22 @@ pub type Debrief {
   shift: Int,
   deliveries: List<Deliveries>,
   workshops: List<WorkshopDebrief>,
+  ripple: Ripple,
   misses: List<Miss>,
 }
 
 pub Debrief is Json
 
-pub fn Debrief.new(chain: Chain, shift: Int, report: Report) -> Debrief {
+// `reports` runs from shift 1 to the one that the debrief is for.
+pub fn Debrief.new(chain: Chain, reports: [Report]) -> Debrief {
+  require reports.size >= 1
+
+  report = reports[reports.size - 1]
   Debrief {
-    shift,
+    shift: reports.size,
     deliveries: deliveries(chain, report),
     workshops: workshop_debriefs(chain, report),
+    ripple: Ripple(chain, reports.map(earlier => earlier.parts.map(part => part.made))),
     misses: report.misses.map(trace => Miss(chain, trace)),
   }
 }
@@ -38,8 +45,6 @@ fn deliveries(chain: Chain, report: Report) -> List<Deliveries> {
 
   all
 }
-
-type Tenths = Decimal(1)
 
 data Stock {
   part: Text,

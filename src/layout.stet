@@ -142,7 +142,7 @@ fn resolve_changeovers(
 }
 
 fn check_sales(built: Chain) {
-  totals = List.filled_by(max_shifts, at => built.parts.sum(part => part.orders_in(at + 1)))
+  totals = List.filled_by(max_shifts, at => built.orders_in(at + 1))
   if totals.all(total => total == 0) { fail invalid("chain", "must have a part with sales") }
   if totals.any(total => total > max_orders_per_shift) {
     fail invalid("chain", "can't sell over {max_orders_per_shift} bins in one shift")

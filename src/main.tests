@@ -233,6 +233,33 @@ test "the debrief traces the shop's misses to the forge, across a restart" with 
   })
 }
 
+test "a debrief shows how a change in sales grew, and later shifts don't alter it" with scenarios {
+  with_server(() => {
+    Class { game, tess, ann, .. } = knife_class(sales: "[9, 10, 77]")
+    _ = ann.put("{game}/workshops/forge/plan", one_part_plan("blade", 3, 2))
+    for number in 1..=2 { _ = run_shift(tess, game, number) }
+
+    debrief = ann.get("{game}/shifts/2")
+    expect debrief.json_at("ripple.orders") == "[9,10]"
+    expect debrief.json_at("ripple.upstream.0.amplification") == "1.0"
+    expect debrief.json_at("ripple.upstream.1.made") == "[8,10]"
+    expect debrief.json_at("ripple.upstream.1.amplification") == "2.1"
+
+    _ = run_shift(tess, game, 3)
+    expect ann.get("{game}/shifts/2").body == debrief.body
+  })
+}
+
+test "players can't see how sales will change" with scenarios {
+  with_server(() => {
+    Class { game, tess, ann, .. } = knife_class(sales: "[8, 477]")
+    _ = run_shift(tess, game, 1)
+    expect ann.get(game).int_at("workshops.1.parts.0.opening_sales") == 8
+    expect not ann.get(game).json_at("workshops").contains("477")
+    expect not ann.get("{game}/shifts/1").body.contains("477")
+  })
+}
+
 test "plans and two calls for one shift, all at once, lose no plan and run one shift"
     with scenarios {
   with_server(() => {

@@ -67,6 +67,7 @@ fn run_now(caller: SignedIn<Text>, request: Request, game: Str, wanted: ShiftNum
 fn show(caller: SignedIn<Text>, request: Request, game: Str, number: Int) -> Debrief {
   database.read(request, state => {
     viewer = access.viewer_for(state, caller, game)
-    Debrief(viewer.setup(state).chain, number, error.found(viewer.report(state, number)))
+    if not 1 <= number <= state.shifts_run(game) { fail error.not_found() }
+    Debrief(viewer.setup(state).chain, List.filled_by(number, at => viewer.report(state, at + 1)))
   })
 }

@@ -1,0 +1,88 @@
+// How a change in sales grows as it travels upstream. A figure's *swing* is the gap between its
+// highest and lowest shifts, as a share of its average.
+import json { Json }
+import ./chain { Chain }
+
+pub type Tenths = Decimal(1)
+
+pub data Stage {
+  workshop: Text,
+  tier: Int,  // 0 if it supplies no workshop, and otherwise one more than any that it does
+  made: List<Int>,  // in each shift
+  sales_swing_percent: Tenths,  // of the sales that its parts go into
+  output_swing_percent: Tenths,
+  amplification: Tenths?,  // the second swing over the first, once those sales have changed
+}
+
+pub Stage is Json { writes_null = true }
+
+// `orders` has the customers' total for each shift, and `upstream` starts with the lowest tier.
+pub data Ripple { orders: List<Int>, upstream: List<Stage> }
+
+// `made` has the bins of each part, for shift 1 and each one since.
+pub fn Ripple.new(chain: Chain, made: [List<Int>]) -> Ripple {
+  demands = List.filled_by(made.size, at => demand(chain, at + 1))
+  var upstream = List<Stage>()
+  for id, tier in tiers(chain) {
+    workshop = chain.workshops[id]
+    output = made.map(bins => workshop.parts.sum(part => bins[part]))
+    sales_swing = swing(demands.map(bins => workshop.parts.sum(part => bins[part])))
+    output_swing = swing(output.map(bins => F64(bins)))
+    upstream.push(Stage {
+      workshop: workshop.name,
+      tier,
+      made: output,
+      sales_swing_percent: tenths(sales_swing),
+      output_swing_percent: tenths(output_swing),
+      amplification: if tenths(sales_swing) == 0 {
+        none
+      } else {
+        tenths(output_swing / sales_swing)
+      },
+    })
+  }
+
+  Ripple {
+    orders: List.filled_by(made.size, at => chain.orders_in(at + 1)),
+    upstream: upstream.sorted_by(stage => stage.tier),
+  }
+}
+
+// Returns each workshop's tier.
+fn tiers(chain: Chain) -> List<Int> {
+  var found = List.filled(chain.workshops.size, 0)
+  for part in reverse chain.parts {
+    for need in part.needs {
+      supplier = chain.parts[need.part].maker
+      found[supplier] = max(found[supplier], found[part.maker] + 1)
+    }
+  }
+
+  found
+}
+
+// Returns the bins of each part that go into one shift's orders. These are floats, since in a deep
+// chain they can multiply past any integer.
+fn demand(chain: Chain, shift: Int) -> List<F64> {
+  var bins = chain.parts.map(part => F64(part.orders_in(shift)))
+  for id, part in reverse chain.parts {
+    for need in part.needs { bins[need.part] += bins[id] * F64(need.bins) }
+  }
+
+  bins
+}
+
+// Returns a percentage.
+fn swing(figures: [F64]) -> F64 {
+  var low = F64.infinity(), high = 0.0
+  for figure in figures {
+    low = min(low, figure)
+    high = max(high, figure)
+  }
+
+  if high == 0.0 { 0.0 } else { 100.0 * (high - low) * F64(figures.size) / figures.sum() }
+}
+
+fn tenths(value: F64) -> Tenths {
+  Tenths.units((value * 10.0).round().to_int() else panic("a swing is at most 100% a shift"))
+}

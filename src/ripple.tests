@@ -1,0 +1,40 @@
+import ./samples { layout_of }
+
+// Steel goes into both frames and bells, and bikes sell 10% more in shift 2.
+fn bikes_and_bells() -> Chain {
+  layout_of([
+    `{"name":"steel","minutes_per_bin":1}`,
+    `{"name":"frame","minutes_per_bin":1,"needs":{"steel":2}}`,
+    `{"name":"bike","minutes_per_bin":1,"needs":{"frame":1},"sales":[19,21]}`,
+    `{"name":"bell","minutes_per_bin":1,"needs":{"steel":1},"sales":[10]}`,
+  ]).to_chain()
+}
+
+test "each workshop's swing is set against that of the sales that it serves" {
+  ripple = Ripple(bikes_and_bells(), [[40, 17, 19, 9], [60, 23, 21, 11]])
+  expect ripple.orders == [29, 31]
+  expect ripple.upstream.map(stage => stage.workshop) == ["w2", "w3", "w1", "w0"]
+  expect ripple.upstream.map(stage => stage.tier) == [0, 0, 1, 2]
+  expect ripple.upstream.map(stage => stage.sales_swing_percent) == [10.0, 0.0, 10.0, 8.0]
+  expect ripple.upstream.map(stage => stage.output_swing_percent) == [10.0, 20.0, 30.0, 40.0]
+  expect ripple.upstream.map(stage => stage.amplification) == [1.0, none, 3.0, 5.0]
+}
+
+test "one shift has no swing, and nor has a workshop that makes nothing" {
+  expect Ripple(bikes_and_bells(), [[40, 17, 19, 9]]).upstream
+    .all(stage => stage.amplification is none)
+  expect Ripple(bikes_and_bells(), [[0, 0, 0, 0], [0, 0, 0, 0]]).upstream[0].amplification == 0.0
+}
+
+test "the deepest chain's demand doesn't overflow" {
+  var workshops: List<Text> = [`{"name":"p0","minutes_per_bin":1}`]
+  for tier in 1..40 {
+    workshops.push(
+      "\{\"name\":\"p{tier}\",\"minutes_per_bin\":1,\"needs\":\{\"p{tier - 1}\":10},\"sales\":[9,11]}"
+    )
+  }
+
+  built = layout_of(workshops.map(parts => parts[..])).to_chain()
+  ripple = Ripple(built, [List.filled(40, 1), List.filled(40, 1)])
+  expect ripple.upstream[39].sales_swing_percent == 20.0
+}
