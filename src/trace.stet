@@ -76,33 +76,31 @@ pub fn follow(bin: EmptyBin, round_trip: Int, delays: Delays) -> Trace {
       and result.cause == supplier.cause
   }
 
-  // A workshop is never told of a cause that cost it no time, or less than another of its own.
+  // A workshop is only told of a cause that cost it time, and isn't told that it's short of cards
+  // or of machine time unless that alone made the bin late.
   claim if result.bins.size == 1 {
     match result.cause {
       :too_few_cards => bin.emptied_at + round_trip > bin.wanted_at
-      :filling_batch => is_longest(delays.filling_batch, delays)
-      :changeovers => is_longest(delays.changeovers, delays)
-      :machine_busy => is_longest(delays.machine_busy, delays)
+      :machine_busy => delays.machine_busy > 0
+        and bin.emptied_at + round_trip + delays.machine_busy > bin.wanted_at
+      :filling_batch => delays.filling_batch >= max(1, delays.changeovers)
+      :changeovers => delays.changeovers >= max(1, delays.filling_batch)
     }
   }
 
   slack = bin.wanted_at - bin.emptied_at - round_trip
-  if slack < 0 { return Trace { bins: [bin], cause: :too_few_cards } }
-
-  Delays { filling_batch, changeovers, machine_busy, .. } = delays
-  if filling_batch + changeovers + machine_busy > slack {
-    return Trace { bins: [bin], cause: delays.longest_of_its_own() }
-  }
+  if delays.own_cause(slack) is some(cause) { return Trace { bins: [bin], cause } }
 
   upstream = delays.upstream else panic("a late bin was held up by something")
   Trace { bins: [bin] + upstream.bins, cause: upstream.cause }
 }
 
-spec fn is_longest(minutes: Int, delays: Delays) -> Bool {
-  minutes > 0 and minutes == max(delays.filling_batch, max(delays.changeovers, delays.machine_busy))
-}
-
-fn Delays.longest_of_its_own(self) -> Cause {
-  if @filling_batch >= max(@changeovers, @machine_busy) { return :filling_batch }
-  if @changeovers >= @machine_busy { :changeovers } else { :machine_busy }
+// Adds the workshop's own delays, from the least avoidable, and names the one that uses up the
+// minutes that the bin had to spare. Naming the longest would call a machine busy when its
+// changeovers are what a player can mend.
+fn Delays.own_cause(self, slack: Int) -> Cause? {
+  if slack < 0 { return :too_few_cards }
+  if @machine_busy > slack { return :machine_busy }
+  if @machine_busy + @filling_batch + @changeovers <= slack { return none }
+  if @filling_batch >= @changeovers { :filling_batch } else { :changeovers }
 }

@@ -32,6 +32,13 @@ test "a workshop's own miss names its cause" {
     == ["a: changeovers", "b: changeovers"]
 }
 
+test "changeovers are named if the machine has time enough without them" {
+  // Making takes 400 minutes of the shift, and changing over would take another 200.
+  settings = `"minutes_per_bin":20,"changeover_minutes":10,"cards":4,"sales":[10]}`
+  expect findings([`{"name":"a",` + settings + `,{"name":"b",` + settings])
+    == ["a: changeovers", "b: changeovers"]
+}
+
 test "a miss is followed up the branch that starved it, past the workshops that only waited" {
   expect findings([
     `{"name":"frame","minutes_per_bin":5}`,
