@@ -27,6 +27,7 @@ pub data Delays {
   changeovers: Size = 0,
   machine_busy: Size = 0,
   shortages: List<Shortage> = [],
+  longest_shortage: Size = 0,
   upstream: Frozen<Trace>? = none,  // from the last minute of the longest shortage
 }
 
@@ -39,9 +40,17 @@ pub fn Delays.add_minute(edit self, holdup: Holdup) {
     :filling_batch => @filling_batch += 1
     :changeover => @changeovers += 1
     :machine_busy => @machine_busy += 1
-    :lacking(traces) => for supplier in traces {
-      minutes = add_shortage(edit @shortages, supplier.missed().part)
-      if @shortages.all(other => other.minutes <= minutes) { @upstream = supplier }
+    :lacking(traces) => {
+      var longest: Size? = none
+      for at, supplier in traces {
+        minutes = add_shortage(edit @shortages, supplier.missed().part)
+        if minutes >= @longest_shortage {
+          @longest_shortage = minutes
+          longest = at
+        }
+      }
+
+      if longest is some(at) { @upstream = traces[at] }
     }
   }
 }
