@@ -1,4 +1,5 @@
-import ./samples { Sketch, layout_of }
+import ./layout { bicycles }
+import ./samples { Sketch, layout_of, plan_of }
 
 fn first_report(workshops: [Str]) -> Report {
   layout = layout_of(workshops)
@@ -81,4 +82,27 @@ test "no plans that are accepted can jam a chain" (sketch: Sketch) {
 
   expect floor.loops.all(cards => not cards.stocked.is_empty())
   for id in 0..built.workshops.size { expect floor.activity(id) == :waiting_for_cards }
+}
+
+// Plays the default game, and returns where each miss began and why.
+fn bicycle_misses(paint_plan: Plan?) -> List<Text> {
+  built = bicycles().to_chain()
+  var plans = bicycles().starting_plans(built)
+  var floor = opening_floor(built, plans), found = List<Text>()
+  if paint_plan is some(plan) { plans[3] = plan }
+  for _ in 0..20 {
+    for miss in run(edit floor, built, plans).misses {
+      found.push("{built.workshops[built.parts[miss.origin().part].maker].name}: {miss.cause.name}")
+    }
+  }
+
+  found
+}
+
+test "the bicycle factory loses sales to the paint shop's changeovers, until a player mends them" {
+  untouched = bicycle_misses(none)
+  expect untouched.size == 91 and untouched.all(miss => miss == "paint: changeovers")
+
+  light_to_dark = plan_of([(8, 5, 4), (7, 5, 4), (6, 5, 4)])
+  expect bicycle_misses(light_to_dark).size == 4
 }
