@@ -14,7 +14,10 @@ import ./shift
 import ./state { Game, GameName, Setup, ShiftCount, State, database }
 
 pub fn add_routes(edit router: http.Router<Text>) {
-  router.with(http.Options { max_body: 1 << 20 }, group => group.write("POST /games", create))
+  router.with(
+    http.Options { max_body: 1 << 20, cpu: 10s },
+    group => group.write("POST /games", create),
+  )
   router.read("GET /games", list)
   router.read("GET /games/:game", show)
   router.write("DELETE /games/:game", delete)

@@ -13,8 +13,12 @@ import ./shift
 import ./state { ShiftCount, State, database }
 
 pub fn add_routes(edit router: http.Router<Text>) {
-  router.write("POST /games/:game/shifts", run_now)
-  router.read("GET /games/:game/shifts/:number", show)
+  // The largest chain takes about half a second to run, and has a debrief of several megabytes.
+  router.with(http.Options { cpu: 10s }, group => {
+    group.write("POST /games/:game/shifts", run_now)
+    group.read("GET /games/:game/shifts/:number", show)
+  })
+
   router.background(
     () => jobs.when_due(database, state => state.games.times(it => it.next_shift), run_overnight)
   )
