@@ -12,6 +12,8 @@ import server/private_rows
 import server/saved_state
 import ./access
 import ./accounts
+import ./cards
+import ./floor
 import ./games
 import ./seats
 import ./shifts
@@ -24,6 +26,9 @@ claim never uses private_rows.read_as except [
   access.writer_for,
   access.night_shift,
 ]
+
+// No card leaves the board for a machine without the check for its parts.
+claim never uses cards.Loop.start_bin except [floor.Floor.start_bin]
 
 fn add_routes(edit router: http.Router<Text>) {
   accounts.add_routes(edit router)

@@ -361,7 +361,11 @@ test "an old session needs the password to delete the account" with scenarios {
 fn set_up_customer(name: Str) -> Customer {
   trainer = sign_up(name)
   (player, leaver) = (sign_up("{name}-player"), sign_up("{name}-leaver"))
-  created = trainer.post("/games", knife_game(60, "[16]").replace("Knives", "{name}'s knives"))
+  body = knife_game(60, "[16]")
+    .replace("Knives", "{name}'s knives")
+    .replace("knife", "{name}-knife")
+    .replace(`"shifts"`, `"time_zone": "Europe/Paris", "first_day": "2027-03-02", "shifts"`)
+  created = trainer.post("/games", body)
   game = "/games/" + created.text_at("id")
   expect seat(trainer, game, "forge", player) == 201
   expect seat(trainer, game, "shop", leaver) == 201

@@ -2,6 +2,7 @@
 // would notice if a rule were weakened or removed.
 
 import ./samples
+import ./shift { PartReport }
 
 // Tess trains the game "g", which has had one shift, and Ann manages its workshop 0. There's an
 // invitation to workshop 1.
@@ -99,8 +100,37 @@ test "shifts run once and in order, and their reports never change" {
   expect is_allowed("tess", state => add_report(edit state, 2))
   expect not is_allowed("tess", state => add_report(edit state, 3))
   expect not is_allowed("tess", state => state.reports.remove(("g", 1)))
+
+  rewritten = Report { workshops: [], parts: [PartReport { opening_stock: 1, closing_stock: 1 }] }
+  expect not is_allowed("tess", state => state.reports.put(("g", 1), Private("g", rewritten)))
 }
 
 test "only a shift moves cards" {
   expect not is_allowed("tess", state => state.floors.put("g", Private("g", Floor([]))))
+}
+
+test "a player has at most 50 seats" {
+  var before = one_game(), tx = saved_state.fake_tx("bo", Moment.epoch())
+  held = each(49, 50)
+  for i in 0..held { before.seats.put(("{i}", 0), "bo") }
+  var after = copy before
+  take_seat(edit after, 1, "bo")
+  saved_state.run_rules(before, after, edit tx)
+  expect (tx.broken_rule is none) == (held == 49)
+}
+
+test "a deleted game leaves no rows behind" {
+  var state = one_game()
+  state.floors.put("g", Private("g", Floor([])))
+  state.remove_game("g")
+  State { games, setups, floors, reports, plans, seats, invitations } = state
+  expect [
+    games.size(),
+    setups.size(),
+    floors.size(),
+    reports.size(),
+    plans.size(),
+    seats.size(),
+    invitations.size(),
+  ].sum() == 0
 }
