@@ -1,3 +1,102 @@
 # Cards That Pull Parts
 
-A factory game for new hires, as an HTTP service. Each player runs one workshop, and may produce only when a reorder card comes back from the next.
+A factory game for new hires, as an HTTP service. Each player runs one workshop in a branching supply chain, and may fill a bin only when its card comes back from the next. By day they set card counts, batch sizes and the order of changeovers. Overnight the service runs a shift, and its debrief shows stock, idle time, how a change in sales grew upstream, and where each missed delivery began.
+
+## Running it
+
+    stet build
+    tmp/main
+
+It listens on `HOST` and `PORT` (127.0.0.1:8080), and keeps its data in the folder `DATA` (data).
+
+## A first game
+
+Tess, the trainer, creates a game on the built-in bicycle factory, and gives Ann the paint shop.
+
+    api=127.0.0.1:8080
+    field() { python3 -c "import json, sys; print(json.load(sys.stdin)['$1'])"; }
+    as() { token=$1; shift; curl -s -H "Authorization: Bearer $token" "$@"; }
+
+    tess=$(curl -s $api/join --json '{"name": "tess", "password": "a long password"}' | field token)
+    ann=$(curl -s $api/join --json '{"name": "ann", "password": "another password"}' | field token)
+    game=$api/games/$(as $tess $api/games --json '{"name": "March intake"}' | field id)
+    as $tess -X POST $game/workshops/paint/invitation | as $ann $api/seats --json @-
+
+Ann paints from light to dark, which takes less cleaning. Tess runs the first shift without waiting for the night.
+
+    as $ann -X PUT $game/workshops/paint/plan --json '{"order": [
+      {"part": "white-frame", "cards": 5, "batch": 4},
+      {"part": "red-frame", "cards": 5, "batch": 4},
+      {"part": "black-frame", "cards": 5, "batch": 4}]}'
+    as $tess $game/shifts --json '{"shift": 1}'
+    as $ann $game/shifts/1
+
+## Routes
+
+| Route | Who | What |
+|-|-|-|
+| `POST /join`, `POST /login` | Anyone | Takes `name` and `password`, and returns a `token` |
+| `POST /logout`, `DELETE /me` | A member | Ends the session, or the account |
+| `POST /games` | A member, who becomes its trainer | Takes `name`, and optionally `shifts` (20), `time_zone` (UTC), `first_day` (today) and `chain` |
+| `GET /games` | A member | The games that they train or play in |
+| `GET /games/:game` | Its trainer and players | The chain, its managers, and when the next shift runs |
+| `DELETE /games/:game` | The trainer | Deletes it |
+| `POST /games/:game/workshops/:workshop/invitation` | The trainer | Returns a `code` for a vacant workshop |
+| `POST /seats` | A member with a `code` | Makes them that workshop's manager |
+| `DELETE /games/:game/workshops/:workshop/manager` | The trainer, or that manager | Leaves it vacant |
+| `GET /games/:game/workshops/:workshop` | Trainer and players | Its plan, and where each of its cards is |
+| `PUT /games/:game/workshops/:workshop/plan` | Its manager, or the trainer if it's vacant | Sets the plan from the next shift on |
+| `POST /games/:game/shifts` | The trainer | Runs the next `shift` now |
+| `GET /games/:game/shifts/:number` | Trainer and players | The debrief |
+
+A refusal has an `error` code and a `message`, and the `field` at fault if there is one.
+
+## The debrief
+
+Every quantity is in bins, and a shift has 480 minutes.
+
+- `deliveries` has what customers ordered, and how much was delivered or missed.
+- `workshops` has each one's stock, and its minutes of making, changing over, waiting for parts and waiting for cards.
+- `ripple` goes upstream, tier by tier. It sets the *swing* in each workshop's output so far (highest shift less lowest, over the average) against that of the sales that its parts go into. An `amplification` of 3 means that its output swung three times as much. That includes the unevenness that batches cause by themselves.
+- `misses` follows each missed delivery through the `empty_bins` to the workshop that it `began_at`, with a `cause`:
+
+| Cause | The bin would have been late |
+|-|-|
+| `too_few_cards` | even if its card had never waited |
+| `machine_busy` | just from waiting while other bins were made |
+| `changeovers`, `filling_batch` | once its waits for changeovers and for a full batch of cards are added. The longer is named |
+
+If none of those made it late, the trace goes on to the part that the machine stood longest waiting for.
+
+## A chain of your own
+
+Pass a `chain` shaped like [src/bicycles.json](src/bicycles.json), with suppliers listed before the workshops that they supply. Names have lower-case letters, digits and hyphens. A part has a `name` and `minutes_per_bin`, and may have:
+
+| Field | Default | Meaning |
+|-|-|-|
+| `needs` | none | The bins of other workshops' parts that one bin takes |
+| `travel_minutes` | 5 | Each way, between the maker and the part's store |
+| `changeover_minutes` | 0 | To set the machine up for this part |
+| `changeover_from` | none | Other times for that, by the part that was made before |
+| `sales` | none | Orders in shift 1, 2 and so on. The last figure repeats |
+| `cards`, `batch` | 10, 1 | The starting plan |
+
+A game has at most 31 shifts, 40 workshops and 480 orders a shift. A workshop makes up to 5 parts, each with up to 40 cards, and needing up to 10 bins each of 5 others.
+
+## What's proved, and what's tested
+
+Proved:
+- A bin is started only with a free card and all the parts it needs in store, and it takes that card and exactly those parts. No other code can start one.
+- Every card is always in exactly one place: free, in work, shipping, stocked, returning or withdrawn.
+- Adding or withdrawing cards leaves the stock as it was.
+- An order that finds the store empty gets exactly one trace, which starts at that part and minute.
+- Going by the delays recorded on a card, a trace stops at a workshop just if its bin would have been late with every part at hand. Picking the card and recording its delays are only tested, by worked examples and against a minute-by-minute log of generated chains.
+- A request opens a game's chain, plans, cards and reports only if it's from the trainer or a player. That trusts the library's sign-in and store.
+
+Checked on every change to the stored data:
+- Only a workshop's manager changes its plan, or the trainer while it has none.
+- Shifts run once and in order, their reports never change, and only a shift moves cards.
+
+Only tested:
+- The timing of batches and changeovers, and the debrief's figures. On generated chains, every bin, order and minute is accounted for, and no accepted plans jam the line.
+- The nightly schedule, and that a shift comes out the same through crashes and disk faults.
