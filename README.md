@@ -91,7 +91,7 @@ Proved:
 - Adding or withdrawing cards leaves the stock as it was.
 - An order that finds the store empty gets exactly one trace, which starts at that part and minute.
 - Going by the delays recorded on a card, a trace stops at a workshop just if its bin would have been late with every part at hand. Picking the card and recording its delays are only tested, by worked examples and against a minute-by-minute log of generated chains.
-- A request opens a game's chain, plans, cards and reports only if it's from the trainer or a player. That trusts the library's sign-in and store.
+- A request opens a game's chain, plans, cards and reports only if its caller is found to be the trainer or a player. Looking that up is only tested, and the library's sign-in and store are trusted.
 
 Checked on every change to the stored data:
 - Only a workshop's manager changes its plan, or the trainer while it has none.

@@ -14,11 +14,21 @@ pub check Viewer { reader: Reader, user: Text }
 
 // Anyone else gets 404, as if the game didn't exist.
 pub fn viewer_for(state: State, caller: SignedIn<Text>, game: Str) -> Viewer {
+  claim if succeeds { takes_part(state, caller.id, result.reader.owner) }
+
   admit(state, caller.id, game)
 }
 
 // The same for whoever a change is made for.
-pub fn writer_for(state: State, tx: Tx, game: Str) -> Viewer { admit(state, tx.user_id, game) }
+pub fn writer_for(state: State, tx: Tx, game: Str) -> Viewer {
+  claim if succeeds { takes_part(state, tx.user_id, result.reader.owner) }
+
+  admit(state, tx.user_id, game)
+}
+
+fn takes_part(state: State, user: Str, game: Str) -> Bool {
+  state.is_trainer(user, game) or state.is_player(user, game)
+}
 
 // The service itself, when a game's shift is due. It's nobody, so `permit` allows it nothing.
 pub fn night_shift(state: State, tx: Tx, game: Str) -> Viewer {
@@ -29,9 +39,9 @@ pub fn night_shift(state: State, tx: Tx, game: Str) -> Viewer {
 
 fn admit(state: State, user: Str, game: Str) -> Viewer {
   claim if succeeds { result.reader.owner == game }
-  claim succeeds == (state.is_trainer(user, game) or state.is_player(user, game))
+  claim succeeds == takes_part(state, user, game)
 
-  if not state.is_trainer(user, game) and not state.is_player(user, game) { fail error.not_found() }
+  if not takes_part(state, user, game) { fail error.not_found() }
   Viewer { reader: private_rows.read_as(game), user }
 }
 

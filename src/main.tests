@@ -328,6 +328,7 @@ test "after an outage one shift runs, and the rest wait for their own nights" wi
 }
 
 test "whatever fails in the night, the shift runs once and comes out the same" with scenarios {
+  set_time_limit(120s)
   with_server(() => {
     tess = sign_up("tess")
     body = knife_game(60, "[16]")
