@@ -1,9 +1,7 @@
 # Notes
 
 ## Open questions
-- **Where does a wait "begin" when two workshops share the fault?** Here it begins at the first workshop, going upstream, whose bin would have been late even if its machine had never stood waiting for parts.
-- **Is a missed delivery made up later?** Here it's a lost sale. Only a customer's order counts as a delivery. A workshop that lacks parts waits, which shows as idle time.
-- **Who sets up a game?** The spec names only players. Here anyone who signs up may create a game, and is its trainer.
+None.
 
 ## Rules that must always hold
 1. Nothing is made without a free card and all the parts it needs.
@@ -12,8 +10,12 @@
 4. Changing my card count never makes stock appear or vanish.
 5. Nobody else changes my workshop's plan, and nobody outside my game sees it.
 6. Each shift runs once, and its results never change afterward.
+7. A workshop whose output the change in sales didn't alter never shows an amplification above 0, whatever its batches and however plans changed.
+8. Working out what would have happened never alters the real game's cards, stock or misses.
 
 ## Other rules
+- A wait begins at the first workshop, going upstream, whose bin would have been late even if its machine had never stood waiting for parts.
+- A missed delivery is a lost sale. Only a customer's order counts as a delivery. A workshop that lacks parts waits, which shows as idle time.
 - Shifts run at 02:00 in the game's time zone, in the night after each of Monday to Friday. The first day has to be within the coming year.
 - A shift that the trainer runs by hand is an extra one. The next still runs when it was due.
 - After an outage only one overdue shift runs, so players get a day to plan each.
