@@ -112,6 +112,9 @@ pub fn Floor.tick(edit self, chain: Chain) {
   @now += 1
 }
 
+// Ends the minute on a floor whose misses are never traced.
+pub fn Floor.tick_untraced(edit self) { @now += 1 }
+
 // Goes around the plan's order to the next part that has a batch of free cards, and what it needs
 // for one bin. The part that was made last comes last.
 fn Floor.begin_batch(edit self, chain: Chain, workshop: WorkshopId) {

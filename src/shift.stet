@@ -72,7 +72,7 @@ pub fn run(edit floor: Floor, chain: Chain, plans: [Plan]) -> Report {
 }
 
 // Spreads a shift's orders evenly over it. There's at most one a minute.
-fn is_order_due(orders: Int, minute: Int) -> Bool {
+pub fn is_order_due(orders: Int, minute: Int) -> Bool {
   orders_before(orders, minute + 1) > orders_before(orders, minute)
 }
 
