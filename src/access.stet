@@ -8,6 +8,7 @@ import ./floor { Floor }
 import ./plan { Plan }
 import ./shift { Report }
 import ./state { Setup, State }
+import ./steady { SteadyFloor }
 
 // Someone who takes part in a game, as its trainer or a player.
 pub check Viewer { reader: Reader, user: Text }
@@ -64,6 +65,10 @@ pub fn Viewer.game(self) -> Str { @reader.owner }
 pub fn Viewer.setup(self, state: State) -> Setup { @open(state.setups.get(@game())) }
 
 pub fn Viewer.floor(self, state: State) -> Floor { @open(state.floors.get(@game())) }
+
+pub fn Viewer.steady_floor(self, state: State) -> SteadyFloor {
+  @open(state.steady_floors.get(@game()))
+}
 
 pub fn Viewer.plan(self, state: State, workshop: WorkshopId) -> Plan {
   @open(state.plans.get((@game(), workshop)))

@@ -25,7 +25,11 @@ pub fn Debrief.new(chain: Chain, reports: [Report]) -> Debrief {
     shift: reports.size,
     deliveries: deliveries(chain, report),
     workshops: workshop_debriefs(chain, report),
-    ripple: Ripple(chain, reports.map(earlier => earlier.parts.map(part => part.made))),
+    ripple: Ripple(
+      chain,
+      reports.map(earlier => earlier.parts.map(part => part.made)),
+      reports.map(earlier => earlier.made_if_steady),
+    ),
     misses: report.misses.map(trace => Miss(chain, trace)),
   }
 }

@@ -12,6 +12,7 @@ import ./chain { Chain, Part, WorkshopId }
 import ./layout { Layout }
 import ./shift
 import ./state { Game, GameName, Setup, ShiftCount, State, database }
+import ./steady { SteadyFloor }
 
 pub fn add_routes(edit router: http.Router<Text>) {
   router.with(
@@ -125,6 +126,7 @@ fn create(caller: SignedIn<Text>, request: Request, new: NewGame) -> Response {
     }))
 
     state.floors.insert(id, Private(id, floor))
+    state.steady_floors.insert(id, Private(id, SteadyFloor(floor)))
     for workshop, plan in plans { state.plans.insert((id, workshop), Private(id, plan)) }
     Created(game_view(state, tx.members, access.writer_for(state, tx, id))).respond()
   })

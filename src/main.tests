@@ -250,6 +250,75 @@ test "a debrief shows how a change in sales grew, and later shifts don't alter i
   })
 }
 
+// A forge that makes blanks 20 at a time, and a shop that turns `blanks` of them into each tool.
+fn small_game(trainer: TestClient, sales: Str, blanks: Int = 1) -> Text {
+  body = """
+    \{"name": "Tools", "chain": \{"workshops": [
+      \{"name": "forge", "parts": [
+        \{"name": "blank", "minutes_per_bin": 5, "cards": 30, "batch": 20}]},
+      \{"name": "shop", "parts": [
+        \{"name": "tool", "minutes_per_bin": 5, "needs": \{"blank": {blanks}}, "sales": {sales}}]}]}}
+    """
+  "/games/" + trainer.post("/games", body).text_at("id")
+}
+
+// Runs a game's shifts from `first` to `last`, and returns the last one's debrief.
+fn play(trainer: TestClient, game: Str, first: Int, last: Int) -> Reply {
+  for number in first..=last { expect run_shift(trainer, game, number).status() == 201 }
+  trainer.get("{game}/shifts/{last}")
+}
+
+// Returns one field of each workshop in the ripple, as in "shop [8,9], forge [0,20]".
+fn upstream(debrief: Reply, field: Str) -> Text {
+  List
+    .filled_by(debrief.int_at("ripple.upstream.size"), at => {
+      stage = "ripple.upstream.{at}"
+      debrief.text_at("{stage}.workshop") + " " + debrief.json_at("{stage}.{field}")
+    })
+    .join(", ")
+}
+
+test "one more tool sold reaches the forge a shift later, across a restart" with scenarios {
+  with_server(() => {
+    tess = sign_up("tess")
+    game = small_game(tess, "[8, 8, 9]")
+    third = play(tess, game, 1, 3)
+    expect upstream(third, "made") == "shop [8,8,9], forge [0,20,0]"
+    expect upstream(third, "made_if_steady") == "shop [8,8,8], forge [0,20,0]"
+
+    kill()
+    start([])
+    move_clock(day)
+    wait(5s)
+    fourth = tess.get("{game}/shifts/4")
+    expect upstream(fourth, "made") == "shop [8,8,9,9], forge [0,20,0,20]"
+    expect upstream(fourth, "made_if_steady") == "shop [8,8,8,8], forge [0,20,0,4]"
+    expect tess.get("{game}/shifts/3").body == third.body
+  })
+}
+
+test "what a new plan does isn't put down to the change in sales" with scenarios {
+  with_server(() => {
+    tess = sign_up("tess")
+    game = small_game(tess, "[8, 8, 8, 9]")
+    _ = run_shift(tess, game, 1)
+    expect tess.put("{game}/workshops/shop/plan", one_part_plan("tool", 20, 1)).status() == 200
+
+    debrief = play(tess, game, 2, 4)
+    expect upstream(debrief, "made") == "shop [8,18,8,9], forge [0,20,20,0]"
+    expect upstream(debrief, "made_if_steady") == "shop [8,18,8,8], forge [0,20,20,0]"
+  })
+}
+
+test "a fall in sales reaches the forge, whose blanks go two to a tool" with scenarios {
+  with_server(() => {
+    tess = sign_up("tess")
+    debrief = play(tess, small_game(tess, "[8, 4]", blanks: 2), 1, 2)
+    expect upstream(debrief, "made") == "shop [8,4], forge [20,10]"
+    expect upstream(debrief, "made_if_steady") == "shop [8,8], forge [20,20]"
+  })
+}
+
 test "players can't see how sales will change" with scenarios {
   with_server(() => {
     Class { game, tess, ann, .. } = knife_class(sales: "[8, 477]")

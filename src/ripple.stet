@@ -9,6 +9,7 @@ pub data Stage {
   workshop: Text,
   tier: Int,  // 0 if it supplies no workshop, and otherwise one more than any that it does
   made: List<Int>,  // in each shift
+  made_if_steady: List<Int>,  // the same, had every part's sales stayed at shift 1's
   sales_swing_percent: Tenths,  // of the sales that its parts go into
   output_swing_percent: Tenths,
   amplification: Tenths?,  // the second swing over the first, once those sales have changed
@@ -19,19 +20,21 @@ pub Stage is Json { writes_null = true }
 // `orders` has the customers' total for each shift, and `upstream` starts with the lowest tier.
 pub data Ripple { orders: List<Int>, upstream: List<Stage> }
 
-// `made` has the bins of each part, for shift 1 and each one since.
-pub fn Ripple.new(chain: Chain, made: [List<Int>]) -> Ripple {
+// `made` and `made_if_steady` have the bins of each part, for shift 1 and each one since.
+pub fn Ripple.new(chain: Chain, made: [List<Int>], made_if_steady: [List<Int>]) -> Ripple {
   demands = List.filled_by(made.size, at => demand(chain, at + 1))
   var upstream = List<Stage>()
   for id, tier in tiers(chain) {
     workshop = chain.workshops[id]
     output = made.map(bins => workshop.parts.sum(part => bins[part]))
+    steady_output = made_if_steady.map(bins => workshop.parts.sum(part => bins[part]))
     sales_swing = swing(demands.map(bins => workshop.parts.sum(part => bins[part])))
     output_swing = swing(output.map(bins => F64(bins)))
     upstream.push(Stage {
       workshop: workshop.name,
       tier,
       made: output,
+      made_if_steady: steady_output,
       sales_swing_percent: tenths(sales_swing),
       output_swing_percent: tenths(output_swing),
       amplification: if tenths(sales_swing) == 0 {

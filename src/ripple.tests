@@ -11,19 +11,27 @@ fn bikes_and_bells() -> Chain {
 }
 
 test "each workshop's swing is set against that of the sales that it serves" {
-  ripple = Ripple(bikes_and_bells(), [[40, 17, 19, 9], [60, 23, 21, 11]])
+  ripple = Ripple(
+    bikes_and_bells(),
+    [[40, 17, 19, 9], [60, 23, 21, 11]],
+    [[40, 17, 19, 9], [50, 20, 19, 10]],
+  )
   expect ripple.orders == [29, 31]
   expect ripple.upstream.map(stage => stage.workshop) == ["w2", "w3", "w1", "w0"]
   expect ripple.upstream.map(stage => stage.tier) == [0, 0, 1, 2]
+  expect ripple.upstream.map(stage => stage.made_if_steady)
+    == [[19, 19], [9, 10], [17, 20], [40, 50]]
   expect ripple.upstream.map(stage => stage.sales_swing_percent) == [10.0, 0.0, 10.0, 8.0]
   expect ripple.upstream.map(stage => stage.output_swing_percent) == [10.0, 20.0, 30.0, 40.0]
   expect ripple.upstream.map(stage => stage.amplification) == [1.0, none, 3.0, 5.0]
 }
 
 test "one shift has no swing, and nor has a workshop that makes nothing" {
-  expect Ripple(bikes_and_bells(), [[40, 17, 19, 9]]).upstream
-    .all(stage => stage.amplification is none)
-  expect Ripple(bikes_and_bells(), [[0, 0, 0, 0], [0, 0, 0, 0]]).upstream[0].amplification == 0.0
+  first: List<List<Int>> = [[40, 17, 19, 9]]
+  expect Ripple(bikes_and_bells(), first, first).upstream.all(stage => stage.amplification is none)
+
+  nothing: List<List<Int>> = [[0, 0, 0, 0], [0, 0, 0, 0]]
+  expect Ripple(bikes_and_bells(), nothing, nothing).upstream[0].amplification == 0.0
 }
 
 test "the deepest chain's demand doesn't overflow" {
@@ -35,6 +43,10 @@ test "the deepest chain's demand doesn't overflow" {
   }
 
   built = layout_of(workshops.map(parts => parts[..])).to_chain()
-  ripple = Ripple(built, [List.filled(40, 1), List.filled(40, 1)])
+  ripple = Ripple(
+    built,
+    [List.filled(40, 1), List.filled(40, 1)],
+    [List.filled(40, 1), List.filled(40, 2)],
+  )
   expect ripple.upstream[39].sales_swing_percent == 20.0
 }

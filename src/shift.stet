@@ -36,6 +36,7 @@ pub data Report {
   workshops: List<WorkshopReport>,
   parts: List<PartReport>,
   misses: List<Trace> = [],
+  made_if_steady: List<Int> = [],  // by part. `run` leaves this for the game's steady floor.
 }
 
 // Returns the floor as shift 1 finds it. A rehearsal has run, since the stores start full, and the

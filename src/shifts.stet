@@ -24,15 +24,17 @@ pub fn add_routes(edit router: http.Router<Text>) {
   )
 }
 
-// The floor and the report are saved in one change, so a shift has either run or it hasn't.
+// The floors and the report are saved in one change, so a shift has either run or it hasn't.
 fn run_next(edit state: State, viewer: Viewer) {
   (game, setup) = (viewer.game(), viewer.setup(state))
   number = state.shifts_run(game) + 1
   plans = List.filled_by(setup.chain.workshops.size, workshop => viewer.plan(state, workshop))
 
-  var floor = viewer.floor(state)
-  report = shift.run(edit floor, setup.chain, plans)
+  var floor = viewer.floor(state), steady = viewer.steady_floor(state)
+  var report = shift.run(edit floor, setup.chain, plans)
+  report.made_if_steady = steady.run(setup.chain, plans)
   state.floors.put(game, Private(game, floor))
+  state.steady_floors.put(game, Private(game, steady))
   state.reports.insert((game, number), Private(game, report))
   if number == setup.shifts { schedule(edit state, game, none) }
 }

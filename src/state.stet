@@ -8,6 +8,7 @@ import ./chain { Chain, WorkshopId, max_shifts }
 import ./floor { Floor }
 import ./plan { Plan }
 import ./shift { Report }
+import ./steady { SteadyFloor }
 
 const max_games_per_trainer = 50
 const max_seats_per_player = 50
@@ -58,6 +59,7 @@ pub type State {
   pub games: store.Table<Text, Game, store.InMemory, GameIndexes> = store.Table(),
   pub setups: store.Table<Text, Private<Setup>> = store.Table(),
   pub floors: store.Table<Text, Private<Floor>> = store.Table(),
+  pub steady_floors: store.Table<Text, Private<SteadyFloor>> = store.Table(),
   pub reports: store.Table<(Text, Int), Private<Report>> = store.Table(),
 
   // Each workshop's plan for the next shift.
@@ -71,7 +73,18 @@ pub type State {
     store.Table(),
 }
 
-pub State is store.Tables
+// Games that were saved under the removed names have no steady floor, and can't be given one, since
+// their opening state wasn't kept.
+pub State is store.Tables {
+  games as "games_2"
+  setups as "setups_2"
+  floors as "floors_2"
+  reports as "reports_2"
+  plans as "plans_2"
+  seats as "seats_2"
+  invitations as "invitations_2"
+  removed = ["games", "setups", "floors", "reports", "plans", "seats", "invitations"]
+}
 
 pub const database = saved_state.Database<State>.new()
 
@@ -96,10 +109,21 @@ pub fn State.planner(self, game: Str, workshop: Int) -> Text? {
 
 pub fn State.remove_game(edit self, id: Str) {
   // A new table won't compile until it's listed here.
-  State { games: _, setups: _, floors: _, reports: _, plans: _, seats: _, invitations: _ } = self
+  State {
+    games: _,
+    setups: _,
+    floors: _,
+    steady_floors: _,
+    reports: _,
+    plans: _,
+    seats: _,
+    invitations: _,
+  } = self
+
   @games.remove(id)
   @setups.remove(id)
   @floors.remove(id)
+  @steady_floors.remove(id)
   _ = @reports.remove_range(:under(id))
   _ = @plans.remove_range(:under(id))
   _ = @seats.remove_range(:under(id))
@@ -113,12 +137,18 @@ pub fn State.remove_member(edit self, edit tx: Tx, _member_id: Str) {
   for seat in @seats_of(tx.user_id) { @seats.remove(seat) }
 }
 
+// A change may if it creates or deletes the game, or runs a shift of it.
+fn may_move_cards(before: State, after: State, game: Str) -> Bool {
+  after.games.has(game) != before.games.has(game)
+    or after.shifts_run(game) > before.shifts_run(game)
+}
+
 pub State is saved_state.Stored {
   keeps_members = true
 
   fn rules(before: State, after: State, edit tx: Tx) {
     // A new table won't compile until it's listed here.
-    State { games, setups, floors, reports, plans, seats, invitations } = after
+    State { games, setups, floors, steady_floors, reports, plans, seats, invitations } = after
 
     only_trainer = games.all_changes(before.games, (_, was, now) => match (was, now) {
       (some(old_game), some(new_game)) => old_game.trainer == new_game.trainer
@@ -138,9 +168,14 @@ pub State is saved_state.Stored {
 
     tx.guard_rule("shifts run once and in order, and their reports never change", run_once)
 
-    moved_by_shift = floors.all_changes(before.floors, (game, _, _) => {
-      games.has(game) != before.games.has(game) or after.shifts_run(game) > before.shifts_run(game)
-    })
+    moved_by_shift = floors.all_changes(
+      before.floors,
+      (game, _, _) => may_move_cards(before, after, game),
+    )
+      and steady_floors.all_changes(
+        before.steady_floors,
+        (game, _, _) => may_move_cards(before, after, game),
+      )
 
     tx.guard_rule("only a shift moves cards", moved_by_shift)
 

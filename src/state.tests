@@ -107,6 +107,8 @@ test "shifts run once and in order, and their reports never change" {
 
 test "only a shift moves cards" {
   expect not is_allowed("tess", state => state.floors.put("g", Private("g", Floor([]))))
+  steady = SteadyFloor(Floor([]))
+  expect not is_allowed("tess", state => state.steady_floors.put("g", Private("g", steady)))
 }
 
 test "a player has at most 50 seats" {
@@ -122,12 +124,14 @@ test "a player has at most 50 seats" {
 test "a deleted game leaves no rows behind" {
   var state = one_game()
   state.floors.put("g", Private("g", Floor([])))
+  state.steady_floors.put("g", Private("g", SteadyFloor(Floor([]))))
   state.remove_game("g")
-  State { games, setups, floors, reports, plans, seats, invitations } = state
+  State { games, setups, floors, steady_floors, reports, plans, seats, invitations } = state
   expect [
     games.size(),
     setups.size(),
     floors.size(),
+    steady_floors.size(),
     reports.size(),
     plans.size(),
     seats.size(),
