@@ -278,6 +278,36 @@ fn upstream(debrief: Reply, field: Str) -> Text {
     .join(", ")
 }
 
+test "the change in sales reaches nobody in the untouched bicycle factory" with scenarios {
+  with_server(() => {
+    tess = sign_up("tess")
+    game = new_game(tess)
+    expect upstream(play(tess, game, 1, 4), "amplification")
+      == "assembly null, paint null, wheels null, machining null, welding null, mill null"
+
+    last = play(tess, game, 5, 20)
+    expect upstream(last, "made_if_steady") == upstream(last, "made")
+    expect upstream(last, "amplification")
+      == "assembly 0.0, paint 0.0, wheels 0.0, machining 0.0, welding 0.0, mill 0.0"
+  })
+}
+
+test "the change in sales grows upstream once the paint shop keeps up" with scenarios {
+  with_server(() => {
+    tess = sign_up("tess")
+    game = new_game(tess)
+    light_to_dark = """
+      \{"order": [
+        \{"part": "white-frame", "cards": 5, "batch": 4},
+        \{"part": "red-frame", "cards": 5, "batch": 4},
+        \{"part": "black-frame", "cards": 5, "batch": 4}]}
+      """
+    expect tess.put("{game}/workshops/paint/plan", light_to_dark).status() == 200
+    expect upstream(play(tess, game, 1, 20), "amplification")
+      == "assembly 1.7, paint 3.0, wheels 2.3, machining 2.8, welding 2.0, mill 3.3"
+  })
+}
+
 test "one more tool sold reaches the forge a shift later, across a restart" with scenarios {
   with_server(() => {
     tess = sign_up("tess")
@@ -285,6 +315,7 @@ test "one more tool sold reaches the forge a shift later, across a restart" with
     third = play(tess, game, 1, 3)
     expect upstream(third, "made") == "shop [8,8,9], forge [0,20,0]"
     expect upstream(third, "made_if_steady") == "shop [8,8,8], forge [0,20,0]"
+    expect upstream(third, "amplification") == "shop 1.0, forge 0.0"
 
     kill()
     start([])
@@ -293,6 +324,7 @@ test "one more tool sold reaches the forge a shift later, across a restart" with
     fourth = tess.get("{game}/shifts/4")
     expect upstream(fourth, "made") == "shop [8,8,9,9], forge [0,20,0,20]"
     expect upstream(fourth, "made_if_steady") == "shop [8,8,8,8], forge [0,20,0,4]"
+    expect upstream(fourth, "amplification") == "shop 1.0, forge 16.0"
     expect tess.get("{game}/shifts/3").body == third.body
   })
 }
@@ -307,6 +339,7 @@ test "what a new plan does isn't put down to the change in sales" with scenarios
     debrief = play(tess, game, 2, 4)
     expect upstream(debrief, "made") == "shop [8,18,8,9], forge [0,20,20,0]"
     expect upstream(debrief, "made_if_steady") == "shop [8,18,8,8], forge [0,20,20,0]"
+    expect upstream(debrief, "amplification") == "shop 1.0, forge 0.0"
   })
 }
 
@@ -316,6 +349,7 @@ test "a fall in sales reaches the forge, whose blanks go two to a tool" with sce
     debrief = play(tess, small_game(tess, "[8, 4]", blanks: 2), 1, 2)
     expect upstream(debrief, "made") == "shop [8,4], forge [20,10]"
     expect upstream(debrief, "made_if_steady") == "shop [8,8], forge [20,20]"
+    expect upstream(debrief, "amplification") == "shop 1.0, forge 1.3"
   })
 }
 
