@@ -1,10 +1,16 @@
 // These tests run the real server on a simulated network, disk and clock.
+import json
 import tasks
 import server/access_test { Customer }
 import server/request_search
 import server/scenarios {
   Reply, TestClient, anonymous, as_user, day, kill, move_clock, start, wait,
 }
+import ./chain { Chain, PartId }
+import ./floor { Floor }
+import ./ripple { Tenths }
+import ./samples { Sketch }
+import ./shift { Report }
 
 fn with_server(scenario: fn()) { scenarios.run(main, scenario) }
 
@@ -350,6 +356,111 @@ test "a fall in sales reaches the forge, whose blanks go two to a tool" with sce
     expect upstream(debrief, "made") == "shop [8,4], forge [20,10]"
     expect upstream(debrief, "made_if_steady") == "shop [8,8], forge [20,20]"
     expect upstream(debrief, "amplification") == "shop 1.0, forge 1.3"
+  })
+}
+
+// The bins of a part that go into one shift's orders.
+fn bins_ordered(built: Chain, part: PartId, number: Int) -> Int {
+  var bins = built.parts[part].orders_in(number)
+  for user, other in built.parts {
+    for need in other.needs {
+      if need.part == part { bins += need.bins * bins_ordered(built, user, number) }
+    }
+  }
+
+  bins
+}
+
+fn highest_less_lowest(figures: [Int]) -> Int {
+  sorted = figures.sorted()
+  sorted[sorted.size - 1] - sorted[0]
+}
+
+// `real` and `held` are the reports of two plays of one game, with its own sales and with shift
+// 1's.
+fn expect_ripple(debrief: Reply, built: Chain, real: [Report], held: [Report]) {
+  for at in 0..built.workshops.size {
+    stage = "ripple.upstream.{at}"
+    id = built.find_workshop(debrief.text_at("{stage}.workshop")) else panic("it's in the chain")
+    parts = built.workshops[id].parts
+    made = real.map(report => parts.sum(part => report.parts[part].made))
+    steady = held.map(report => parts.sum(part => report.parts[part].made))
+    expect debrief.json_at("{stage}.made") == json.encode(made)
+    expect debrief.json_at("{stage}.made_if_steady") == json.encode(steady)
+
+    change = highest_less_lowest(List.filled_by(made.size, i => made[i] - steady[i]))
+    sales = highest_less_lowest(
+      List.filled_by(made.size, i => parts.sum(part => bins_ordered(built, part, i + 1)))
+    )
+    expected = if debrief.json_at("{stage}.sales_swing_percent") == "0.0" {
+      "null"
+    } else {
+      Tenths.units((20 * change + sales) / (2 * sales)).text()
+    }
+
+    expect debrief.json_at("{stage}.amplification") == expected
+  }
+}
+
+// `alone` and `report` are from a play of the game that had no steady floor beside it.
+fn expect_real_game(client: TestClient, game: Str, built: Chain, alone: Floor, report: Report) {
+  debrief = client.get("{game}/shifts/{client.get(game).int_at("shifts_run")}")
+  expect debrief.int_at("misses.size") == report.misses.size
+  for id, workshop in built.workshops {
+    board = client.get("{game}/workshops/{workshop.name}")
+    for at, part in workshop.parts {
+      expect debrief.int_at("workshops.{id}.stock.{at}.closing") == report.parts[part].closing_stock
+
+      deck = alone.loops[part]
+      for (name, place) in [
+        ("free", deck.free),
+        ("in_work", deck.in_work),
+        ("shipping", deck.shipping),
+        ("stocked", deck.stocked),
+        ("returning", deck.returning),
+      ] {
+        expect board.json_at("cards.{built.parts[part].name}.{name}")
+          == json.encode(place.map(card => card.number))
+      }
+    }
+  }
+}
+
+type FewOrders = Int where 0 <= it <= 30
+
+test "any game's ripple sets it against the same game on steady sales, and leaves it as it was" (
+  sketch: Sketch,
+  sales: [FewOrders; 4],
+) with scenarios {
+  set_time_limit(120s)
+  var layout = sketch.layout()
+  layout.workshops[layout.workshops.size - 1].parts[0].sales = sales.map(orders => orders)
+  if sales.all(orders => orders == 0) { return }  // A chain that sells nothing is refused.
+
+  built = layout.to_chain()
+  var held = copy built
+  for edit part in held.parts { part.sales.truncate(1) }
+
+  with_server(() => {
+    tess = sign_up("tess")
+    body = json.object().put("name", "Drawn").put("chain", layout).finish()
+    game = "/games/" + tess.post("/games", body).text_at("id")
+
+    var real_floor = shift.opening_floor(built, layout.starting_plans(built))
+    var held_floor = copy real_floor, real = List<Report>(), steady = List<Report>()
+    for number in 1..=4 {
+      plans = sketch.plans(built, number / 2)  // They change before each shift but the third.
+      for id, plan in plans {
+        sent = json.encode(workshops.plan_view(built, plan))
+        expect tess.put("{game}/workshops/w{id}/plan", sent).status() == 200
+      }
+
+      real.push(shift.run(edit real_floor, built, plans))
+      steady.push(shift.run(edit held_floor, held, plans))
+      expect_ripple(play(tess, game, number, number), built, real, steady)
+    }
+
+    expect_real_game(tess, game, built, real_floor, real[3])
   })
 }
 

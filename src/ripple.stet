@@ -5,15 +5,19 @@ import ./chain { Chain }
 
 pub type Tenths = Decimal(1)
 
-pub data Stage {
-  workshop: Text,
-  tier: Int,  // 0 if it supplies no workshop, and otherwise one more than any that it does
-  made: List<Int>,  // in each shift
-  made_if_steady: List<Int>,  // the same, had every part's sales stayed at shift 1's
-  sales_swing_percent: Tenths,  // of the sales that its parts go into
-  output_swing_percent: Tenths,
-  amplification: Tenths?,  // the second swing over the first, once those sales have changed
+pub type Stage {
+  pub readonly workshop: Text,
+  // 0 if it supplies no workshop, and otherwise one more than any that it does
+  pub readonly tier: Int,
+  pub readonly made: List<Int>,              // in each shift
+  pub readonly made_if_steady: List<Int>,    // the same, had every part's sales stayed at shift 1's
+  pub readonly sales_swing_percent: Tenths,  // of the sales that its parts go into
+  pub readonly output_swing_percent: Tenths,
+  // the second swing over the first, once those sales have changed
+  pub readonly amplification: Tenths?,
 }
+  // A change in sales that didn't alter a workshop's output is never said to have grown there.
+  claim if @made == @made_if_steady and @amplification is some(times) { times == 0 }
 
 pub Stage is Json { writes_null = true }
 

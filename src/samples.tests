@@ -41,7 +41,9 @@ pub type WorkshopSketches = List<PartSketches> where 2 <= it.size <= 5
 // A test can generate one of these, and any of them stands for a valid chain and plans.
 pub data Sketch { workshops: WorkshopSketches, seed: u32 }
 
-pub fn Sketch.chain(self) -> Chain {
+pub fn Sketch.chain(self) -> Chain { @layout().to_chain() }
+
+pub fn Sketch.layout(self) -> Layout {
   var workshops = List<WorkshopLayout>(), earlier_parts = 0
   for id, sketches in @workshops {
     var parts = List<PartLayout>()
@@ -66,7 +68,7 @@ pub fn Sketch.chain(self) -> Chain {
     workshops.push(WorkshopLayout { name: "w{id}", parts })
   }
 
-  Layout { workshops }.to_chain()
+  Layout { workshops }
 }
 
 // Draws plans at random until each is accepted, so that many are only just.
