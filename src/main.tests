@@ -249,7 +249,8 @@ test "a debrief shows how a change in sales grew, and later shifts don't alter i
     expect debrief.json_at("ripple.orders") == "[9,10]"
     expect debrief.json_at("ripple.upstream.0.amplification") == "1.0"
     expect debrief.json_at("ripple.upstream.1.made") == "[8,10]"
-    expect debrief.json_at("ripple.upstream.1.amplification") == "2.1"
+    expect debrief.json_at("ripple.upstream.1.made_if_steady") == "[8,9]"
+    expect debrief.json_at("ripple.upstream.1.amplification") == "1.0"
 
     _ = run_shift(tess, game, 3)
     expect ann.get("{game}/shifts/2").body == debrief.body

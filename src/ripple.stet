@@ -1,5 +1,6 @@
-// How a change in sales grows as it travels upstream. A figure's *swing* is the gap between its
-// highest and lowest shifts, as a share of its average.
+// How a change in sales grows as it travels upstream. A figure's *range* is its highest shift less
+// its lowest, and its *swing* is that as a share of its average. A workshop's *change in output* is
+// what it made, less what it would have made on steady sales.
 import json { Json }
 import ./chain { Chain }
 
@@ -13,8 +14,7 @@ pub type Stage {
   pub readonly made_if_steady: List<Int>,    // the same, had every part's sales stayed at shift 1's
   pub readonly sales_swing_percent: Tenths,  // of the sales that its parts go into
   pub readonly output_swing_percent: Tenths,
-  // the second swing over the first, once those sales have changed
-  pub readonly amplification: Tenths?,
+  pub readonly amplification: Tenths?,  // none while those sales have no swing
 }
   // A change in sales that didn't alter a workshop's output is never said to have grown there.
   claim if @made == @made_if_steady and @amplification is some(times) { times == 0 }
@@ -32,7 +32,8 @@ pub fn Ripple.new(chain: Chain, made: [List<Int>], made_if_steady: [List<Int>]) 
     workshop = chain.workshops[id]
     output = made.map(bins => workshop.parts.sum(part => bins[part]))
     steady_output = made_if_steady.map(bins => workshop.parts.sum(part => bins[part]))
-    sales_swing = swing(demands.map(bins => workshop.parts.sum(part => bins[part])))
+    sales = demands.map(bins => workshop.parts.sum(part => bins[part]))
+    sales_swing = swing(sales)
     output_swing = swing(output.map(bins => F64(bins)))
     upstream.push(Stage {
       workshop: workshop.name,
@@ -44,7 +45,7 @@ pub fn Ripple.new(chain: Chain, made: [List<Int>], made_if_steady: [List<Int>]) 
       amplification: if tenths(sales_swing) == 0 {
         none
       } else {
-        tenths(output_swing / sales_swing)
+        amplification(output, steady_output, sales)
       },
     })
   }
@@ -54,6 +55,22 @@ pub fn Ripple.new(chain: Chain, made: [List<Int>], made_if_steady: [List<Int>]) 
     upstream: upstream.sorted_by(stage => stage.tier),
   }
 }
+
+// Divides the range of the change in output by that of `sales`, which mustn't all be the same.
+fn amplification(made: [Int], made_if_steady: [Int], sales: [F64]) -> Tenths {
+  claim if made == made_if_steady { result == 0 }
+
+  changes = List.filled_by(made.size, at => made[at] - made_if_steady[at])
+
+  // A workshop makes at most a bin a minute, which rounds to nothing beside a range past any Int.
+  sales_range = (highest(sales) - lowest(sales)).to_int() else return 0
+  Tenths.from_ratio(highest(changes) - lowest(changes), sales_range, :half_up)
+    else panic("sales have changed")
+}
+
+fn highest<T: Ordered + Copy>(figures: [T]) -> T { figures.max() else panic("a shift has run") }
+
+fn lowest<T: Ordered + Copy>(figures: [T]) -> T { figures.min() else panic("a shift has run") }
 
 // Returns each workshop's tier.
 fn tiers(chain: Chain) -> List<Int> {

@@ -10,7 +10,7 @@ fn bikes_and_bells() -> Chain {
   ]).to_chain()
 }
 
-test "each workshop's swing is set against that of the sales that it serves" {
+test "each workshop's output is set against the sales that it serves" {
   ripple = Ripple(
     bikes_and_bells(),
     [[40, 17, 19, 9], [60, 23, 21, 11]],
@@ -23,7 +23,7 @@ test "each workshop's swing is set against that of the sales that it serves" {
     == [[19, 19], [9, 10], [17, 20], [40, 50]]
   expect ripple.upstream.map(stage => stage.sales_swing_percent) == [10.0, 0.0, 10.0, 8.0]
   expect ripple.upstream.map(stage => stage.output_swing_percent) == [10.0, 20.0, 30.0, 40.0]
-  expect ripple.upstream.map(stage => stage.amplification) == [1.0, none, 3.0, 5.0]
+  expect ripple.upstream.map(stage => stage.amplification) == [1.0, none, 1.5, 2.5]
 }
 
 test "one shift has no swing, and nor has a workshop that makes nothing" {
@@ -49,4 +49,22 @@ test "the deepest chain's demand doesn't overflow" {
     [List.filled(40, 1), List.filled(40, 2)],
   )
   expect ripple.upstream[39].sales_swing_percent == 20.0
+  expect ripple.upstream[0].amplification == 0.5 and ripple.upstream[39].amplification == 0.0
+}
+
+test "a change in output counts from its lowest to its highest, and a half rounds up" {
+  expect amplification([5, 8, 1], [5, 5, 5], [5.0, 7.0, 6.0]) == 3.5
+  expect amplification([0, 23], [0, 0], [20.0, 40.0]) == 1.2
+  expect amplification([0, 1], [0, 0], [20.0, 40.0]) == 0.1
+  expect amplification([0, 1], [0, 0], [20.0, 41.0]) == 0.0
+}
+
+test "a change in sales too small to show as a swing has no amplification" {
+  built = layout_of([
+    `{"name":"bolt","minutes_per_bin":1,"sales":[0,1]}`,
+    `{"name":"beam","minutes_per_bin":1,"needs":{"bolt":10}}`,
+    `{"name":"shed","minutes_per_bin":1,"needs":{"beam":10},"sales":[30]}`,
+  ]).to_chain()
+  bolts = Ripple(built, [[9, 1, 1], [10, 1, 1]], [[9, 1, 1], [9, 1, 1]]).upstream[2]
+  expect bolts.sales_swing_percent == 0.0 and bolts.amplification is none
 }

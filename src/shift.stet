@@ -40,7 +40,7 @@ pub data Report {
 }
 
 // Returns the floor as shift 1 finds it. A rehearsal has run, since the stores start full, and the
-// fall from there to their working level would look like a change in sales.
+// fall from there to their working level would count toward a swing in output.
 pub fn opening_floor(chain: Chain, plans: [Plan]) -> Floor {
   var floor = Floor(plans)
   _ = run(edit floor, chain, plans)
