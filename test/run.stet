@@ -11,7 +11,9 @@ data Game is Json { id: Text, shifts_run: Int }
 data Shift is Json { shift: Int }
 data Link { part: Text }
 data Miss { began_at: Text, empty_bins: List<Link> }
-data Debrief is Json { misses: List<Miss> }
+data Stage { made: List<Int>, made_if_steady: List<Int> }
+data Ripple { upstream: List<Stage> }
+data Debrief is Json { misses: List<Miss>, ripple: Ripple }
 
 data Part {
   name: Text,
@@ -77,10 +79,14 @@ fn main() {
 
   if api.get_json<Game>("/games/{id}").shifts_run != 31 { panic("a shift is lost") }
   _ = api.get("/games/{id}/workshops/w39")
-  misses = api.get_json<Debrief>("/games/{id}/shifts/31").misses
+  Debrief { misses, ripple } = api.get_json<Debrief>("/games/{id}/shifts/31")
   if misses.size != 480 { panic("every order should have been missed") }
   if not misses.all(miss => miss.began_at == "w0" and miss.empty_bins.size == 40) {
     panic("a miss wasn't traced to the first workshop")
+  }
+
+  if ripple.upstream.any(stage => stage.made != stage.made_if_steady) {
+    panic("sales were steady, so the two floors should have made the same")
   }
 
   // On Windows, :term is a kill.
