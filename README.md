@@ -7,7 +7,7 @@ A factory game for new hires, as an HTTP service. Each player runs one workshop 
     stet build
     tmp/main
 
-It listens on `HOST` and `PORT` (127.0.0.1:8080), and keeps its data in the folder `DATA` (data).
+It listens on `HOST` and `PORT` (127.0.0.1:8080), and keeps its data in the folder `DATA` (data). If that has games from a version without `made_if_steady`, they're deleted at the first start. Accounts are kept.
 
 ## A first game
 
@@ -57,7 +57,7 @@ Every quantity is in bins, and a shift has 480 minutes.
 
 - `deliveries` has what customers ordered, and how much was delivered or missed.
 - `workshops` has each one's stock, and its minutes of making, changing over, waiting for parts and waiting for cards.
-- `ripple` goes upstream, tier by tier. It sets the *swing* in each workshop's output so far (highest shift less lowest, over the average) against that of the sales that its parts go into. An `amplification` of 3 means that its output swung three times as much. That includes the unevenness that batches cause by themselves.
+- `ripple` goes upstream, tier by tier, and shows [how a change in sales grew](#amplification).
 - `misses` follows each missed delivery through the `empty_bins` to the workshop that it `began_at`, with a `cause`:
 
 | Cause | The bin would have been late |
@@ -67,6 +67,23 @@ Every quantity is in bins, and a shift has 480 minutes.
 | `changeovers`, `filling_batch` | once its waits for changeovers and for a full batch of cards are added. The longer is named |
 
 If none of those made it late, the trace goes on to the part that the machine stood longest waiting for.
+
+### Amplification
+
+For each workshop, `ripple` lists what it `made` in each shift so far. `made_if_steady` is what it would have made had every part's sales stayed at shift 1's, from the same opening state and on the same plans in each shift. A shift's *change in output* is the first less the second. Its *sales* are the bins of the workshop's parts that go into that shift's orders.
+
+`amplification` is the highest change in output less the lowest, divided by the highest sales less the lowest. It's given to a tenth, and a half rounds up. So if sales went 8, 8, 9, 9, and a forge made 0, 20, 0, 20 where it would have made 0, 20, 0, 4, it gets 16.
+
+| `amplification` | Means |
+|-|-|
+| above 1 | The change grew on its way to this workshop |
+| 1 | Its output moved by as much as its sales |
+| 0 | The change didn't alter how many bins it made in any shift, however uneven its batches or plans made them. A figure under 0.05 also shows as 0 |
+| null | Its sales haven't changed, or so little that `sales_swing_percent` is 0 |
+
+0 isn't always good news. In the untouched bicycle factory every workshop gets 0, because the paint shop can't keep up and the extra orders are lost.
+
+`sales_swing_percent` and `output_swing_percent` are the highest shift less the lowest, over the average. The swing in output includes what batches and new plans cause by themselves.
 
 ## A chain of your own
 
@@ -91,6 +108,7 @@ Proved:
 - Adding or withdrawing cards leaves the stock as it was.
 - An order that finds the store empty gets exactly one trace, which starts at that part and minute.
 - Going by the delays recorded on a card, a trace stops at a workshop just if its bin would have been late with every part at hand. Picking the card and recording its delays are only tested, by worked examples and against a minute-by-minute log of generated chains.
+- A workshop whose `made` equals its `made_if_steady` never shows an amplification above 0. Working out those two lists, and any other amplification, is only tested.
 - A request opens a game's chain, plans, cards and reports only if its caller is found to be the trainer or a player. Looking that up is only tested, and the library's sign-in and store are trusted.
 
 Checked on every change to the stored data:
@@ -99,4 +117,5 @@ Checked on every change to the stored data:
 
 Only tested:
 - The timing of batches and changeovers, and the debrief's figures. On generated chains, every bin, order and minute is accounted for, and no accepted plans jam the line.
+- On generated games with changing plans, `made_if_steady` and `amplification` agree with a second play of the game on steady sales. The real cards, stock and number of misses are those of a play that works out no such figures.
 - The nightly schedule, and that a shift comes out the same through crashes and disk faults.
