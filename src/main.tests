@@ -9,7 +9,7 @@ import server/scenarios {
 import ./chain { Chain, PartId }
 import ./floor { Floor }
 import ./ripple { Tenths }
-import ./samples { Sketch }
+import ./samples { Scale, Sketch }
 import ./shift { Report }
 
 fn with_server(scenario: fn()) { scenarios.run(main, scenario) }
@@ -434,9 +434,12 @@ test "any game's ripple sets it against the same game on steady sales, and leave
   sales: [FewOrders; 4],
 ) with scenarios {
   set_time_limit(120s)
-  var layout = sketch.layout()
-  layout.workshops[layout.workshops.size - 1].parts[0].sales = sales.map(orders => orders)
-  if sales.all(orders => orders == 0) { return }  // A chain that sells nothing is refused.
+  drawn = sketch.draw(each(Scale.all), most_workshops: 6)  // `bins_ordered` follows every path.
+  var layout = copy drawn.layout
+  if drawn.scale is :small {
+    layout.workshops[layout.workshops.size - 1].parts[0].sales = sales.map(orders => orders)
+    if sales.all(orders => orders == 0) { return }  // A chain that sells nothing is refused.
+  }
 
   built = layout.to_chain()
   var held = copy built
@@ -450,7 +453,7 @@ test "any game's ripple sets it against the same game on steady sales, and leave
     var real_floor = shift.opening_floor(built, layout.starting_plans(built))
     var held_floor = copy real_floor, real = List<Report>(), steady = List<Report>()
     for number in 1..=4 {
-      plans = sketch.plans(built, number / 2)  // They change before each shift but the third.
+      plans = drawn.plans(number / 2)  // They change before each shift but the third.
       for id, plan in plans {
         sent = json.encode(workshops.plan_view(built, plan))
         expect tess.put("{game}/workshops/w{id}/plan", sent).status() == 200

@@ -1,5 +1,5 @@
 import ./layout { bicycles }
-import ./samples { Sketch, layout_of, plan_of }
+import ./samples { Scale, Sketch, layout_of, plan_of }
 
 fn first_report(workshops: [Str]) -> Report {
   layout = layout_of(workshops)
@@ -42,11 +42,12 @@ test "a bin that arrives in the minute of an order is in time" {
 }
 
 test "in any chain, every bin, order and minute is accounted for" (sketch: Sketch) {
-  built = sketch.chain()
-  var floor = opening_floor(built, sketch.plans(built, 0))
+  drawn = sketch.draw(each(Scale.all))
+  built = drawn.chain
+  var floor = opening_floor(built, drawn.plans(0))
   for number in 1..=3 {
     in_work = floor.loops.map(cards => cards.in_work.size)
-    report = run(edit floor, built, sketch.plans(built, number))
+    report = run(edit floor, built, drawn.plans(number))
 
     var used = report.parts.map(part => part.sold)
     for id, part in built.parts {
@@ -68,13 +69,16 @@ test "in any chain, every bin, order and minute is accounted for" (sketch: Sketc
 }
 
 test "no plans that are accepted can jam a chain" (sketch: Sketch) {
-  built = sketch.chain()
-  var floor = opening_floor(built, sketch.plans(built, 0))
-  _ = run(edit floor, built, sketch.plans(built, 1))
+  drawn = sketch.draw(each(Scale.all))
+  built = drawn.chain
+  var floor = opening_floor(built, drawn.plans(0))
+  _ = run(edit floor, built, drawn.plans(1))
 
-  // With no more orders, everything comes to rest.
+  // With no more orders, everything comes to rest. In a wide chain that can take years, since needs
+  // multiply at each tier, so one of those is only watched for ten shifts.
   while floor.machines.any(machine => machine.task is not :idle)
       or floor.loops.any(cards => cards.shipping.size + cards.returning.size > 0) {
+    if drawn.scale is :wide and floor.now >= 12 * shift_minutes { return }
     _ = floor.deliver(built)
     floor.work(built)
     floor.tick(built)

@@ -1,4 +1,4 @@
-import ./samples { Sketch, layout_of }
+import ./samples { Scale, Sketch, layout_of }
 import ./shift { opening_floor }
 
 test "a steady floor goes on selling what shift 1 did, even if that's nothing" {
@@ -15,14 +15,15 @@ test "a steady floor goes on selling what shift 1 did, even if that's nothing" {
 test "a steady floor makes what a real one does when sales are held, however plans change" (
   sketch: Sketch,
 ) {
-  built = sketch.chain()
+  drawn = sketch.draw(each(Scale.all))
+  built = drawn.chain
   var held = copy built
   for edit part in held.parts { part.sales.truncate(1) }
 
-  opening = opening_floor(built, sketch.plans(built, 0))
+  opening = opening_floor(built, drawn.plans(0))
   var steady = SteadyFloor(opening), real = copy opening
   for number in 1..=3 {
-    plans = sketch.plans(built, number)
+    plans = drawn.plans(number)
     expect steady.run(built, plans)
       == shift.run(edit real, held, plans).parts.map(part => part.made)
   }

@@ -1,6 +1,6 @@
 import ./chain { Chain, Need }
 import ./floor { Activity, Floor }
-import ./samples { Sketch, layout_of, plan_of }
+import ./samples { Scale, Sketch, layout_of, plan_of }
 import ./shift
 
 // Returns each different path and cause among the misses of a chain's first shift.
@@ -99,10 +99,11 @@ test "of several suppliers, the trace follows the one that was waited for longes
 data Sighting { stocked: List<List<Int>>, activities: List<Activity> }
 
 test "every trace agrees with what was seen on the floor at the time" (sketch: Sketch) {
-  built = sketch.chain()
-  var floor = Floor(sketch.plans(built, 0)), seen = List<Sighting>()
+  drawn = sketch.draw(each(Scale.all))
+  built = drawn.chain
+  var floor = Floor(drawn.plans(0)), seen = List<Sighting>()
   for minute in 0..600 {
-    if minute % 200 == 0 { floor.adopt(built, sketch.plans(built, minute)) }
+    if minute % 200 == 0 { floor.adopt(built, drawn.plans(minute)) }
     _ = floor.deliver(built)
     for part in 0..built.parts.size {
       if minute % 20 == 0
