@@ -47,12 +47,14 @@ pub type Scale = small | wide
 pub data Drawn { layout: Layout, chain: Chain, scale: Scale, seed: u32 }
 
 pub fn Sketch.draw(self, scale: Scale, most_workshops: Int = 40) -> Drawn {
-  layout = match scale {
-    :small => @small_layout()
-    :wide => wide_layout(@seed, most_workshops)
-  }
-
+  if scale is :wide { return wide(@seed, most_workshops) }
+  layout = @small_layout()
   Drawn { chain: layout.to_chain(), layout, scale, seed: @seed }
+}
+
+pub fn wide(seed: u32, most_workshops: Int) -> Drawn {
+  layout = wide_layout(seed, most_workshops)
+  Drawn { chain: layout.to_chain(), layout, scale: :wide, seed }
 }
 
 fn Sketch.small_layout(self) -> Layout {
@@ -169,11 +171,7 @@ fn Drawn.setting(self, edit rng: random.Rng, part: PartId) -> Setting {
 }
 
 test "wide chains and their plans reach every limit" {
-  all = List.filled_by(100, seed => {
-    layout = wide_layout(u32(seed), 40)
-    Drawn { chain: layout.to_chain(), layout, scale: :wide, seed: u32(seed) }
-  })
-
+  all = List.filled_by(100, seed => wide(u32(seed), 40))
   workshops = all.flat_map(drawn => drawn.chain.workshops)
   parts = all.flat_map(drawn => drawn.chain.parts)
   settings = all.flat_map(drawn => drawn.plans(1)).flat_map(plan => plan.order)

@@ -1,6 +1,7 @@
 import ./chain { Chain, Need }
 import ./floor { Activity, Floor }
-import ./samples { Scale, Sketch, layout_of, plan_of }
+import ./observer { Observer }
+import ./samples { Drawn, Scale, Sketch, layout_of, plan_of }
 import ./shift
 
 // Returns each different path and cause among the misses of a chain's first shift.
@@ -138,4 +139,37 @@ fn check_links(built: Chain, seen: [Sighting], found: Trace) {
     needs = built.workshops[maker].parts.flat_map(part => built.parts[part].needs)
     expect needs.any(need => need.part == holding.part and then.stocked[need.part].size < need.bins)
   }
+}
+
+// Plays a rehearsal and three shifts, and returns the traces that were compared.
+fn compare_with_observer(drawn: Drawn) -> List<Trace> {
+  var floor = Floor(drawn.plans(0)), observer = Observer(drawn.chain, drawn.plans(0))
+  var compared = List<Trace>()
+  for number in 0..=3 {
+    misses = shift.run(edit floor, drawn.chain, drawn.plans(number)).misses
+    missed = observer.watch(drawn.plans(number))
+    expect misses.size == missed.size
+    for at, (part, minute) in missed { expect misses[at] == observer.trace_miss(part, minute) }
+    compared.append(misses)
+  }
+
+  compared
+}
+
+test "each miss has the bins, the origin and the cause that an observer finds" (sketch: Sketch) {
+  set_time_limit(120s)
+  _ = compare_with_observer(sketch.draw(each(Scale.all), most_workshops: 10))
+}
+
+test "the observer meets each cause, at home and upstream, and waits of over a shift" {
+  set_time_limit(120s)
+  traces = List
+    .filled_by(30, seed => samples.wide(u32(seed), 10))
+    .flat_map(drawn => compare_with_observer(drawn))
+  for cause in Cause.all {
+    expect traces.any(found => found.cause == cause and found.bins.size == 1)
+    expect traces.any(found => found.cause == cause and found.bins.size >= 3)
+  }
+
+  expect traces.any(found => found.missed().wanted_at - found.origin().wanted_at > 480)
 }
