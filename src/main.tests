@@ -1,5 +1,5 @@
 // These tests run the real server on a simulated network, disk and clock.
-import json
+import json { Json }
 import tasks
 import server/access_test { Customer }
 import server/request_search
@@ -403,6 +403,38 @@ fn expect_ripple(debrief: Reply, built: Chain, real: [Report], held: [Report]) {
   }
 }
 
+data WhenShown { shift: Int, minute: Int }
+data BinShown { workshop: Text, part: Text, card: Int, emptied: WhenShown, wanted: WhenShown }
+data MissShown { part: Text, minute: Int, began_at: Text, cause: Text, empty_bins: List<BinShown> }
+data MissesShown is Json { misses: List<MissShown> }
+
+// `report` is from a play of the game that had no steady floor beside it.
+fn expect_misses(debrief: Reply, built: Chain, report: Report) {
+  expected = report.misses.map(miss => {
+    empty_bins = miss.bins.map(bin => BinShown {
+      workshop: built.workshops[built.parts[bin.part].maker].name,
+      part: built.parts[bin.part].name,
+      card: bin.card,
+      emptied: WhenShown { shift: bin.emptied_at / 480, minute: bin.emptied_at % 480 },
+      wanted: WhenShown { shift: bin.wanted_at / 480, minute: bin.wanted_at % 480 },
+    })
+
+    MissShown {
+      part: empty_bins[0].part,
+      minute: empty_bins[0].wanted.minute,
+      began_at: empty_bins[empty_bins.size - 1].workshop,
+      cause: miss.cause.name,
+      empty_bins,
+    }
+  })
+
+  expect json.decode<MissesShown>(debrief.body).misses == expected
+  for id, workshop in built.workshops {
+    expect debrief.int_at("workshops.{id}.misses_begun_here")
+      == expected.count(miss => miss.began_at == workshop.name)
+  }
+}
+
 // `alone` and `report` are from a play of the game that had no steady floor beside it.
 fn expect_real_game(client: TestClient, game: Str, built: Chain, alone: Floor, report: Report) {
   debrief = client.get("{game}/shifts/{client.get(game).int_at("shifts_run")}")
@@ -461,10 +493,11 @@ test "any game's ripple sets it against the same game on steady sales, and leave
 
       real.push(shift.run(edit real_floor, built, plans))
       steady.push(shift.run(edit held_floor, held, plans))
-      expect_ripple(play(tess, game, number, number), built, real, steady)
+      debrief = play(tess, game, number, number)
+      expect_ripple(debrief, built, real, steady)
+      expect_misses(debrief, built, real[number - 1])
+      expect_real_game(tess, game, built, real_floor, real[number - 1])
     }
-
-    expect_real_game(tess, game, built, real_floor, real[3])
   })
 }
 
