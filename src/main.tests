@@ -6,6 +6,7 @@ import server/request_search
 import server/scenarios {
   Reply, TestClient, anonymous, as_user, day, kill, move_clock, start, wait,
 }
+import server/two_worlds
 import ./chain { Chain, PartId }
 import ./floor { Floor }
 import ./ripple { Tenths }
@@ -508,6 +509,71 @@ test "players can't see how sales will change" with scenarios {
     expect ann.get(game).int_at("workshops.1.parts.0.opening_sales") == 8
     expect not ann.get(game).json_at("workshops").contains("477")
     expect not ann.get("{game}/shifts/1").body.contains("477")
+  })
+}
+
+// Nobody is shown a game's later sales, but `two_worlds` needs someone who can tell its worlds
+// apart. So Tess also plays a game of her own on these sales to its end. Returns the class's game.
+fn game_and_its_twin(tess: TestClient, sales: Str) -> Reply {
+  body = knife_game(60, sales)
+  twin = "/games/" + tess.post("/games", body).text_at("id")
+  for number in 1..=3 { expect run_shift(tess, twin, number).status() == 201 }
+  tess.post("/games", body)
+}
+
+test "nothing that a player is sent depends on the sales of shifts that haven't run"
+    with scenarios {
+  set_time_limit(5m)
+  two_worlds.run(with_server, worlds => {
+    (tess, ann) = (sign_up("tess"), sign_up("ann"))
+    created = worlds.secretly_either(
+      owner: tess,
+      outsiders: [ann],
+      () => game_and_its_twin(tess, "[16, 2, 477]"),
+      () => game_and_its_twin(tess, "[16]"),
+    )
+
+    game = "/games/" + created.text_at("id")
+    expect seat(tess, game, "shop", ann) == 201
+    expect run_shift(tess, game, 1).status() == 201
+
+    expect ann.put("{game}/workshops/shop/plan", one_part_plan("knife", 3, 4)).status() == 400
+    expect ann.put("{game}/workshops/shop/plan", one_part_plan("knife", 5, 2)).status() == 200
+    worlds.also_get(["workshops/forge", "shifts/1", "shifts/2"].map(path => "{game}/{path}"))
+  })
+}
+
+type ShiftsRun = Int where 0 <= it <= 3
+
+// Returns each reply that someone in this game can get by reading, without the game's id.
+fn all_replies(client: TestClient, game: Str, built: Chain) -> List<Text> {
+  paths = [copy game]
+    + built.workshops.map(workshop => "{game}/workshops/{workshop.name}")
+    + List.filled_by(6, number => "{game}/shifts/{number}")
+  paths.map(path => client.get(path).body.replace(game.trim_prefix("/games/"), ""))
+}
+
+test "two games that differ only in sales to come look the same" (
+  sketch: Sketch,
+  shifts_run: ShiftsRun,
+) with scenarios {
+  set_time_limit(120s)
+  drawn = sketch.draw(each(Scale.all), most_workshops: 6)
+  var cut_short = copy drawn.layout
+  for edit workshop in cut_short.workshops {
+    for edit part in workshop.parts { part.sales = part.sales.first_items(max(1, shifts_run)) }
+  }
+
+  with_server(() => {
+    tess = sign_up("tess")
+    replies = [copy drawn.layout, copy cut_short].map(layout => {
+      body = json.object().put("name", "Drawn").put("chain", layout).finish()
+      game = "/games/" + tess.post("/games", body).text_at("id")
+      _ = play(tess, game, 1, shifts_run)
+      all_replies(tess, game, drawn.chain)
+    })
+
+    expect replies[0] == replies[1]
   })
 }
 
