@@ -62,7 +62,20 @@ pub fn Viewer.permit(self, state: State, action: Action) {
 
 pub fn Viewer.game(self) -> Str { @reader.owner }
 
-pub fn Viewer.setup(self, state: State) -> Setup { @open(state.setups.get(@game())) }
+// Its chain has no sales of shifts that haven't run, so no route can give those away.
+pub fn Viewer.setup(self, state: State) -> Setup {
+  @setup_known_after(state, state.shifts_run(@game()))
+}
+
+// The same with one more shift's sales, for running that shift.
+pub fn Viewer.setup_for_next_shift(self, state: State) -> Setup {
+  @setup_known_after(state, state.shifts_run(@game()) + 1)
+}
+
+fn Viewer.setup_known_after(self, state: State, shift: Int) -> Setup {
+  stored = @open(state.setups.get(@game()))
+  Setup { ..stored, chain: stored.chain.known_after(shift) }
+}
 
 pub fn Viewer.floor(self, state: State) -> Floor { @open(state.floors.get(@game())) }
 

@@ -52,6 +52,25 @@ pub fn Part.orders_in(self, shift: Int) -> Int {
 
 pub fn Chain.orders_in(self, shift: Int) -> Int { @parts.sum(part => part.orders_in(shift)) }
 
+// The chain as it's known once this shift has run. Shift 1's sales are known from the start. Every
+// part gets a figure for each known shift, since the length of its list would hint at what's to
+// come.
+pub fn Chain.known_after(self, shift: Int) -> Chain {
+  claim result.workshops == @workshops and result.parts.size == @parts.size
+  claim every id, part in @parts { result.parts[id] == part.known_after(shift) }
+
+  Chain { ..self, parts: @parts.map(part => part.known_after(shift)) }
+}
+
+pub fn Part.known_after(self, shift: Int) -> Part {
+  // The orders that are known are the real ones.
+  claim every known in 0..=max(1, shift) { result.orders_in(known) == @orders_in(known) }
+  claim result.sales.size == max(1, shift) and result == Part { ..self, sales: result.sales }
+  claim every at, orders in result.sales { orders == @orders_in(at + 1) }
+
+  Part { ..self, sales: List.filled_by(max(1, shift), at => @orders_in(at + 1)) }
+}
+
 pub fn Chain.find_workshop(self, name: Str) -> WorkshopId? {
   @workshops.find_where(workshop => workshop.name == name)
 }

@@ -113,7 +113,7 @@ fn create(caller: SignedIn<Text>, request: Request, new: NewGame) -> Response {
   chosen = new.chain else layout.bicycles()
   chain = chosen.to_chain()
   plans = chosen.starting_plans(chain)
-  floor = request.compute(() => shift.opening_floor(chain, plans))
+  floor = request.compute(() => shift.opening_floor(chain.known_after(0), plans))
 
   database.write(request, caller, (state, tx) => {
     id = tx.new_id()

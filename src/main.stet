@@ -15,6 +15,7 @@ import ./accounts
 import ./cards
 import ./floor
 import ./games
+import ./privacy
 import ./seats
 import ./shifts
 import ./workshops
@@ -25,6 +26,14 @@ claim never uses private_rows.read_as except [
   access.viewer_for,
   access.writer_for,
   access.night_shift,
+]
+
+// A shift's sales are read only to run it. privacy.stet proves that `Viewer.setup` hides them.
+claim never uses access.Viewer.setup_for_next_shift except [shifts.run_next]
+
+claim never uses access.Viewer.setup_known_after except [
+  access.Viewer.setup,
+  access.Viewer.setup_for_next_shift,
 ]
 
 // No card leaves the board for a machine without the check for its parts.
