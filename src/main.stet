@@ -21,11 +21,13 @@ import ./shifts
 import ./workshops
 import ./state { database }
 
-// A game's rows are only read for someone who takes part in it, or for a shift that's due.
+// A game's rows are only read for someone who takes part in it, for a shift that's due, or to
+// check that a shift isn't past the game's end.
 claim never uses private_rows.read_as except [
   access.viewer_for,
   access.writer_for,
   access.night_shift,
+  state.has_shift,
 ]
 
 // A shift's sales are read only to run it. privacy.stet proves that `Viewer.setup` hides them.

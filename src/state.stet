@@ -143,6 +143,12 @@ fn may_move_cards(before: State, after: State, game: Str) -> Bool {
     or after.shifts_run(game) > before.shifts_run(game)
 }
 
+// This is all that the rules read of a game's private rows.
+fn has_shift(state: State, game: Str, number: Int) -> Bool {
+  row = state.setups.get(game) else return false
+  row.read(private_rows.read_as(game)) is some(setup) and number <= setup.shifts
+}
+
 pub State is saved_state.Stored {
   keeps_members = true
 
@@ -162,11 +168,21 @@ pub State is saved_state.Stored {
       setups.all_changes(before.setups, (id, _, _) => games.has(id) != before.games.has(id))
     tx.guard_rule("a game's setup never changes", setup_is_fixed)
 
-    run_once = reports.all_changes(before.reports, ((game, number), _, _) => {
-      not games.has(game) or number == before.shifts_run(game) + 1
+    run_once = reports.all_changes(before.reports, ((game, number), was, now) => {
+      if games.has(game) {
+        was is none and number == before.shifts_run(game) + 1
+      } else {
+        now is none
+      }
     })
 
     tx.guard_rule("shifts run once and in order, and their reports never change", run_once)
+
+    within_game = reports.all_changes(before.reports, ((game, number), _, now) => {
+      now is none or has_shift(before, game, number)
+    })
+
+    tx.guard_rule("no shift runs past its game's end", within_game)
 
     moved_by_shift = floors.all_changes(
       before.floors,

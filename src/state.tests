@@ -105,6 +105,23 @@ test "shifts run once and in order, and their reports never change" {
   expect not is_allowed("tess", state => state.reports.put(("g", 1), Private("g", rewritten)))
 }
 
+test "no shift runs past its game's end" {
+  var before = one_game(), tx = saved_state.fake_tx(each("tess", ""), Moment.epoch())
+  shifts_run = each(19, 20)
+  for shift in 2..=shifts_run { add_report(edit before, shift) }
+  var after = copy before
+  add_report(edit after, shifts_run + 1)
+  saved_state.run_rules(before, after, edit tx)
+  expect (tx.broken_rule is none) == (shifts_run == 19)
+}
+
+test "a deleted game gets no more reports" {
+  expect not is_allowed("tess", state => {
+    state.remove_game("g")
+    add_report(edit state, 2)
+  })
+}
+
 test "only a shift moves cards" {
   expect not is_allowed("tess", state => state.floors.put("g", Private("g", Floor([]))))
   steady = SteadyFloor(Floor([]))
