@@ -30,6 +30,9 @@ claim never uses private_rows.read_as except [
   state.has_shift,
 ]
 
+// No request passes for the night shift.
+claim never uses access.night_shift except [shifts.run_overnight]
+
 // A shift's sales are read only to run it. privacy.stet proves that `Viewer.setup` hides them.
 claim never uses access.Viewer.setup_for_next_shift except [shifts.run_next]
 

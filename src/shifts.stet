@@ -27,6 +27,7 @@ pub fn add_routes(edit router: http.Router<Text>) {
 // The floors and the report are saved in one change, so a shift has either run or it hasn't.
 fn run_next(edit state: State, viewer: Viewer) {
   (game, setup) = (viewer.game(), viewer.setup_for_next_shift(state))
+  setup.check_not_over(state.shifts_run(game))
   number = state.shifts_run(game) + 1
   plans = List.filled_by(setup.chain.workshops.size, workshop => viewer.plan(state, workshop))
 

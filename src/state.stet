@@ -91,19 +91,32 @@ pub const database = saved_state.Database<State>.new()
 pub fn State.shifts_run(self, game: Str) -> Int { @reports.count_under(game) }
 
 pub fn State.seats_of(self, member: Str) -> List<(Text, Int)> {
+  claim every seat in result { @seats.row(seat) == member }
+
   @seats.all_by(it => it.member_and_game).under(member).keys()
 }
 
 pub fn State.is_trainer(self, member: Str, game: Str) -> Bool {
+  claim result == (@games.row(game) is some(row) and row.trainer == member)
+
   @games.get(game)?.trainer == member
 }
 
 pub fn State.is_player(self, member: Str, game: Str) -> Bool {
+  claim result == any workshop: Int { @seats.row((game, workshop)) == member }
+
   @seats.count_by(it => it.member_and_game, (member, game)) > 0
 }
 
 // A workshop is planned by its manager, or by the trainer while it has none.
 pub fn State.planner(self, game: Str, workshop: Int) -> Text? {
+  // The routes and the rules both call this, so neither would notice a mistake in it.
+  claim if @seats.row((game, workshop)) is some(manager) {
+    result == manager
+  } else {
+    result == @games.row(game)?.trainer
+  }
+
   @seats.get((game, workshop)) else @games.get(game)?.trainer
 }
 
@@ -133,6 +146,20 @@ pub fn State.remove_game(edit self, id: Str) {
 // A removed member's games go with them, and their workshops are left vacant. The library calls
 // this as that member.
 pub fn State.remove_member(edit self, edit tx: Tx, _member_id: Str) {
+  // Nobody else loses a seat, unless it was in one of those games.
+  claim every seat: (Text, Int) {
+    @seats.row(seat) == (old @seats).row(seat)
+      or (@seats.row(seat) is none
+        and ((old @seats).row(seat) == tx.user_id or (old self).is_trainer(tx.user_id, seat.0)))
+  }
+
+  // Cards go only with their game.
+  claim every game: Text {
+    ((old @games).has(game) and not @games.has(game))
+      or (identical(@floors.row(game), (old @floors).row(game))
+        and identical(@steady_floors.row(game), (old @steady_floors).row(game)))
+  }
+
   for id in @games.all_with_key(it => it.trainer, tx.user_id).keys() { @remove_game(id) }
   for seat in @seats_of(tx.user_id) { @seats.remove(seat) }
 }
@@ -162,11 +189,13 @@ pub State is saved_state.Stored {
       (none, none) => true
     })
 
-    tx.guard_rule("only its trainer creates or deletes a game", only_trainer)
+    kept_only_trainer = tx.keeps_rule("only its trainer creates or deletes a game", only_trainer)
+    proved require kept_only_trainer
 
     setup_is_fixed =
       setups.all_changes(before.setups, (id, _, _) => games.has(id) != before.games.has(id))
-    tx.guard_rule("a game's setup never changes", setup_is_fixed)
+    kept_setup_is_fixed = tx.keeps_rule("a game's setup never changes", setup_is_fixed)
+    proved require kept_setup_is_fixed
 
     run_once = reports.all_changes(before.reports, ((game, number), was, now) => {
       if games.has(game) {
@@ -176,13 +205,16 @@ pub State is saved_state.Stored {
       }
     })
 
-    tx.guard_rule("shifts run once and in order, and their reports never change", run_once)
+    kept_run_once =
+      tx.keeps_rule("shifts run once and in order, and their reports never change", run_once)
+    proved require kept_run_once
 
     within_game = reports.all_changes(before.reports, ((game, number), _, now) => {
       now is none or has_shift(before, game, number)
     })
 
-    tx.guard_rule("no shift runs past its game's end", within_game)
+    kept_within_game = tx.keeps_rule("no shift runs past its game's end", within_game)
+    proved require kept_within_game
 
     moved_by_shift = floors.all_changes(
       before.floors,
@@ -193,19 +225,22 @@ pub State is saved_state.Stored {
         (game, _, _) => may_move_cards(before, after, game),
       )
 
-    tx.guard_rule("only a shift moves cards", moved_by_shift)
+    kept_moved_by_shift = tx.keeps_rule("only a shift moves cards", moved_by_shift)
+    proved require kept_moved_by_shift
 
     only_planner = plans.all_changes(before.plans, ((game, workshop), _, _) => {
       games.has(game) != before.games.has(game) or before.planner(game, workshop) == tx.user_id
     })
 
-    tx.guard_rule("only its manager changes a workshop's plan", only_planner)
+    kept_only_planner = tx.keeps_rule("only its manager changes a workshop's plan", only_planner)
+    proved require kept_only_planner
 
     trainer_invites = invitations.all_changes(before.invitations, ((game, _), _, now) => {
       now is none or before.is_trainer(tx.user_id, game)
     })
 
-    tx.guard_rule("only the trainer invites players", trainer_invites)
+    kept_trainer_invites = tx.keeps_rule("only the trainer invites players", trainer_invites)
+    proved require kept_trainer_invites
 
     seated_fairly = seats.all_changes(before.seats, (seat, was, now) => match now {
       some(member) =>
@@ -213,10 +248,11 @@ pub State is saved_state.Stored {
       none => was == tx.user_id or before.is_trainer(tx.user_id, seat.0)
     })
 
-    tx.guard_rule(
+    kept_seated_fairly = tx.keeps_rule(
       "a seat uses up an invitation, and only its player or trainer ends it",
       seated_fairly,
     )
+    proved require kept_seated_fairly
 
     tx.guard_rule(
       "a player's seats are within the quota",
