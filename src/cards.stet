@@ -67,11 +67,18 @@ pub fn Loop.circulating(self) -> Int { max_cards - @withdrawn.size }
 // Full bins, whether they're in the store or on their way to it.
 pub fn Loop.stock(self) -> Int { @shipping.size + @stocked.size }
 
+// The numbers of the cards in circulation, in the order that their bins are taken from the store.
+// The claims below show that no card overtakes another.
+spec fn Loop.line(self) -> [Int] {
+  (@stocked + @shipping + @in_work + @free + @returning).map(card => card.number)
+}
+
 // Added cards leave the store on empty bins. Surplus ones are withdrawn by `receive`, once they're
 // free.
 pub fn Loop.set_count(edit self, wanted: CardCount, now: Minute, due: Minute) {
   claim @wanted == wanted and @circulating() == max(old @circulating(), wanted)
   claim @in_work == old @in_work and @shipping == old @shipping and @stocked == old @stocked
+  claim @free == old @free and (old @returning).is_prefix_of(@returning)
 
   @wanted = wanted
   while @circulating() < wanted {
@@ -84,6 +91,8 @@ pub fn Loop.receive(edit self, now: Minute) {
   claim @stock() == old @stock() and @in_work == old @in_work
   claim @circulating() >= min(old @circulating(), @wanted)
   claim @circulating() <= @wanted or @free.is_empty()
+  claim @stocked + @shipping == old @stocked + old @shipping
+  claim if old @circulating() <= @wanted { @free + @returning == old @free + old @returning }
 
   while @shipping.size > 0 and @shipping[0].due <= now { @stocked.push(@shipping.remove(0)) }
   while @returning.size > 0 and @returning[0].due <= now { @free.push(@returning.remove(0)) }
@@ -94,6 +103,7 @@ pub fn Loop.start_bin(edit self) {
   require @free.size > 0
   claim @free.size == old @free.size - 1 and @in_work.size == old @in_work.size + 1
   claim @shipping == old @shipping and @stocked == old @stocked
+  claim @line() == old @line()
 
   @in_work.push(@free.remove(0))
 }
@@ -101,6 +111,7 @@ pub fn Loop.start_bin(edit self) {
 pub fn Loop.ship_bin(edit self, due: Minute) {
   require @in_work.size > 0
   claim @in_work.size == old @in_work.size - 1 and @stock() == old @stock() + 1
+  claim @line() == old @line()
 
   @shipping.push(Card { ..@in_work.remove(0), due })
 }
@@ -111,6 +122,11 @@ pub fn Loop.empty_bins(edit self, bins: Size, now: Minute, due: Minute) {
   claim @stocked.size == old @stocked.size - bins and @returning.size == old @returning.size + bins
   claim @free == old @free
   claim @in_work == old @in_work and @shipping == old @shipping
+  claim @stocked == (old @stocked)[bins..] and (old @returning).is_prefix_of(@returning)
+  claim every at in 0..bins {
+    @returning[old @returning.size + at]
+      == Card { number: (old @stocked)[at].number, emptied_at: now, due }
+  }
 
   for _ in 0..bins {
     @returning.push(Card { number: @stocked.remove(0).number, emptied_at: now, due })
@@ -119,12 +135,16 @@ pub fn Loop.empty_bins(edit self, bins: Size, now: Minute, due: Minute) {
 
 // Counts this minute against each card on the board.
 pub fn Loop.hold_up(edit self, holdup: Holdup) {
+  claim @line() == old @line()
+
   for edit card in @free { card.delays.add_minute(holdup) }
 }
 
-// Returns the card whose bin will bring the store up to `bins`.
+// Returns the card that's next in line to bring the store up to `bins`. It may be a surplus one on
+// its way back, which will be withdrawn instead.
 pub fn Loop.awaited(self, bins: Int) -> read Card {
   require @stocked.size < bins <= @circulating()
+  claim result == (@stocked + @shipping + @in_work + @free + @returning)[bins - 1]
 
   var ahead = bins - 1 - @stocked.size
   if ahead < @shipping.size { return @shipping[ahead] }
