@@ -40,6 +40,11 @@ pub type Loop {
       + @returning.size
       + @withdrawn.size
     == max_cards
+  // A card gets onto a full bin only by being started and then shipped.
+  claim every method except [start_bin] {
+    @in_work.size + @stock() <= old (@in_work.size + @stock())
+  }
+  claim every method except [ship_bin] { @stock() <= old @stock() }
 
 pub Loop is store.Row
 
@@ -103,7 +108,8 @@ pub fn Loop.start_bin(edit self) {
   require @free.size > 0
   claim @free.size == old @free.size - 1 and @in_work.size == old @in_work.size + 1
   claim @shipping == old @shipping and @stocked == old @stocked
-  claim @line() == old @line()
+  claim @in_work == old @in_work + [(old @free)[0]] and @free == (old @free)[1..]
+  claim @returning == old @returning and @line() == old @line()
 
   @in_work.push(@free.remove(0))
 }
@@ -111,6 +117,8 @@ pub fn Loop.start_bin(edit self) {
 pub fn Loop.ship_bin(edit self, due: Minute) {
   require @in_work.size > 0
   claim @in_work.size == old @in_work.size - 1 and @stock() == old @stock() + 1
+  claim @shipping == old @shipping + [Card { ..(old @in_work)[0], due }]
+  claim @stocked == old @stocked and @free == old @free and @returning == old @returning
   claim @line() == old @line()
 
   @shipping.push(Card { ..@in_work.remove(0), due })
@@ -135,6 +143,7 @@ pub fn Loop.empty_bins(edit self, bins: Size, now: Minute, due: Minute) {
 
 // Counts this minute against each card on the board.
 pub fn Loop.hold_up(edit self, holdup: Holdup) {
+  claim identical(self, Loop { ..old self, free: @free })
   claim @line() == old @line()
 
   for edit card in @free { card.delays.add_minute(holdup) }

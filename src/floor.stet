@@ -1,6 +1,7 @@
 // The factory floor, a minute at a time. In each minute the caller calls `deliver`, `sell` for each
 // order, `work` and then `tick`.
 import server/store
+import ./audit
 import ./cards { Loop }
 import ./chain { Chain, Minute, Need, PartId, WorkshopId }
 import ./plan { Plan, Setting }
@@ -17,6 +18,8 @@ pub data Machine {
   task: Task = :idle,
   until: Minute = 0,  // when its task ends, or its last one did
 }
+
+pub fn Machine.is_making(self, part: Int) -> Bool { @task is :making and @part == part }
 
 pub type Floor {
   pub readonly now: Minute = 0,
@@ -38,6 +41,9 @@ pub fn Floor.new(take plans: List<Plan>) -> Floor {
 }
 
 pub fn Floor.adopt(edit self, chain: Chain, take plans: List<Plan>) {
+  proved require audit.is_in_order(self, chain) and audit.suit(plans, chain)
+  claim audit.is_in_order(self, chain) and @has_same_work_as(old self)
+
   // New plans neither add stock nor take any away.
   claim @loops.size == old @loops.size
   claim every part in 0..@loops.size { @loops[part].stock() == (old @loops)[part].stock() }
@@ -53,11 +59,37 @@ pub fn Floor.adopt(edit self, chain: Chain, take plans: List<Plan>) {
   @plans = plans
 }
 
+// The machines are as they were, and have the same bins.
+pub spec fn Floor.has_same_work_as(self, earlier: Floor) -> Bool {
+  @machines == earlier.machines
+    and @loops.size == earlier.loops.size
+    and every id in 0..@loops.size { @loops[id].in_work == earlier.loops[id].in_work }
+}
+
 // Ends the tasks that are done, and lets the bins that are due arrive. Returns the part of each bin
 // that was finished.
 pub fn Floor.deliver(edit self, chain: Chain) -> List<PartId> {
+  proved require audit.is_in_order(self, chain)
+  claim audit.is_in_order(self, chain) and @now == old @now
+
+  // When its time is up, a machine ships the bin that it has in work. No other bin joins the stock.
+  claim every id in 0..@loops.size {
+    is_shipped_if_done(old self, chain, id, @loops[id], result.count_of(id))
+  }
+
   var finished = List<PartId>()
-  for edit machine in @machines {
+  for workshop in 0..@machines.size {
+    invariant audit.is_in_order(self, chain) and @now == old @now
+    invariant every later in workshop..@machines.size { @machines[later] == (old @machines)[later] }
+    invariant every id in 0..@loops.size {
+      if chain.parts[id].maker < workshop {
+        is_shipped_if_done(old self, chain, id, @loops[id], finished.count_of(id))
+      } else {
+        @loops[id] == (old @loops)[id] and finished.count_of(id) == 0
+      }
+    }
+
+    edit machine = @machines[workshop]
     if machine.until > @now { continue }
     if machine.task is :making {
       @loops[machine.part].ship_bin(@now + chain.parts[machine.part].travel_minutes)
@@ -71,8 +103,32 @@ pub fn Floor.deliver(edit self, chain: Chain) -> List<PartId> {
   finished
 }
 
+spec fn is_shipped_if_done(
+  before: Floor,
+  chain: Chain,
+  id: Int,
+  cards: Loop,
+  finished: Int,
+) -> Bool {
+  part = chain.parts.get(id) else return false
+  machine = before.machines.get(part.maker) else return false
+  was = before.loops.get(id) else return false
+  if machine.is_making(id) and machine.until <= before.now {
+    finished == 1
+      and cards.in_work.is_empty()
+      and cards.stock() == was.stock() + 1
+      and (cards.stocked + cards.shipping).last()?.number == was.in_work.first()?.number
+  } else {
+    finished == 0
+      and cards.in_work == was.in_work
+      and cards.stocked + cards.shipping == was.stocked + was.shipping
+  }
+}
+
 // Gives a customer one bin. Returns false if the store is empty.
 pub fn Floor.sell(edit self, chain: Chain, part: PartId) -> Bool {
+  proved require audit.is_in_order(self, chain)
+  claim audit.is_in_order(self, chain) and @has_same_work_as(old self)
   claim result == ((old @loops)[part].stocked.size > 0)
   claim @loops[part].stocked.size == (old @loops)[part].stocked.size - if result { 1 } else { 0 }
 
@@ -84,9 +140,27 @@ pub fn Floor.sell(edit self, chain: Chain, part: PartId) -> Bool {
 // Gives each idle machine its next task, if it can have one. The one that has stood longest goes
 // first, so that workshops take turns at a part that's scarce.
 pub fn Floor.work(edit self, chain: Chain) {
-  idle =
-    List<WorkshopId>.filled_by(@machines.size, id => id).filter(id => @machines[id].task is :idle)
-  for workshop in idle.sorted_by(id => @machines[id].until) {
+  proved require audit.is_in_order(self, chain)
+  claim audit.is_in_order(self, chain) and @now == old @now
+
+  // A machine that has a task is left to it. A bin goes into work on the first free card, for as
+  // long as it takes to make.
+  claim every workshop, machine in old @machines {
+    machine.task is :idle or @machines[workshop] == machine
+  }
+
+  claim every id in 0..@loops.size { is_kept_or_started(old self, self, chain, id) }
+
+  turns = @idle_workshops()
+  for turn, workshop in turns {
+    invariant audit.is_in_order(self, chain) and @now == old @now
+    invariant every other, machine in old @machines {
+      machine.task is :idle or @machines[other] == machine
+    }
+
+    invariant every id in 0..@loops.size { is_kept_or_started(old self, self, chain, id) }
+    invariant every at in turn..turns.size { @machines[turns[at]].task is :idle }
+
     // A batch ends early only if a new plan has withdrawn its cards.
     if @loops[@machines[workshop].part].free.is_empty() { @machines[workshop].batch_left = 0 }
     if @machines[workshop].batch_left == 0 { @begin_batch(chain, workshop) }
@@ -99,8 +173,35 @@ pub fn Floor.work(edit self, chain: Chain) {
   }
 }
 
+spec fn is_kept_or_started(before: Floor, after: Floor, chain: Chain, id: Int) -> Bool {
+  part = chain.parts.get(id) else return false
+  machine = after.machines.get(part.maker) else return false
+  (some(was), some(cards)) = (before.loops.get(id), after.loops.get(id)) else return false
+  (cards.in_work == was.in_work and cards.free == was.free)
+    or (was.in_work.is_empty()
+      and cards.in_work + cards.free == was.free
+      and machine.is_making(id)
+      and machine.until == after.now + part.minutes_per_bin)
+}
+
+// The one that has stood longest comes first.
+fn Floor.idle_workshops(self) -> List<WorkshopId> {
+  claim every id in result { id < @machines.size and @machines[id].task is :idle }
+  claim every id, machine in @machines { machine.task is not :idle or result.has(id) }
+  claim every a in 0..result.size {
+    every b in 0..a { result[a] != result[b] }
+  }
+
+  idle =
+    List<WorkshopId>.filled_by(@machines.size, id => id).filter(id => @machines[id].task is :idle)
+  idle.sorted_by(id => @machines[id].until)
+}
+
 // Ends the minute, and notes on each card that's still free what kept it so.
 pub fn Floor.tick(edit self, chain: Chain) {
+  proved require audit.is_in_order(self, chain)
+  claim audit.is_in_order(self, chain) and @has_same_work_as(old self)
+
   for workshop, plan in @plans {
     for setting in plan.order {
       if @loops[setting.part].free.is_empty() { continue }
@@ -118,6 +219,13 @@ pub fn Floor.tick_untraced(edit self) { @now += 1 }
 // Goes around the plan's order to the next part that has a batch of free cards, and what it needs
 // for one bin. The part that was made last comes last.
 fn Floor.begin_batch(edit self, chain: Chain, workshop: WorkshopId) {
+  claim identical(self, Floor { ..old self, machines: @machines })
+  claim workshop < @machines.size
+    and @machines == (old @machines).with_item_at(workshop, @machines[workshop])
+  claim @machines[workshop] == (old @machines)[workshop]
+    or (@machines[workshop].task is not :making
+      and any setting in @plans[workshop].order { setting.part == @machines[workshop].part })
+
   order = @plans[workshop].order
   previous = @machines[workshop].part
   position = order.find_where(setting => setting.part == previous)
@@ -159,6 +267,18 @@ fn Floor.start_bin(edit self, chain: Chain, part: PartId) -> Bool {
     every input in 0..@loops.size {
       @loops[input].stocked.size
         == (old @loops)[input].stocked.size - bins_of(input, chain.parts[part].needs)
+    }
+  }
+
+  claim identical(self, Floor { ..old self, loops: @loops })
+  claim if result {
+    every id, was in old @loops {
+      @loops[id].shipping == was.shipping
+        and if id == part {
+          @loops[id].in_work == was.in_work + [was.free[0]] and @loops[id].free == was.free[1..]
+        } else {
+          @loops[id].in_work == was.in_work and @loops[id].free == was.free
+        }
     }
   }
 

@@ -44,6 +44,10 @@ claim never uses access.Viewer.setup_known_after except [
 // No card leaves the board for a machine without the check for its parts.
 claim never uses cards.Loop.start_bin except [floor.Floor.start_bin]
 
+// Full bins come only from a machine, or from the stores that a new game starts with.
+claim never uses cards.Loop.ship_bin except [floor.Floor.deliver]
+claim never uses cards.Loop.new except [games.create]
+
 fn add_routes(edit router: http.Router<Text>) {
   accounts.add_routes(edit router)
   games.add_routes(edit router)

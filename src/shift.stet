@@ -1,4 +1,5 @@
 // Runs one shift, and reports what happened in it.
+import ./audit
 import ./chain { Chain, Need, PartId, shift_minutes }
 import ./floor { Activity, Floor }
 import ./plan { Plan }
@@ -48,6 +49,9 @@ pub fn opening_floor(chain: Chain, plans: [Plan]) -> Floor {
 }
 
 pub fn run(edit floor: Floor, chain: Chain, plans: [Plan]) -> Report {
+  require audit.is_in_order(floor, chain) and audit.suit(plans, chain)
+  claim audit.is_in_order(floor, chain)
+
   number = floor.now / shift_minutes
   var report = Report {
     workshops: plans.map(plan => WorkshopReport { plan }),
@@ -82,6 +86,9 @@ fn orders_before(orders: Int, minute: Int) -> Int {
 }
 
 fn serve(edit floor: Floor, edit report: Report, chain: Chain, part: PartId) {
+  proved require audit.is_in_order(floor, chain)
+  claim audit.is_in_order(floor, chain) and floor.has_same_work_as(old floor)
+
   // An order is sold if there's a bin for it, and otherwise gets one trace, which starts at that
   // bin.
   claim if (old floor).loops[part].stocked.size > 0 {

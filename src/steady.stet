@@ -1,5 +1,6 @@
 // What a game's workshops would have made, had every part's sales stayed at shift 1's.
 import server/store
+import ./audit
 import ./chain { Chain, shift_minutes }
 import ./floor { Floor }
 import ./plan { Plan }
@@ -17,6 +18,8 @@ pub fn SteadyFloor.new(take opening: Floor) -> SteadyFloor { SteadyFloor { floor
 // Runs the next shift, and returns the bins that were made of each part. Unlike `shift.run` it
 // traces no waits, which take most of a large chain's time.
 pub fn SteadyFloor.run(edit self, chain: Chain, plans: [Plan]) -> List<Int> {
+  require audit.is_in_order(@floor, chain) and audit.suit(plans, chain)
+
   var made = List.filled(chain.parts.size, 0)
   @floor.adopt(chain, plans)
   for minute in 0..shift_minutes {

@@ -1,0 +1,30 @@
+import ./samples { layout_of, plan_of }
+import ./shift
+
+// Two workshops, each of which is partway through a bin as the rehearsal ends.
+fn busy_factory() -> (Chain, List<Plan>, Floor) {
+  layout = layout_of([
+    `{"name":"hub","minutes_per_bin":100}`,
+    `{"name":"wheel","minutes_per_bin":100,"needs":{"hub":1},"sales":[48]}`,
+  ])
+  built = layout.to_chain()
+  plans = layout.starting_plans(built)
+  floor = shift.opening_floor(built, plans)
+  (built, plans, floor)
+}
+
+test "a floor is in order only for its own chain" {
+  (built, _, floor) = busy_factory()
+  expect is_in_order(floor, built)
+
+  var swapped = copy built
+  swapped.parts.swap(0, 1)
+  expect not is_in_order(floor, swapped) and not is_in_order(Floor([]), built)
+}
+
+test "plans suit a chain only if each is for its own workshop's parts" {
+  (built, plans, _) = busy_factory()
+  expect suit(plans, built)
+  expect not suit(plans.reversed(), built) and not suit(plans[..1], built)
+  expect not suit([plan_of([(0, 10, 1)]), plan_of([(2, 10, 1)])], built)
+}
