@@ -4,6 +4,7 @@ import server/store
 import ./audit
 import ./cards { Loop }
 import ./chain { Chain, Minute, Need, PartId, WorkshopId }
+import ./ledger { bins_held, bins_in, bins_of }
 import ./plan { Plan, Setting }
 import ./trace { EmptyBin, Holdup, Trace, follow }
 
@@ -77,8 +78,18 @@ pub fn Floor.deliver(edit self, chain: Chain) -> List<PartId> {
     is_shipped_if_done(old self, chain, id, @loops[id], result.count_of(id))
   }
 
+  claim every id in 0..@loops.size {
+    bins_held(self, chain, id) + result.sum(product => bins_in(chain, product, id))
+      == bins_held(old self, chain, id) + result.count_of(id)
+  }
+
   var finished = List<PartId>()
   for workshop in 0..@machines.size {
+    invariant every id in 0..@loops.size {
+      bins_held(self, chain, id) + finished.sum(product => bins_in(chain, product, id))
+        == bins_held(old self, chain, id) + finished.count_of(id)
+    }
+
     invariant audit.is_in_order(self, chain) and @now == old @now
     invariant every later in workshop..@machines.size { @machines[later] == (old @machines)[later] }
     invariant every id in 0..@loops.size {
@@ -129,6 +140,10 @@ spec fn is_shipped_if_done(
 pub fn Floor.sell(edit self, chain: Chain, part: PartId) -> Bool {
   proved require audit.is_in_order(self, chain)
   claim audit.is_in_order(self, chain) and @has_same_work_as(old self)
+  claim every id in 0..@loops.size {
+    @loops[id].stock() == (old @loops)[id].stock() - if result and id == part { 1 } else { 0 }
+  }
+
   claim result == ((old @loops)[part].stocked.size > 0)
   claim @loops[part].stocked.size == (old @loops)[part].stocked.size - if result { 1 } else { 0 }
 
@@ -151,6 +166,9 @@ pub fn Floor.work(edit self, chain: Chain) {
 
   claim every id in 0..@loops.size { is_kept_or_started(old self, self, chain, id) }
 
+  // What leaves the stores is just what goes into the bins that are started.
+  claim every id in 0..@loops.size { bins_held(self, chain, id) == bins_held(old self, chain, id) }
+
   turns = @idle_workshops()
   for turn, workshop in turns {
     invariant audit.is_in_order(self, chain) and @now == old @now
@@ -159,6 +177,10 @@ pub fn Floor.work(edit self, chain: Chain) {
     }
 
     invariant every id in 0..@loops.size { is_kept_or_started(old self, self, chain, id) }
+    invariant every id in 0..@loops.size {
+      bins_held(self, chain, id) == bins_held(old self, chain, id)
+    }
+
     invariant every at in turn..turns.size { @machines[turns[at]].task is :idle }
 
     // A batch ends early only if a new plan has withdrawn its cards.
@@ -201,6 +223,7 @@ fn Floor.idle_workshops(self) -> List<WorkshopId> {
 pub fn Floor.tick(edit self, chain: Chain) {
   proved require audit.is_in_order(self, chain)
   claim audit.is_in_order(self, chain) and @has_same_work_as(old self)
+  claim every id in 0..@loops.size { @loops[id].stock() == (old @loops)[id].stock() }
 
   for workshop, plan in @plans {
     for setting in plan.order {
@@ -297,10 +320,6 @@ fn Floor.start_bin(edit self, chain: Chain, part: PartId) -> Bool {
 
   @loops[part].start_bin()
   true
-}
-
-spec fn bins_of(part: Int, needs: [Need]) -> Int {
-  needs.sum(need => if need.part == part { need.bins } else { 0 })
 }
 
 fn Floor.has_parts_for(self, chain: Chain, part: PartId) -> Bool {

@@ -2,6 +2,7 @@
 import ./audit
 import ./chain { Chain, Need, PartId, shift_minutes }
 import ./floor { Activity, Floor }
+import ./ledger { bins_in, built_in, is_balanced, made }
 import ./plan { Plan }
 import ./trace { Trace }
 
@@ -52,6 +53,13 @@ pub fn run(edit floor: Floor, chain: Chain, plans: [Plan]) -> Report {
   require audit.is_in_order(floor, chain) and audit.suit(plans, chain)
   claim audit.is_in_order(floor, chain)
 
+  // No bin appears or vanishes, and the report's figures are the floor's.
+  claim is_balanced(result, chain, old floor, floor)
+  claim every id, part in result.parts {
+    part.opening_stock == (old floor).loops[id].stock()
+      and part.closing_stock == floor.loops[id].stock()
+  }
+
   number = floor.now / shift_minutes
   var report = Report {
     workshops: plans.map(plan => WorkshopReport { plan }),
@@ -63,8 +71,26 @@ pub fn run(edit floor: Floor, chain: Chain, plans: [Plan]) -> Report {
 
   floor.adopt(chain, plans)
   for minute in 0..shift_minutes {
-    for part in floor.deliver(chain) { report.parts[part].made += 1 }
+    invariant audit.is_in_order(floor, chain) and is_balanced(report, chain, old floor, floor)
+    invariant every id, part in report.parts {
+      part.opening_stock == (old floor).loops[id].stock()
+        and part.closing_stock == floor.loops[id].stock()
+    }
+
+    finished = floor.deliver(chain)
+    spec earlier = made(report)
+    report.count_made(finished)
+    prove every id in 0..chain.parts.size {
+      built_in(chain, made(report), id)
+        == built_in(chain, earlier, id) + finished.sum(product => bins_in(chain, product, id))
+    } by {
+      ledger.more_made(chain, earlier, made(report), finished, id)
+    }
+
     for id, part in chain.parts {
+      invariant audit.is_in_order(floor, chain) and is_balanced(report, chain, old floor, floor)
+      invariant every at, row in report.parts { row.opening_stock == (old floor).loops[at].stock() }
+
       if is_order_due(part.orders_in(number), minute) { serve(edit floor, edit report, chain, id) }
     }
 
@@ -74,6 +100,17 @@ pub fn run(edit floor: Floor, chain: Chain, plans: [Plan]) -> Report {
   }
 
   report
+}
+
+fn Report.count_made(edit self, finished: [PartId]) {
+  claim @parts.size == old @parts.size and @misses == old @misses
+  claim every part in finished { part < @parts.size }
+  claim every id, was in old @parts {
+    @parts[id] == PartReport { ..was, made: @parts[id].made }
+      and @parts[id].made == was.made + finished.count_of(id)
+  }
+
+  for part in finished { @parts[part].made += 1 }
 }
 
 // Spreads a shift's orders evenly over it. There's at most one a minute.
@@ -88,6 +125,13 @@ fn orders_before(orders: Int, minute: Int) -> Int {
 fn serve(edit floor: Floor, edit report: Report, chain: Chain, part: PartId) {
   proved require audit.is_in_order(floor, chain)
   claim audit.is_in_order(floor, chain) and floor.has_same_work_as(old floor)
+  claim made(report) == made(old report)
+  claim every id, was in old report.parts {
+    report.parts[id].opening_stock == was.opening_stock
+      and (id >= floor.loops.size
+        or floor.loops[id].stock() + report.parts[id].sold
+          == (old floor).loops[id].stock() + was.sold)
+  }
 
   // An order is sold if there's a bin for it, and otherwise gets one trace, which starts at that
   // bin.
@@ -109,6 +153,13 @@ fn serve(edit floor: Floor, edit report: Report, chain: Chain, part: PartId) {
 }
 
 fn Report.observe(edit self, floor: Floor) {
+  claim made(self) == made(old self)
+  claim every id, was in old @parts {
+    @parts[id].sold == was.sold and @parts[id].opening_stock == was.opening_stock
+  }
+
+  claim every id, cards in floor.loops { @parts[id].closing_stock == cards.stock() }
+
   for id in 0..@workshops.size { @workshops[id].minutes.add_minute(floor.activity(id)) }
 
   for id, cards in floor.loops {
