@@ -28,3 +28,19 @@ test "plans suit a chain only if each is for its own workshop's parts" {
   expect not suit(plans.reversed(), built) and not suit(plans[..1], built)
   expect not suit([plan_of([(0, 10, 1)]), plan_of([(2, 10, 1)])], built)
 }
+
+test "a floor isn't timed if a minute went unrecorded, or a bin took the wrong time" {
+  (built, _, floor) = busy_factory()
+  expect is_timed(floor, built, :before_delivery)
+
+  var untraced = copy floor
+  _ = untraced.deliver(built)
+  untraced.work(built)
+  expect is_timed(untraced, built, :after_delivery)
+  untraced.tick_untraced()
+  expect not is_timed(untraced, built, :before_delivery)
+
+  var faster = copy built
+  faster.parts[each(0, 1)].minutes_per_bin = 1
+  expect not is_timed(floor, faster, :before_delivery)
+}

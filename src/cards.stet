@@ -84,6 +84,9 @@ pub fn Loop.set_count(edit self, wanted: CardCount, now: Minute, due: Minute) {
   claim @wanted == wanted and @circulating() == max(old @circulating(), wanted)
   claim @in_work == old @in_work and @shipping == old @shipping and @stocked == old @stocked
   claim @free == old @free and (old @returning).is_prefix_of(@returning)
+  claim every at in old @returning.size..@returning.size {
+    @returning[at] == Card { number: @returning[at].number, emptied_at: now, due }
+  }
 
   @wanted = wanted
   while @circulating() < wanted {
@@ -98,10 +101,21 @@ pub fn Loop.receive(edit self, now: Minute) {
   claim @circulating() <= @wanted or @free.is_empty()
   claim @stocked + @shipping == old @stocked + old @shipping
   claim if old @circulating() <= @wanted { @free + @returning == old @free + old @returning }
+  claim has_let_in(old @shipping, @shipping, now) and has_let_in(old @returning, @returning, now)
+  claim every card in @free {
+    (old @free).has(card) or ((old @returning).has(card) and card.due <= now)
+  }
 
   while @shipping.size > 0 and @shipping[0].due <= now { @stocked.push(@shipping.remove(0)) }
   while @returning.size > 0 and @returning[0].due <= now { @free.push(@returning.remove(0)) }
   while @circulating() > @wanted { @withdrawn.push(@free.pop() else break) }
+}
+
+// Cards have left the front of a queue, up to the first that isn't due.
+spec fn has_let_in(before: [Card], after: [Card], now: Minute) -> Bool {
+  after.size <= before.size
+    and after == before[before.size - after.size..]
+    and (after.is_empty() or after[0].due > now)
 }
 
 pub fn Loop.start_bin(edit self) {
@@ -144,6 +158,11 @@ pub fn Loop.empty_bins(edit self, bins: Size, now: Minute, due: Minute) {
 // Counts this minute against each card on the board.
 pub fn Loop.hold_up(edit self, holdup: Holdup) {
   claim identical(self, Loop { ..old self, free: @free })
+  claim @free.size == old @free.size and every at, was in old @free {
+    @free[at] == Card { ..was, delays: @free[at].delays }
+      and @free[at].delays.have_added(was.delays, holdup)
+  }
+
   claim @line() == old @line()
 
   for edit card in @free { card.delays.add_minute(holdup) }

@@ -2,8 +2,8 @@
 // order, `work` and then `tick`.
 import server/store
 import ./audit
-import ./cards { Loop }
-import ./chain { Chain, Minute, Need, PartId, WorkshopId }
+import ./cards { Card, Loop }
+import ./chain { Chain, Minute, Need, Part, PartId, WorkshopId }
 import ./ledger { bins_held, bins_in, bins_of }
 import ./plan { Plan, Setting }
 import ./trace { EmptyBin, Holdup, Trace, follow }
@@ -45,15 +45,32 @@ pub fn Floor.adopt(edit self, chain: Chain, take plans: List<Plan>) {
   proved require audit.is_in_order(self, chain) and audit.suit(plans, chain)
   claim audit.is_in_order(self, chain) and @has_same_work_as(old self)
 
+  claim @now == old @now
+  claim if audit.is_timed(old self, chain, :before_delivery) {
+    audit.is_timed(self, chain, :before_delivery)
+  }
+
   // New plans neither add stock nor take any away.
   claim @loops.size == old @loops.size
   claim every part in 0..@loops.size { @loops[part].stock() == (old @loops)[part].stock() }
 
   for setting in plans.flat_map(plan => plan.order) {
+    invariant if audit.is_timed(old self, chain, :before_delivery) {
+      audit.is_timed(self, chain, :before_delivery)
+    }
+
+    spec was = @loops[setting.part]
     @loops[setting.part].set_count(
       setting.cards,
       @now,
       @now + chain.parts[setting.part].travel_minutes,
+    )
+    proof audit.sent_back(
+      was,
+      @loops[setting.part],
+      chain.parts[setting.part],
+      @now,
+      :before_delivery,
     )
   }
 
@@ -72,6 +89,10 @@ pub spec fn Floor.has_same_work_as(self, earlier: Floor) -> Bool {
 pub fn Floor.deliver(edit self, chain: Chain) -> List<PartId> {
   proved require audit.is_in_order(self, chain)
   claim audit.is_in_order(self, chain) and @now == old @now
+
+  claim if audit.is_timed(old self, chain, :before_delivery) {
+    audit.is_timed(self, chain, :after_delivery)
+  }
 
   // When its time is up, a machine ships the bin that it has in work. No other bin joins the stock.
   claim every id in 0..@loops.size {
@@ -98,6 +119,14 @@ pub fn Floor.deliver(edit self, chain: Chain) -> List<PartId> {
       } else {
         @loops[id] == (old @loops)[id] and finished.count_of(id) == 0
       }
+    }
+
+    invariant if audit.is_timed(old self, chain, :before_delivery) {
+      audit.is_timed(self, chain, :before_delivery)
+    }
+
+    invariant every done in 0..workshop {
+      @machines[done].task is :idle or @machines[done].until > @now
     }
 
     edit machine = @machines[workshop]
@@ -144,11 +173,17 @@ pub fn Floor.sell(edit self, chain: Chain, part: PartId) -> Bool {
     @loops[id].stock() == (old @loops)[id].stock() - if result and id == part { 1 } else { 0 }
   }
 
+  claim @now == old @now
+  claim if audit.is_timed(old self, chain, :after_delivery) {
+    audit.is_timed(self, chain, :after_delivery)
+  }
+
   claim result == ((old @loops)[part].stocked.size > 0)
   claim @loops[part].stocked.size == (old @loops)[part].stocked.size - if result { 1 } else { 0 }
 
   if @loops[part].stocked.is_empty() { return false }
   @loops[part].empty_bins(1, @now, @now + chain.parts[part].travel_minutes)
+  proof audit.sent_back((old @loops)[part], @loops[part], chain.parts[part], @now, :after_delivery)
   true
 }
 
@@ -169,6 +204,12 @@ pub fn Floor.work(edit self, chain: Chain) {
   // What leaves the stores is just what goes into the bins that are started.
   claim every id in 0..@loops.size { bins_held(self, chain, id) == bins_held(old self, chain, id) }
 
+  // No machine is left standing that could work.
+  claim every workshop in 0..@machines.size { is_busy_or_stuck(self, chain, workshop) }
+  claim if audit.is_timed(old self, chain, :after_delivery) {
+    audit.is_timed(self, chain, :after_delivery)
+  }
+
   turns = @idle_workshops()
   for turn, workshop in turns {
     invariant audit.is_in_order(self, chain) and @now == old @now
@@ -181,6 +222,11 @@ pub fn Floor.work(edit self, chain: Chain) {
       bins_held(self, chain, id) == bins_held(old self, chain, id)
     }
 
+    invariant if audit.is_timed(old self, chain, :after_delivery) {
+      audit.is_timed(self, chain, :after_delivery)
+    }
+
+    invariant every at in 0..turn { is_busy_or_stuck(self, chain, turns[at]) }
     invariant every at in turn..turns.size { @machines[turns[at]].task is :idle }
 
     // A batch ends early only if a new plan has withdrawn its cards.
@@ -206,6 +252,29 @@ spec fn is_kept_or_started(before: Floor, after: Floor, chain: Chain, id: Int) -
       and machine.until == after.now + part.minutes_per_bin)
 }
 
+// An idle machine lacks parts for the batch that it's in, or else can begin none.
+pub spec fn is_busy_or_stuck(floor: Floor, chain: Chain, workshop: Int) -> Bool {
+  machine = floor.machines.get(workshop) else return false
+  plan = floor.plans.get(workshop) else return false
+  machine.task is not :idle
+    or if machine.batch_left > 0 {
+      lacks_parts(floor.loops, chain, machine.part)
+    } else {
+      every setting in plan.order { cannot_begin(floor.loops, chain, setting) }
+    }
+}
+
+spec fn cannot_begin(loops: [Loop], chain: Chain, setting: Setting) -> Bool {
+  (loops.get(setting.part) is some(cards) and cards.free.size < setting.batch)
+    or lacks_parts(loops, chain, setting.part)
+}
+
+spec fn lacks_parts(loops: [Loop], chain: Chain, part: Int) -> Bool {
+  chain.parts.get(part) is some(product) and any need in product.needs {
+    loops.get(need.part) is some(input) and input.stocked.size < need.bins
+  }
+}
+
 // The one that has stood longest comes first.
 fn Floor.idle_workshops(self) -> List<WorkshopId> {
   claim every id in result { id < @machines.size and @machines[id].task is :idle }
@@ -221,19 +290,77 @@ fn Floor.idle_workshops(self) -> List<WorkshopId> {
 
 // Ends the minute, and notes on each card that's still free what kept it so.
 pub fn Floor.tick(edit self, chain: Chain) {
-  proved require audit.is_in_order(self, chain)
+  proved require audit.is_in_order(self, chain) and audit.is_timed(self, chain, :after_delivery)
+  proved require every workshop in 0..@machines.size { is_busy_or_stuck(self, chain, workshop) }
   claim audit.is_in_order(self, chain) and @has_same_work_as(old self)
   claim every id in 0..@loops.size { @loops[id].stock() == (old @loops)[id].stock() }
 
-  for workshop, plan in @plans {
-    for setting in plan.order {
-      if @loops[setting.part].free.is_empty() { continue }
-      holdup = @holdup(chain, @machines[workshop], setting)
-      @loops[setting.part].hold_up(holdup)
+  claim audit.is_timed(self, chain, :before_delivery) and @now == old @now + 1
+
+  proof timed_is_traceable(self, chain)
+  for id, part in chain.parts {
+    invariant identical(self, Floor { ..old self, loops: @loops })
+      and @loops.size == old @loops.size
+    invariant every at in 0..@loops.size {
+      @loops[at].stocked == (old @loops)[at].stocked
+        and @loops[at].shipping == (old @loops)[at].shipping
+        and @loops[at].in_work == (old @loops)[at].in_work
+        and @loops[at].returning == (old @loops)[at].returning
+        and @loops[at].free.size == (old @loops)[at].free.size
     }
+
+    invariant every at in id..@loops.size { @loops[at] == (old @loops)[at] }
+    invariant every at in 0..id { has_counted_minute((old @loops)[at], @loops[at]) }
+    invariant is_traceable(self, chain)
+
+    if @loops[id].free.is_empty() { continue }
+    setting = @plans[part.maker].order.first_where(setting => setting.part == id)
+      else panic("a plan has each of its workshop's parts")
+    holdup = @holdup(chain, @machines[part.maker], setting)
+    @loops[id].hold_up(holdup)
   }
 
   @now += 1
+}
+
+// Each card on the board has had one minute added to its delays.
+spec fn has_counted_minute(before: Loop, after: Loop) -> Bool {
+  after.free.size == before.free.size and every at, was in before.free {
+    card = after.free[at]
+    card.emptied_at == was.emptied_at
+      and if card.delays.upstream is none {
+        was.delays.upstream is none
+          and card.delays.own() == was.delays.own() + 1
+          and card.delays.longest_shortage == 0
+      } else {
+        was.delays.own()
+          <= card.delays.own()
+          <= was.delays.own() + (if was.delays.upstream is none { 0 } else { 1 })
+      }
+  }
+}
+
+// Each bin that's away from its store is late by its maker's own delays, or names a supplier.
+pub spec fn is_traceable(floor: Floor, chain: Chain) -> Bool {
+  every id, part in chain.parts {
+    floor.loops.get(id) is some(cards)
+      and all_explained(cards.shipping, part, floor.now)
+      and all_explained(cards.in_work, part, floor.now)
+      and all_explained(cards.free, part, floor.now)
+      and all_explained(cards.returning, part, floor.now)
+  }
+}
+
+spec fn all_explained(place: [Card], part: Part, now: Minute) -> Bool {
+  every card in place {
+    card.delays.upstream is not none
+      or card.emptied_at + 2 * part.travel_minutes + part.minutes_per_bin + card.delays.own() > now
+  }
+}
+
+pub proof fn timed_is_traceable(floor: Floor, chain: Chain) {
+  require audit.is_timed(floor, chain, :after_delivery)
+  claim is_traceable(floor, chain)
 }
 
 // Ends the minute on a floor whose misses are never traced.
@@ -249,12 +376,28 @@ fn Floor.begin_batch(edit self, chain: Chain, workshop: WorkshopId) {
     or (@machines[workshop].task is not :making
       and any setting in @plans[workshop].order { setting.part == @machines[workshop].part })
 
+  claim if @machines[workshop] == (old @machines)[workshop]
+      and @machines[workshop].batch_left == 0 {
+    every setting in @plans[workshop].order { cannot_begin(@loops, chain, setting) }
+  }
+
+  claim @machines[workshop] == (old @machines)[workshop]
+    or (@machines[workshop].batch_left > 0 and @loops[@machines[workshop].part].free.size > 0)
+
   order = @plans[workshop].order
   previous = @machines[workshop].part
   position = order.find_where(setting => setting.part == previous)
     else panic("a plan has each of its workshop's parts")
 
-  for step in 1..=order.size {
+  for step in 1..order.size + 1 {
+    invariant every at, setting in order {
+      if position < at < position + step or at + order.size < position + step {
+        cannot_begin(@loops, chain, setting)
+      }
+    }
+
+    prove (position + step) % order.size
+      == position + step - if position + step < order.size { 0 } else { order.size }
     next = order[(position + step) % order.size]
     if @loops[next.part].free.size < next.batch or not @has_parts_for(chain, next.part) { continue }
 
@@ -305,6 +448,17 @@ fn Floor.start_bin(edit self, chain: Chain, part: PartId) -> Bool {
     }
   }
 
+  claim if not result {
+    (old @loops)[part].free.is_empty() or lacks_parts(old @loops, chain, part)
+  }
+
+  claim every id, was in old @loops { @loops[id].stocked.size <= was.stocked.size }
+  claim if audit.is_timed(old self, chain, :after_delivery) {
+    every id in 0..chain.parts.size {
+      audit.is_returning(@loops[id], chain.parts[id], @now, :after_delivery)
+    }
+  }
+
   claim if not result { identical(self, old self) }
 
   if @loops[part].free.is_empty() or not @has_parts_for(chain, part) { return false }
@@ -315,7 +469,15 @@ fn Floor.start_bin(edit self, chain: Chain, part: PartId) -> Bool {
         == (old @loops)[input].stocked.size - bins_of(input, chain.parts[part].needs[..at])
     }
 
+    invariant if audit.is_timed(old self, chain, :after_delivery) {
+      every id in 0..chain.parts.size {
+        audit.is_returning(@loops[id], chain.parts[id], @now, :after_delivery)
+      }
+    }
+
+    spec was = @loops[need.part]
     @loops[need.part].empty_bins(need.bins, @now, @now + chain.parts[need.part].travel_minutes)
+    proof audit.sent_back(was, @loops[need.part], chain.parts[need.part], @now, :after_delivery)
   }
 
   @loops[part].start_bin()
@@ -343,6 +505,22 @@ pub fn Floor.activity(self, workshop: WorkshopId) -> Activity {
 
 // A lack of parts only counts while the machine stands idle for it.
 fn Floor.holdup(self, chain: Chain, machine: Machine, setting: Setting) -> Holdup {
+  proved require is_traceable(self, chain)
+  proved require machine.task is not :idle
+    or if machine.batch_left > 0 {
+      lacks_parts(@loops, chain, machine.part)
+    } else {
+      cannot_begin(@loops, chain, setting)
+    }
+
+  // What's blamed is really so, and a machine that stands waiting is waiting for something.
+  claim match result {
+    :filling_batch => @loops[setting.part].free.size < setting.batch
+    :changeover => machine.task is :changing_over
+    :machine_busy => machine.task is :making
+    :lacking(traces) => machine.task is :idle and traces.size > 0
+  }
+
   is_in_batch = machine.part == setting.part and machine.batch_left > 0
   if not is_in_batch and @loops[setting.part].free.size < setting.batch { return :filling_batch }
 
@@ -359,6 +537,7 @@ fn Floor.holdup(self, chain: Chain, machine: Machine, setting: Setting) -> Holdu
 
 // Says why a store can't meet this need now.
 pub fn Floor.trace(self, chain: Chain, need: Need) -> Trace {
+  proved require is_traceable(self, chain)
   claim result.bins[0].part == need.part and result.bins[0].wanted_at == @now
 
   card = @loops[need.part].awaited(need.bins)

@@ -1,7 +1,7 @@
 // Runs one shift, and reports what happened in it.
 import ./audit
 import ./chain { Chain, Need, PartId, shift_minutes }
-import ./floor { Activity, Floor }
+import ./floor { Activity, Floor, timed_is_traceable }
 import ./ledger { bins_in, built_in, is_balanced, made }
 import ./plan { Plan }
 import ./trace { Trace }
@@ -51,7 +51,8 @@ pub fn opening_floor(chain: Chain, plans: [Plan]) -> Floor {
 
 pub fn run(edit floor: Floor, chain: Chain, plans: [Plan]) -> Report {
   require audit.is_in_order(floor, chain) and audit.suit(plans, chain)
-  claim audit.is_in_order(floor, chain)
+  require audit.is_timed(floor, chain, :before_delivery)
+  claim audit.is_in_order(floor, chain) and audit.is_timed(floor, chain, :before_delivery)
 
   // No bin appears or vanishes, and the report's figures are the floor's.
   claim is_balanced(result, chain, old floor, floor)
@@ -71,6 +72,7 @@ pub fn run(edit floor: Floor, chain: Chain, plans: [Plan]) -> Report {
 
   floor.adopt(chain, plans)
   for minute in 0..shift_minutes {
+    invariant audit.is_timed(floor, chain, :before_delivery)
     invariant audit.is_in_order(floor, chain) and is_balanced(report, chain, old floor, floor)
     invariant every id, part in report.parts {
       part.opening_stock == (old floor).loops[id].stock()
@@ -88,6 +90,7 @@ pub fn run(edit floor: Floor, chain: Chain, plans: [Plan]) -> Report {
     }
 
     for id, part in chain.parts {
+      invariant audit.is_timed(floor, chain, :after_delivery)
       invariant audit.is_in_order(floor, chain) and is_balanced(report, chain, old floor, floor)
       invariant every at, row in report.parts { row.opening_stock == (old floor).loops[at].stock() }
 
@@ -123,7 +126,8 @@ fn orders_before(orders: Int, minute: Int) -> Int {
 }
 
 fn serve(edit floor: Floor, edit report: Report, chain: Chain, part: PartId) {
-  proved require audit.is_in_order(floor, chain)
+  proved require audit.is_in_order(floor, chain) and audit.is_timed(floor, chain, :after_delivery)
+  claim audit.is_timed(floor, chain, :after_delivery)
   claim audit.is_in_order(floor, chain) and floor.has_same_work_as(old floor)
   claim made(report) == made(old report)
   claim every id, was in old report.parts {
@@ -148,6 +152,7 @@ fn serve(edit floor: Floor, edit report: Report, chain: Chain, part: PartId) {
   if floor.sell(chain, part) {
     report.parts[part].sold += 1
   } else {
+    proof timed_is_traceable(floor, chain)
     report.misses.push(floor.trace(chain, Need { part, bins: 1 }))
   }
 }

@@ -31,7 +31,30 @@ pub data Delays {
   upstream: Frozen<Trace>? = none,  // from the last minute of the longest shortage
 }
 
+// The minutes that the maker's own workshop cost it.
+pub fn Delays.own(self) -> Int { @filling_batch + @changeovers + @machine_busy }
+
+// The card has spent just these minutes on the board. Any that aren't the workshop's own were spent
+// waiting for parts, and then a supplier is named.
+pub fn Delays.account_for(self, minutes: i128) -> Bool {
+  if @upstream is none { @own() == minutes and @longest_shortage == 0 } else { @own() < minutes }
+}
+
+// These are the `earlier` delays, and one more minute of this holdup.
+pub spec fn Delays.have_added(self, earlier: Delays, holdup: Holdup) -> Bool {
+  @filling_batch == earlier.filling_batch + (if holdup is :filling_batch { 1 } else { 0 })
+    and @changeovers == earlier.changeovers + (if holdup is :changeover { 1 } else { 0 })
+    and @machine_busy == earlier.machine_busy + (if holdup is :machine_busy { 1 } else { 0 })
+    and if holdup is :lacking(traces) and traces.size > 0 {
+      @upstream is not none or (earlier.upstream is none and earlier.longest_shortage > 0)
+    } else {
+      @upstream == earlier.upstream and @longest_shortage == earlier.longest_shortage
+    }
+}
+
 pub fn Delays.add_minute(edit self, holdup: Holdup) {
+  claim @have_added(old self, holdup)
+
   // A supplier comes into it only through a minute in which the machine stood waiting for its part.
   claim @upstream == old @upstream
     or (holdup is :lacking(traces) and @upstream is some(blamed) and traces.has(blamed))
@@ -43,6 +66,9 @@ pub fn Delays.add_minute(edit self, holdup: Holdup) {
     :lacking(traces) => {
       var longest: Size? = none
       for at, supplier in traces {
+        invariant longest is not none
+          or (@longest_shortage == old @longest_shortage and (at == 0 or @longest_shortage > 0))
+
         minutes = add_shortage(edit @shortages, supplier.missed().part)
         if minutes >= @longest_shortage {
           @longest_shortage = minutes
@@ -68,6 +94,8 @@ fn add_shortage(edit shortages: List<Shortage>, part: PartId) -> Size {
 
 // Traces a late bin, whose card has had these delays. `round_trip` is how long it takes with none.
 pub fn follow(bin: EmptyBin, round_trip: Int, delays: Delays) -> Trace {
+  proved require delays.upstream is not none
+    or bin.emptied_at + round_trip + delays.own() > bin.wanted_at
   claim result.bins[0] == bin
 
   // The wait began here just if the bin would have been late with every part at hand. Otherwise the
@@ -100,8 +128,15 @@ pub fn follow(bin: EmptyBin, round_trip: Int, delays: Delays) -> Trace {
   slack = bin.wanted_at - bin.emptied_at - round_trip
   if delays.own_cause(slack) is some(cause) { return Trace { bins: [bin], cause } }
 
-  upstream = delays.upstream else panic("a late bin was held up by something")
+  upstream = delays.supplier()
   Trace { bins: [bin] + upstream.bins, cause: upstream.cause }
+}
+
+fn Delays.supplier(self) -> read Frozen<Trace> {
+  proved require @upstream is not none
+  claim never panics
+
+  @upstream else panic("a late bin was held up by something")
 }
 
 // Adds the workshop's own delays, from the least avoidable, and names the one that uses up the
