@@ -297,6 +297,9 @@ pub fn Floor.tick(edit self, chain: Chain) {
 
   claim audit.is_timed(self, chain, :before_delivery) and @now == old @now + 1
 
+  // Each card on the board is charged one minute, of a holdup that's really so.
+  claim every id in 0..@loops.size { is_charged_fairly(old self, chain, id, @loops[id]) }
+
   proof timed_is_traceable(self, chain)
   for id, part in chain.parts {
     invariant identical(self, Floor { ..old self, loops: @loops })
@@ -311,16 +314,56 @@ pub fn Floor.tick(edit self, chain: Chain) {
 
     invariant every at in id..@loops.size { @loops[at] == (old @loops)[at] }
     invariant every at in 0..id { has_counted_minute((old @loops)[at], @loops[at]) }
+    invariant every at in 0..id { is_charged_fairly(old self, chain, at, @loops[at]) }
     invariant is_traceable(self, chain)
 
     if @loops[id].free.is_empty() { continue }
     setting = @plans[part.maker].order.first_where(setting => setting.part == id)
       else panic("a plan has each of its workshop's parts")
     holdup = @holdup(chain, @machines[part.maker], setting)
+    prove is_so(holdup, old self, chain, id)
     @loops[id].hold_up(holdup)
+    prove is_charged(holdup, (old @loops)[id], @loops[id])
   }
 
   @now += 1
+}
+
+spec fn is_charged_fairly(before: Floor, chain: Chain, id: Int, cards: Loop) -> Bool {
+  was = before.loops.get(id) else return false
+  was.free.is_empty() or any holdup: Holdup {
+    is_so(holdup, before, chain, id) and is_charged(holdup, was, cards)
+  }
+}
+
+spec fn is_charged(holdup: Holdup, before: Loop, after: Loop) -> Bool {
+  after.free.size == before.free.size
+    and every at, was in before.free { after.free[at].delays.have_added(was.delays, holdup) }
+}
+
+spec fn is_so(holdup: Holdup, floor: Floor, chain: Chain, id: Int) -> Bool {
+  part = chain.parts.get(id) else return false
+  machine = floor.machines.get(part.maker) else return false
+  plan = floor.plans.get(part.maker) else return false
+  cards = floor.loops.get(id) else return false
+  match holdup {
+    :filling_batch => any setting in plan.order {
+      setting.part == id and cards.free.size < setting.batch
+    }
+    :changeover => machine.task is :changing_over
+    :machine_busy => machine.task is :making
+    :lacking(traces) => machine.task is :idle and every found in traces {
+      is_short(floor, chain, if machine.batch_left > 0 { machine.part } else { id }, found.bins[0])
+    }
+  }
+}
+
+// The bin is wanted now, in a store that has too little for one bin of `product`.
+spec fn is_short(floor: Floor, chain: Chain, product: Int, bin: EmptyBin) -> Bool {
+  part = chain.parts.get(product) else return false
+  input = floor.loops.get(bin.part) else return false
+  bin.wanted_at == floor.now
+    and any need in part.needs { need.part == bin.part and input.stocked.size < need.bins }
 }
 
 // Each card on the board has had one minute added to its delays.
@@ -353,9 +396,13 @@ pub spec fn is_traceable(floor: Floor, chain: Chain) -> Bool {
 
 spec fn all_explained(place: [Card], part: Part, now: Minute) -> Bool {
   every card in place {
-    card.delays.upstream is not none
-      or card.emptied_at + 2 * part.travel_minutes + part.minutes_per_bin + card.delays.own() > now
+    card.delays.upstream is not none or is_late_by_itself(card, part, now)
   }
+}
+
+// The bin wouldn't be back by now, even if its machine had never stood waiting for parts.
+pub spec fn is_late_by_itself(card: Card, part: Part, now: Minute) -> Bool {
+  card.emptied_at + 2 * part.travel_minutes + part.minutes_per_bin + card.delays.own() > now
 }
 
 pub proof fn timed_is_traceable(floor: Floor, chain: Chain) {
@@ -518,7 +565,14 @@ fn Floor.holdup(self, chain: Chain, machine: Machine, setting: Setting) -> Holdu
     :filling_batch => @loops[setting.part].free.size < setting.batch
     :changeover => machine.task is :changing_over
     :machine_busy => machine.task is :making
-    :lacking(traces) => machine.task is :idle and traces.size > 0
+    :lacking(traces) => machine.task is :idle and traces.size > 0 and every found in traces {
+      is_short(
+        self,
+        chain,
+        if machine.batch_left > 0 { machine.part } else { setting.part },
+        found.bins[0],
+      )
+    }
   }
 
   is_in_batch = machine.part == setting.part and machine.batch_left > 0
@@ -539,6 +593,15 @@ fn Floor.holdup(self, chain: Chain, machine: Machine, setting: Setting) -> Holdu
 pub fn Floor.trace(self, chain: Chain, need: Need) -> Trace {
   proved require is_traceable(self, chain)
   claim result.bins[0].part == need.part and result.bins[0].wanted_at == @now
+
+  // It starts at the card that the store awaits, and goes by that card's delays.
+  spec awaited = @loops[need.part].awaited(need.bins)
+  claim result.bins[0].card == awaited.number and result.bins[0].emptied_at == awaited.emptied_at
+  claim (result.bins.size == 1) == is_late_by_itself(awaited, chain.parts[need.part], @now)
+  claim result.bins.size == 1
+    or (awaited.delays.upstream is some(supplier)
+      and result.bins[1..] == supplier.bins
+      and result.cause == supplier.cause)
 
   card = @loops[need.part].awaited(need.bins)
   bin = EmptyBin {

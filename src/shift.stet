@@ -61,6 +61,12 @@ pub fn run(edit floor: Floor, chain: Chain, plans: [Plan]) -> Report {
       and part.closing_stock == floor.loops[id].stock()
   }
 
+  // Each order is sold, or else has a trace that starts at its part.
+  claim every id, part in chain.parts {
+    orders = part.orders_in((old floor).now / shift_minutes)
+    if 0 <= orders <= shift_minutes { served(result, id) == orders }
+  }
+
   number = floor.now / shift_minutes
   var report = Report {
     workshops: plans.map(plan => WorkshopReport { plan }),
@@ -72,6 +78,10 @@ pub fn run(edit floor: Floor, chain: Chain, plans: [Plan]) -> Report {
 
   floor.adopt(chain, plans)
   for minute in 0..shift_minutes {
+    invariant every id, part in chain.parts {
+      has_served(report, id, part.orders_in(number), minute)
+    }
+
     invariant audit.is_timed(floor, chain, :before_delivery)
     invariant audit.is_in_order(floor, chain) and is_balanced(report, chain, old floor, floor)
     invariant every id, part in report.parts {
@@ -90,6 +100,10 @@ pub fn run(edit floor: Floor, chain: Chain, plans: [Plan]) -> Report {
     }
 
     for id, part in chain.parts {
+      invariant every at, other in chain.parts {
+        has_served(report, at, other.orders_in(number), if at < id { minute + 1 } else { minute })
+      }
+
       invariant audit.is_timed(floor, chain, :after_delivery)
       invariant audit.is_in_order(floor, chain) and is_balanced(report, chain, old floor, floor)
       invariant every at, row in report.parts { row.opening_stock == (old floor).loops[at].stock() }
@@ -116,6 +130,16 @@ fn Report.count_made(edit self, finished: [PartId]) {
   for part in finished { @parts[part].made += 1 }
 }
 
+spec fn served(report: Report, part: Int) -> Int {
+  (report.parts.get(part)?.sold else 0) + report.misses.count(miss => miss.bins[0].part == part)
+}
+
+spec fn has_served(report: Report, part: Int, orders: Int, minute: Int) -> Bool {
+  if 0 <= orders <= shift_minutes {
+    served(report, part) == (orders * minute + shift_minutes / 2) / shift_minutes
+  }
+}
+
 // Spreads a shift's orders evenly over it. There's at most one a minute.
 pub fn is_order_due(orders: Int, minute: Int) -> Bool {
   orders_before(orders, minute + 1) > orders_before(orders, minute)
@@ -135,6 +159,11 @@ fn serve(edit floor: Floor, edit report: Report, chain: Chain, part: PartId) {
       and (id >= floor.loops.size
         or floor.loops[id].stock() + report.parts[id].sold
           == (old floor).loops[id].stock() + was.sold)
+  }
+
+  claim report.parts.size == (old report).parts.size
+  claim every id in 0..report.parts.size {
+    served(report, id) == served(old report, id) + if id == part { 1 } else { 0 }
   }
 
   // An order is sold if there's a bin for it, and otherwise gets one trace, which starts at that
@@ -158,7 +187,7 @@ fn serve(edit floor: Floor, edit report: Report, chain: Chain, part: PartId) {
 }
 
 fn Report.observe(edit self, floor: Floor) {
-  claim made(self) == made(old self)
+  claim made(self) == made(old self) and @misses == old @misses
   claim every id, was in old @parts {
     @parts[id].sold == was.sold and @parts[id].opening_stock == was.opening_stock
   }

@@ -46,7 +46,8 @@ pub spec fn Delays.have_added(self, earlier: Delays, holdup: Holdup) -> Bool {
     and @changeovers == earlier.changeovers + (if holdup is :changeover { 1 } else { 0 })
     and @machine_busy == earlier.machine_busy + (if holdup is :machine_busy { 1 } else { 0 })
     and if holdup is :lacking(traces) and traces.size > 0 {
-      @upstream is not none or (earlier.upstream is none and earlier.longest_shortage > 0)
+      (@upstream is some(blamed) and traces.has(blamed))
+        or (@upstream == earlier.upstream and earlier.longest_shortage > 0)
     } else {
       @upstream == earlier.upstream and @longest_shortage == earlier.longest_shortage
     }
