@@ -7,11 +7,14 @@ import ./plan { Plan }
 import ./trace { Delays }
 
 // Each machine keeps to its own workshop's parts, and the only bins in work are those that the
-// machines are making, one each.
+// machines are making, one each. Each part has enough cards.
 pub fn is_in_order(floor: Floor, chain: Chain) -> Bool {
   floor.loops.size == chain.parts.size
     and floor.machines.size == chain.workshops.size
     and suit(floor.plans, chain)
+    and every id, cards in floor.loops {
+      cards.circulating() >= cards.wanted and are_enough(cards.wanted, chain, id)
+    }
     and every workshop, machine in floor.machines { is_made_at(chain, machine.part, workshop) }
     and every id, part in chain.parts {
       part.maker < floor.machines.size
@@ -20,11 +23,19 @@ pub fn is_in_order(floor: Floor, chain: Chain) -> Bool {
     }
 }
 
-// Each workshop has a plan, for parts that are its own.
+// Each workshop has a plan, for parts that are its own, with enough cards.
 pub fn suit(plans: [Plan], chain: Chain) -> Bool {
   plans.size == chain.workshops.size and every workshop, plan in plans {
-    plan.order.all(setting => is_made_at(chain, setting.part, workshop))
+    plan.order.all(
+      setting => is_made_at(chain, setting.part, workshop)
+        and are_enough(setting.cards, chain, setting.part)
+    )
   }
+}
+
+// With fewer cards than someone takes of a part at once, there'd be no bin to wait for.
+pub fn are_enough(cards: Int, chain: Chain, id: Int) -> Bool {
+  chain.parts.all(part => part.needs.all(need => need.part != id or need.bins <= cards))
 }
 
 fn is_made_at(chain: Chain, part: PartId, workshop: Int) -> Bool {

@@ -29,6 +29,16 @@ test "plans suit a chain only if each is for its own workshop's parts" {
   expect not suit([plan_of([(0, 10, 1)]), plan_of([(2, 10, 1)])], built)
 }
 
+test "a part needs as many cards as anyone takes of it at once" {
+  (built, plans, floor) = busy_factory()
+  var greedy = copy built
+  greedy.parts[1].needs[0].bins = 10
+  expect suit(plans, greedy) and is_in_order(floor, greedy)
+
+  fewer = [plan_of([(0, 9, 1)]), plan_of([(1, 10, 1)])]
+  expect suit(fewer, built) and not suit(fewer, greedy)
+}
+
 test "a floor isn't timed if a minute went unrecorded, or a bin took the wrong time" {
   (built, _, floor) = busy_factory()
   expect is_timed(floor, built, :before_delivery)

@@ -172,6 +172,7 @@ pub fn Loop.hold_up(edit self, holdup: Holdup) {
 // its way back, which will be withdrawn instead.
 pub fn Loop.awaited(self, bins: Int) -> read Card {
   require @stocked.size < bins <= @circulating()
+  proved require @stocked.size < bins <= @circulating()
   claim result == (@stocked + @shipping + @in_work + @free + @returning)[bins - 1]
 
   var ahead = bins - 1 - @stocked.size

@@ -315,7 +315,7 @@ pub fn Floor.tick(edit self, chain: Chain) {
     invariant every at in id..@loops.size { @loops[at] == (old @loops)[at] }
     invariant every at in 0..id { has_counted_minute((old @loops)[at], @loops[at]) }
     invariant every at in 0..id { is_charged_fairly(old self, chain, at, @loops[at]) }
-    invariant is_traceable(self, chain)
+    invariant audit.is_in_order(self, chain) and is_traceable(self, chain)
 
     if @loops[id].free.is_empty() { continue }
     setting = @plans[part.maker].order.first_where(setting => setting.part == id)
@@ -552,7 +552,7 @@ pub fn Floor.activity(self, workshop: WorkshopId) -> Activity {
 
 // A lack of parts only counts while the machine stands idle for it.
 fn Floor.holdup(self, chain: Chain, machine: Machine, setting: Setting) -> Holdup {
-  proved require is_traceable(self, chain)
+  proved require audit.is_in_order(self, chain) and is_traceable(self, chain)
   proved require machine.task is not :idle
     or if machine.batch_left > 0 {
       lacks_parts(@loops, chain, machine.part)
@@ -592,6 +592,10 @@ fn Floor.holdup(self, chain: Chain, machine: Machine, setting: Setting) -> Holdu
 // Says why a store can't meet this need now.
 pub fn Floor.trace(self, chain: Chain, need: Need) -> Trace {
   proved require is_traceable(self, chain)
+  proved require if @loops.get(need.part) is some(cards) {
+    cards.stocked.size < need.bins <= cards.circulating()
+  }
+
   claim result.bins[0].part == need.part and result.bins[0].wanted_at == @now
 
   // It starts at the card that the store awaits, and goes by that card's delays.
