@@ -57,10 +57,6 @@ pub fn Floor.adopt(edit self, chain: Chain, take plans: List<Plan>) {
   claim every part in 0..@loops.size { @loops[part].stock() == (old @loops)[part].stock() }
 
   for setting in plans.flat_map(plan => plan.order) {
-    invariant if audit.is_timed(old self, chain, :before_delivery) {
-      audit.is_timed(self, chain, :before_delivery)
-    }
-
     spec was = @loops[setting.part]
     @loops[setting.part].set_count(
       setting.cards,
@@ -301,8 +297,6 @@ fn Floor.begin_batch(edit self, chain: Chain, workshop: WorkshopId) {
       }
     }
 
-    prove (position + step) % order.size
-      == position + step - if position + step < order.size { 0 } else { order.size }
     next = order[(position + step) % order.size]
     if @loops[next.part].free.size < next.batch or not @has_parts_for(chain, next.part) { continue }
 

@@ -140,7 +140,7 @@ pub spec fn is_late_by_itself(card: Card, part: Part, now: Minute) -> Bool {
   card.emptied_at + 2 * part.travel_minutes + part.minutes_per_bin + card.delays.own() > now
 }
 
-pub proof fn timed_is_traceable(floor: Floor, chain: Chain) {
+proof fn timed_is_traceable(floor: Floor, chain: Chain) {
   require audit.is_timed(floor, chain, :after_delivery)
   claim is_traceable(floor, chain)
 }

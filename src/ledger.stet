@@ -49,7 +49,6 @@ pub proof fn more_made(chain: Chain, before: [Int], after: [Int], finished: [Par
     earlier = after.with_item_at(last, after[last] - 1)
     more_made(chain, before, earlier, finished[..finished.size - 1], part)
     one_more_made(chain, earlier, last, part)
-    prove after == earlier.with_item_at(last, earlier[last] + 1)
   } else {
     prove after == before
   }

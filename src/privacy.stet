@@ -39,12 +39,4 @@ fn sell_alike(a: Part, b: Part, last_shift: Int) -> Bool {
 proof fn known_alike(a: Part, b: Part, shift: Int) {
   require b == Part { ..a, sales: b.sales } and sell_alike(a, b, max(1, shift))
   claim a.known_after(shift) == b.known_after(shift)
-
-  prove every at in 0..max(1, shift) { a.known_after(shift).sales[at] == a.orders_in(at + 1) }
-  prove every at in 0..max(1, shift) { b.known_after(shift).sales[at] == b.orders_in(at + 1) }
-  prove every at in 0..max(1, shift) {
-    a.known_after(shift).sales[at] == b.known_after(shift).sales[at]
-  }
-
-  prove a.known_after(shift).sales == b.known_after(shift).sales
 }

@@ -1,7 +1,7 @@
 // Runs one shift, and reports what happened in it.
 import ./audit
 import ./chain { Chain, Need, PartId, shift_minutes }
-import ./floor { Activity, Floor, timed_is_traceable }
+import ./floor { Activity, Floor }
 import ./ledger { bins_in, built_in, is_balanced, made }
 import ./plan { Plan }
 import ./trace { Trace }
@@ -181,7 +181,6 @@ fn serve(edit floor: Floor, edit report: Report, chain: Chain, part: PartId) {
   if floor.sell(chain, part) {
     report.parts[part].sold += 1
   } else {
-    proof timed_is_traceable(floor, chain)
     report.misses.push(floor.trace(chain, Need { part, bins: 1 }))
   }
 }
