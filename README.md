@@ -102,20 +102,43 @@ A game has at most 31 shifts, 40 workshops and 480 orders a shift. A workshop ma
 
 ## What's proved, and what's tested
 
-Proved:
+The proofs are about calls that return, so they don't rule out a panic unless they say so. They trust the library's sign-in and store.
+
+### Proved
+
+Cards and bins:
 - A bin is started only with a free card and all the parts it needs in store, and it takes that card and exactly those parts. No other code can start one.
+- A machine has one bin in work at a time, and ships that same bin when its time is up. Nothing else adds to the stock once a game is created.
+- Over a whole shift, a part's stock changes by just the bins that were finished, sold or put into other bins. The shift's report has those figures. Turning a report into a debrief is only tested.
 - Every card is always in exactly one place: free, in work, shipping, stocked, returning or withdrawn.
 - Adding or withdrawing cards leaves the stock as it was.
-- An order that finds the store empty gets exactly one trace, which starts at that part and minute.
-- Going by the delays recorded on a card, a trace stops at a workshop just if its bin would have been late with every part at hand. Picking the card and recording its delays are only tested, by worked examples and against a minute-by-minute log of generated chains.
+
+Missed deliveries:
+- Each of a shift's orders is sold, or else finds the store empty and gets exactly one trace, which starts at that part and minute.
+- A trace starts at the next card in line for the store, and there always is one.
+- A card's delays account for every minute that it has spent on the board. Each minute is put down to something that was so at the time, and a supplier is named only if the machine stood idle while that supplier's store had too little for it.
+- Going by those delays, a trace stops at a workshop just if its bin would have been late with every part at hand. Otherwise there's always a supplier's trace to go on with, so tracing never panics for lack of one.
+- Only tested: which holdup is charged when two are so at once, and which of several suppliers is followed.
+
+Stored data, for every route and job:
+- Only a workshop's manager changes its plan, or the trainer while it has none. A seat is taken only by using up the trainer's invitation, and ended only by its player or the trainer. Matching the code to the invitation is only tested.
+- Shifts run once, in order and never past the game's end. Their reports and the game's setup never change until it's deleted, and only a shift moves cards.
+
+Who sees what:
+- A request opens a game's chain, plans, cards and reports only if its caller is stored as its trainer or in one of its seats. The exceptions are the night's job, and the rule that reads a game's number of shifts.
+- The setup that routes read is the same whatever the sales of shifts to come. Only the running of a shift reads that shift's sales. This stops at src/access.stet, which opens the stored setup, and at `POST /games`, which has the whole chain in hand. It says nothing of timing.
+
+Amplification:
 - A workshop whose `made` equals its `made_if_steady` never shows an amplification above 0. Working out those two lists, and any other amplification, is only tested.
-- A request opens a game's chain, plans, cards and reports only if its caller is found to be the trainer or a player. Looking that up is only tested, and the library's sign-in and store are trusted.
 
-Checked on every change to the stored data:
-- Only a workshop's manager changes its plan, or the trainer while it has none.
-- Shifts run once and in order, their reports never change, and only a shift moves cards.
+### Checked at run time
+- The proofs about a shift suppose that it starts from a floor and plans that are as src/audit.stet describes, and they show that it leaves the floor so. That's checked as each shift begins, and the shift doesn't run otherwise. That new floors and accepted plans pass is only tested.
+- The rules on stored data are also checked on every change. The limits of 50 games and 50 seats are only checked.
 
-Only tested:
-- The timing of batches and changeovers, and the debrief's figures. On generated chains, every bin, order and minute is accounted for, and no accepted plans jam the line.
-- On generated games with changing plans, `made_if_steady` and `amplification` agree with a second play of the game on steady sales. The real cards, stock and number of misses are those of a play that works out no such figures.
-- The nightly schedule, and that a shift comes out the same through crashes and disk faults.
+### Only tested
+Generated chains are either small and busy, or go up to every limit. Those for the observer have at most 10 workshops, and those that go through the routes at most 6.
+- Each miss has the cards, the origin and the cause that an observer works out from a minute-by-minute log of the floor.
+- The timing of batches and changeovers, and the debrief's figures. No accepted plans jam the line, though a wide chain is only watched for ten shifts.
+- On generated games with changing plans, `made_if_steady` and `amplification` agree with a second play of the game on steady sales. After each shift, the real cards, stock and traces are those of a play that works out no such figures.
+- Nothing that a player is sent depends on sales to come. That's tried on every route for one game, and on the game, its workshops and its debriefs for generated ones.
+- That valid requests are accepted, the nightly schedule, and that a shift comes out the same through crashes and disk faults.

@@ -29,3 +29,14 @@ test "surplus cards are withdrawn as they come back, and added ones start on emp
   cards.set_count(4, now: 5, due: 10)
   expect numbers(cards.returning) == [4, 5] and cards.stock() == 1
 }
+
+test "a store awaits the next card in line, even a surplus one" {
+  var cards = Loop(2)
+  cards.empty_bins(1, now: 0, due: 5)
+  cards.empty_bins(1, now: 1, due: 6)
+  cards.set_count(1, now: 2, due: 7)
+  expect cards.awaited(1).number == 1
+
+  cards.receive(5)
+  expect numbers(cards.withdrawn).last() == 1 and cards.awaited(1).number == 2
+}
