@@ -56,6 +56,24 @@ test "a supplier that's always just in time isn't blamed, though its store is al
   ]) == ["wheel: machine_busy"]
 }
 
+test "a minute's wait for parts doesn't pass a slow workshop's misses on to its supplier" {
+  // Each blade takes an hour, and waits one minute for its steel.
+  expect findings([
+    `{"name":"steel","minutes_per_bin":51,"cards":1}`,
+    `{"name":"blade","minutes_per_bin":60,"cards":3,"needs":{"steel":1}}`,
+    `{"name":"knife","minutes_per_bin":5,"cards":3,"needs":{"blade":1},"sales":[16]}`,
+  ]) == ["knife < blade: machine_busy"]
+}
+
+test "a minute's changeover isn't named for a supplier whose machine is far too slow" {
+  slow = `"minutes_per_bin":60,"changeover_minutes":1,"cards":3}`
+  found = findings([
+    `{"name":"blade",` + slow + `,{"name":"handle",` + slow,
+    `{"name":"knife","minutes_per_bin":5,"cards":3,"needs":{"blade":1,"handle":1},"sales":[16]}`,
+  ])
+  expect found.size > 0 and found.all(miss => miss.ends_with(": machine_busy"))
+}
+
 test "a supplier is found after it has caught up, in a later shift" {
   built = layout_of([
     `{"name":"hub","minutes_per_bin":1,"travel_minutes":100}`,
