@@ -1,7 +1,7 @@
 import ./chain { Chain, Need }
 import ./floor { Activity, Floor }
 import ./observer { Observer }
-import ./samples { Drawn, Scale, Sketch, layout_of, plan_of }
+import ./samples { Drawn, Scale, Sketch, Small, layout_of, plan_of }
 import ./shift
 
 // Returns each different path and cause among the misses of a chain's first shift.
@@ -112,6 +112,51 @@ test "of several suppliers, the trace follows the one that was waited for longes
   // In a tie, it's the one that came last.
   delays.add_minute(lacking([2]))
   expect delays.upstream?.missed().part == 2
+}
+
+type Fault = slow_machine | one_card
+type Pace = Int where 120 <= it <= 240
+type SoundWorkshops = List<(Small, Small)> where 1 <= it.size <= 3
+
+// Part number `at` of a line, which needs one bin of the part before it.
+fn link(at: Int, minutes: Int, travel: Int, cards: Int, sales: Int = 0) -> Text {
+  needs = if at == 0 { "" } else { "\"p{at - 1}\":1" }
+  """
+    \{"name": "p{at}", "minutes_per_bin": {minutes}, "travel_minutes": {travel}, "cards": {cards},
+      "needs": \{{needs}}, "sales": [{sales}]}
+    """
+}
+
+// The answer is known from how the line is built, whatever rule a trace goes by. Its second
+// workshop makes a bin every `pace` minutes, which is at most half of what's ordered. Each other
+// one adds a few minutes to every bin.
+test "the workshop that holds a line back is named, and not those that cost it a few minutes" (
+  fault: Fault,
+  pace: Pace,
+  supplier_late_by: Small,
+  spare_cards: Small,
+  downstream: SoundWorkshops,
+) {
+  // The supplier's only bin comes back just after it's next wanted.
+  var line: List<Text> = [link(0, pace - 2 + supplier_late_by, 1, 1)]
+  line.push(match fault {
+    :slow_machine => link(1, pace, 1, 1 + spare_cards)
+    :one_card => link(1, pace - 100, 50, 1)
+  })
+
+  for at, (minutes, cards) in downstream {
+    line.push(link(2 + at, minutes, minutes, cards, if at == downstream.size - 1 { 8 } else { 0 }))
+  }
+
+  layout = layout_of(line.map(part => part[..]))
+  built = layout.to_chain()
+  plans = layout.starting_plans(built)
+  var floor = shift.opening_floor(built, plans), misses = List<Trace>()
+  for _ in 1..=6 { misses.append(shift.run(edit floor, built, plans).misses) }
+
+  cause: Cause = if fault is :slow_machine { :machine_busy } else { :too_few_cards }
+  expect misses.size > 0
+  for miss in misses { expect (miss.origin().part, miss.cause) == (1, cause) }
 }
 
 // What someone walking the floor saw at the end of a minute.
