@@ -16,7 +16,7 @@ None.
 ## Other rules
 - A wait begins at the first workshop, going upstream, whose bin would have been late even if its machine had never stood waiting for parts.
 - A trace names the next card in line for the store, even a surplus one that will be withdrawn when it gets back.
-- If a machine lacked two parts for equally long, a trace follows the one that it lacked last. If `filling_batch` and `changeovers` tie, the first is named.
+- If two workshops or causes cost a machine equally many minutes of waiting, a trace follows the later. If `filling_batch` and `changeovers` tie, the first is named.
 - A missed delivery is a lost sale. Only a customer's order counts as a delivery. A workshop that lacks parts waits, which shows as idle time.
 - Shifts run at 02:00 in the game's time zone, in the night after each of Monday to Friday. The first day has to be within the coming year.
 - A shift that the trainer runs by hand is an extra one. The next still runs when it was due.

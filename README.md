@@ -7,7 +7,7 @@ A factory game for new hires, as an HTTP service. Each player runs one workshop 
     stet build
     tmp/main
 
-It listens on `HOST` and `PORT` (127.0.0.1:8080), and keeps its data in the folder `DATA` (data). If that has games from a version without `made_if_steady`, they're deleted at the first start. Accounts are kept.
+It listens on `HOST` and `PORT` (127.0.0.1:8080), and keeps its data in the folder `DATA` (data). If that has games from a version without `made_if_steady`, they're deleted at the first start. Accounts are kept. Going back to an earlier version takes a backup.
 
 ## A first game
 
@@ -66,7 +66,7 @@ Every quantity is in bins, and a shift has 480 minutes.
 | `machine_busy` | just from waiting while other bins were made |
 | `changeovers`, `filling_batch` | once its waits for changeovers and for a full batch of cards are added. The longer is named |
 
-If none of those made it late, the trace goes on to the part that the machine stood longest waiting for.
+If none of those made it late, the machine stood waiting for parts. Each minute of that wait is traced in the same way, from the supplier's bin, and the miss goes to the workshop and cause that the most minutes lead to. A supplier's bin is shown as `wanted` in the last of those minutes.
 
 ### Amplification
 
@@ -118,7 +118,7 @@ Missed deliveries:
 - A trace starts at the next card in line for the store, and there always is one.
 - A card's delays account for every minute that it has spent on the board. Each minute is put down to something that was so at the time, and a supplier is named only if the machine stood idle while that supplier's store had too little for it.
 - Going by those delays, a trace stops at a workshop just if its bin would have been late with every part at hand. Otherwise there's always a supplier's trace to go on with, so tracing never panics for lack of one.
-- Only tested: which holdup is charged when two are so at once, and which of several suppliers is followed.
+- Only tested: which holdup is charged when two are so at once, and which supplier's trace is followed.
 
 Stored data, for every route and job:
 - Only a workshop's manager changes its plan, or the trainer while it has none. A seat is taken only by using up the trainer's invitation, and ended only by its player or the trainer. Matching the code to the invitation is only tested.
@@ -138,6 +138,7 @@ Amplification:
 ### Only tested
 Generated chains are either small and busy, or go up to every limit. Those for the observer have at most 10 workshops, and those that go through the routes at most 6.
 - Each miss has the cards, the origin and the cause that an observer works out from a minute-by-minute log of the floor.
+- In lines that are built with one workshop far too slow, every miss names it, though the others each cost it a few minutes.
 - The timing of batches and changeovers, and the debrief's figures. No accepted plans jam the line, though a wide chain is only watched for ten shifts.
 - On generated games with changing plans, `made_if_steady` and `amplification` agree with a second play of the game on steady sales. After each shift, the real cards, stock and traces are those of a play that works out no such figures.
 - Nothing that a player is sent depends on sales to come. That's tried on every route for one game, and on the game, its workshops and its debriefs for generated ones.

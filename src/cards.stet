@@ -2,7 +2,7 @@
 //
 //     free -> in work -> shipping -> stocked -> returning -> free
 import server/store
-import ./chain { CardCount, Minute, max_cards }
+import ./chain { CardCount, Chain, Minute, max_cards }
 import ./trace { Delays, Holdup }
 
 pub data Card {
@@ -156,7 +156,7 @@ pub fn Loop.empty_bins(edit self, bins: Size, now: Minute, due: Minute) {
 }
 
 // Counts this minute against each card on the board.
-pub fn Loop.hold_up(edit self, holdup: Holdup) {
+pub fn Loop.hold_up(edit self, chain: Chain, holdup: Holdup) {
   claim identical(self, Loop { ..old self, free: @free })
   claim @free.size == old @free.size and every at, was in old @free {
     @free[at] == Card { ..was, delays: @free[at].delays }
@@ -165,7 +165,7 @@ pub fn Loop.hold_up(edit self, holdup: Holdup) {
 
   claim @line() == old @line()
 
-  for edit card in @free { card.delays.add_minute(holdup) }
+  for edit card in @free { card.delays.add_minute(chain, holdup) }
 }
 
 // Returns the card that's next in line to bring the store up to `bins`. It may be a surplus one on

@@ -90,7 +90,7 @@ fn workshop_debriefs(chain: Chain, report: Report) -> List<WorkshopDebrief> {
       minutes,
       idle_minutes: minutes.waiting_for_parts + minutes.waiting_for_cards,
       stock: workshop.parts.map(part => Stock(chain.parts[part], report.parts[part])),
-      misses_begun_here: report.misses.count(miss => chain.parts[miss.origin().part].maker == id),
+      misses_begun_here: report.misses.count(miss => miss.blame(chain).workshop == id),
     }
   })
 }

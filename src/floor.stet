@@ -8,7 +8,7 @@ import ./cards { Card, Loop }
 import ./chain { Chain, Minute, Need, Part, PartId, WorkshopId }
 import ./ledger { bins_held, bins_in, bins_of }
 import ./plan { Plan, Setting }
-import ./trace { EmptyBin, Holdup, Trace, follow }
+import ./trace { EmptyBin, Holdup, Trace, follow, one_for_each_blame }
 
 pub type Activity = making | changing_over | waiting_for_parts | waiting_for_cards
 
@@ -257,7 +257,7 @@ pub fn Floor.tick(edit self, chain: Chain) {
       else panic("a plan has each of its workshop's parts")
     holdup = @holdup(chain, @machines[part.maker], setting)
     prove is_so(holdup, old self, chain, id)
-    @loops[id].hold_up(holdup)
+    @loops[id].hold_up(chain, holdup)
     prove is_charged(holdup, (old @loops)[id], @loops[id])
   }
 
@@ -436,7 +436,7 @@ fn Floor.holdup(self, chain: Chain, machine: Machine, setting: Setting) -> Holdu
     :idle => {
       stalled = if machine.batch_left > 0 { machine.part } else { setting.part }
       lacking = chain.parts[stalled].needs.filter(need => not @is_met(need))
-      :lacking(lacking.map(need => Frozen.of(@trace(chain, need))))
+      :lacking(one_for_each_blame(lacking.map(need => Frozen.of(@trace(chain, need))), chain))
     }
   }
 }

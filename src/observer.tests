@@ -24,6 +24,7 @@ pub type Observer {
   floor: Floor,
   trips: List<List<Trip>>,  // by part, in the order that they began
   log: List<Sighting> = [],
+  traced: Map<(PartId, Int, Minute), Trace> = Map(),  // `trace_need`'s answers so far
 }
 
 pub fn Observer.new(take built: Chain, plans: [Plan]) -> Observer {
@@ -98,15 +99,41 @@ fn Observer.follow_cards(edit self) {
 }
 
 // A customer comes before the minute's work, so that minute hasn't yet held any card up.
-pub fn Observer.trace_miss(self, part: PartId, at: Minute) -> Trace {
+pub fn Observer.trace_miss(edit self, part: PartId, at: Minute) -> Trace {
   @trace_bin(part, short_by: 1, wanted_at: at, counted_until: at)
 }
 
-// The minutes in which a machine stood waiting for one part, and the last of them.
-data Wait { need: Need, minutes: Int, last: Minute, position: Int }
+// Says why a store couldn't meet a machine's need at the end of a minute.
+fn Observer.trace_need(edit self, need: Need, minute: Minute) -> Trace {
+  short_by = need.bins - @log[minute].stocked[need.part]
+  if @traced.get((need.part, short_by, minute)) is some(known) { return known }
+
+  found = @trace_bin(need.part, short_by, wanted_at: minute, counted_until: minute + 1)
+  @traced[(need.part, short_by, minute)] = found
+  found
+}
+
+// A minute in which a machine stood waiting for one part.
+data Wait { need: Need, minute: Minute }
+
+// Returns the last trace to the workshop and cause that the most minutes are traced to.
+fn Observer.trace_most_of(edit self, waits: [Wait]) -> Trace {
+  var minutes = Map<(Int, Cause), List<Minute>>(), last = Map<(Int, Cause), Int>()
+  for at, wait in waits {
+    found = @trace_need(wait.need, wait.minute)
+    ending = (Int(@chain.parts[found.bins[found.bins.size - 1].part].maker), found.cause)
+    edit seen = minutes.get_or_insert(ending, [])
+    if seen.last() != wait.minute { seen.push(wait.minute) }
+    last[ending] = at
+  }
+
+  (_, at) = last.map((ending, at) => (minutes[ending].size, at)).max()
+    else panic("a bin that nothing held up was late")
+  @trace_need(waits[at].need, waits[at].minute)
+}
 
 fn Observer.trace_bin(
-  self,
+  edit self,
   part: PartId,
   short_by: Int,
   wanted_at: Minute,
@@ -119,7 +146,7 @@ fn Observer.trace_bin(
   trip = away[short_by - 1]
   bin = EmptyBin { part, card: trip.card, emptied_at: trip.left_at, wanted_at }
 
-  var busy = 0, changing = 0, filling = 0, waits = Map<PartId, Wait>()
+  var busy = 0, changing = 0, filling = 0, waits = List<Wait>()
   for minute in trip.on_board.filter(minute => minute < counted_until) {
     seen = @log[minute]
     machine = seen.machines[@chain.parts[part].maker]
@@ -131,10 +158,8 @@ fn Observer.trace_bin(
     } else if machine.task is :changing_over {
       changing += 1
     } else {
-      for position, need in @chain.parts[in_hand else part].needs {
-        if seen.stocked[need.part] >= need.bins { continue }
-        minutes = (waits.get(need.part)?.minutes else 0) + 1
-        waits[need.part] = Wait { need, minutes, last: minute, position }
+      for need in @chain.parts[in_hand else part].needs {
+        if seen.stocked[need.part] < need.bins { waits.push(Wait { need, minute }) }
       }
     }
   }
@@ -149,14 +174,6 @@ fn Observer.trace_bin(
     return Trace { bins: [bin], cause }
   }
 
-  longest = waits.values().max_by(wait => (wait.minutes, wait.last, wait.position))
-    else panic("a bin that nothing held up was late")
-  upstream = @trace_bin(
-    longest.need.part,
-    short_by: longest.need.bins - @log[longest.last].stocked[longest.need.part],
-    wanted_at: longest.last,
-    counted_until: longest.last + 1,
-  )
-
+  upstream = @trace_most_of(waits)
   Trace { bins: [bin] + upstream.bins, cause: upstream.cause }
 }

@@ -1,7 +1,8 @@
 // Why a bin was late. A card keeps a tally of what holds it up on the board. When that's a lack of
-// parts, it also keeps the trace of the supplier's bin as it stood then, so a wait can be followed
-// back however long ago the supplier caught up.
-import ./chain { Minute, PartId }
+// parts, each minute of it is traced, and the card keeps a trace to whatever cost it the most. So a
+// wait can be followed back however long ago the supplier caught up.
+import server/store
+import ./chain { Chain, Minute, PartId, WorkshopId }
 
 // A bin that was wanted before it had come back full.
 pub data EmptyBin { part: PartId, card: Int, emptied_at: Minute, wanted_at: Minute }
@@ -15,11 +16,33 @@ pub fn Trace.missed(self) -> EmptyBin { @bins[0] }
 
 pub fn Trace.origin(self) -> EmptyBin { @bins[@bins.size - 1] }
 
-// Why a free card stays on the board for a minute. `lacking` has a trace for each part that the
-// machine stands waiting for.
+// Where a wait began, and why.
+pub data Blame { workshop: WorkshopId, cause: Cause }
+
+pub fn Trace.blame(self, chain: Chain) -> Blame {
+  Blame { workshop: chain.parts[@origin().part].maker, cause: @cause }
+}
+
+// Why a free card stays on the board for a minute. `lacking` has traces of the parts that the
+// machine stands waiting for, no two with the same blame.
 pub type Holdup = filling_batch | changeover | machine_busy | lacking(List<Frozen<Trace>>)
 
-pub data Shortage { part: PartId, minutes: Size }
+// Keeps the last trace for each blame, so that a minute counts once against it however many parts
+// it holds up.
+pub fn one_for_each_blame(traces: [Frozen<Trace>], chain: Chain) -> List<Frozen<Trace>> {
+  claim result.is_empty() == traces.is_empty() and every kept in result { traces.has(kept) }
+
+  var kept = List<Frozen<Trace>>()
+  for found in traces {
+    kept.retain(earlier => earlier.blame(chain) != found.blame(chain))
+    kept.push(found)
+  }
+
+  kept
+}
+
+// The minutes of waiting for parts that were traced to one workshop and cause.
+pub data Shortage { blame: Blame, minutes: Size }
 
 // The minutes that a card has spent on the board since its bin was emptied.
 pub data Delays {
@@ -29,6 +52,13 @@ pub data Delays {
   shortages: List<Shortage> = [],
   longest_shortage: Size = 0,
   upstream: Frozen<Trace>? = none,  // from the last minute of the longest shortage
+}
+
+// The removed fields counted minutes by part.
+pub Delays is store.Row {
+  shortages as "shortages_2"
+  longest_shortage as "longest_shortage_2"
+  removed = ["shortages", "longest_shortage"]
 }
 
 // The minutes that the maker's own workshop cost it.
@@ -53,7 +83,7 @@ pub spec fn Delays.have_added(self, earlier: Delays, holdup: Holdup) -> Bool {
     }
 }
 
-pub fn Delays.add_minute(edit self, holdup: Holdup) {
+pub fn Delays.add_minute(edit self, chain: Chain, holdup: Holdup) {
   claim @have_added(old self, holdup)
 
   // A supplier comes into it only through a minute in which the machine stood waiting for its part.
@@ -70,7 +100,7 @@ pub fn Delays.add_minute(edit self, holdup: Holdup) {
         invariant longest is not none
           or (@longest_shortage == old @longest_shortage and (at == 0 or @longest_shortage > 0))
 
-        minutes = add_shortage(edit @shortages, supplier.missed().part)
+        minutes = add_shortage(edit @shortages, supplier.blame(chain))
         if minutes >= @longest_shortage {
           @longest_shortage = minutes
           longest = at
@@ -82,14 +112,14 @@ pub fn Delays.add_minute(edit self, holdup: Holdup) {
   }
 }
 
-// Returns how long the part has now been lacking.
-fn add_shortage(edit shortages: List<Shortage>, part: PartId) -> Size {
-  if edit shortages.first_where(shortage => shortage.part == part) is some(shortage) {
+// Returns how many minutes now have this blame.
+fn add_shortage(edit shortages: List<Shortage>, blame: Blame) -> Size {
+  if edit shortages.first_where(shortage => shortage.blame == blame) is some(shortage) {
     shortage.minutes += 1
     return shortage.minutes
   }
 
-  shortages.push(Shortage { part, minutes: 1 })
+  shortages.push(Shortage { blame, minutes: 1 })
   1
 }
 

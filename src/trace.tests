@@ -92,26 +92,36 @@ test "a supplier is found after it has caught up, in a later shift" {
   }
 }
 
-fn lacking(parts: [PartId]) -> Holdup {
-  :lacking(parts.map(part => {
-    Frozen.of(Trace {
-      bins: [EmptyBin { part, card: 1, emptied_at: 0, wanted_at: 0 }],
-      cause: :machine_busy,
+// Returns the part and cause that a card's trace ends at, after a minute for each of these lists.
+fn followed(minutes: [List<(PartId, Cause)>]) -> (PartId, Cause)? {
+  built = samples.mill_and_assembly().to_chain()
+  var delays = Delays {}
+  for endings in minutes {
+    traces = endings.map(((part, cause)) => {
+      Frozen.of(Trace { bins: [EmptyBin { part, card: 1, emptied_at: 0, wanted_at: 0 }], cause })
     })
-  }))
+
+    delays.add_minute(built, :lacking(one_for_each_blame(traces, built)))
+  }
+
+  delays.upstream.map(found => (found.origin().part, found.cause))
 }
 
 test "of several suppliers, the trace follows the one that was waited for longest" {
-  var delays = Delays {}
-  for holdup in [lacking([1]), lacking([1]), lacking([2, 1]), lacking([2])] {
-    delays.add_minute(holdup)
-  }
-
-  expect delays.upstream?.missed().part == 1
+  tube: (PartId, Cause) = (0, :machine_busy)
+  rim: (PartId, Cause) = (1, :machine_busy)
+  bike: (PartId, Cause) = (2, :machine_busy)
+  expect followed([[rim], [rim], [bike, rim], [bike]]) == rim
 
   // In a tie, it's the one that came last.
-  delays.add_minute(lacking([2]))
-  expect delays.upstream?.missed().part == 2
+  expect followed([[rim], [rim], [bike, rim], [bike], [bike]]) == bike
+
+  // A workshop's parts count together, but each minute only once.
+  expect followed([[tube], [tube], [rim], [bike], [bike]]) == rim
+  expect followed([[bike], [bike], [tube, rim]]) == bike
+
+  // Its causes count apart.
+  expect followed([[rim], [rim], [(1, :changeovers)]]) == rim
 }
 
 type Fault = slow_machine | one_card
