@@ -644,6 +644,19 @@ test "after an outage one shift runs, and the rest wait for their own nights" wi
   })
 }
 
+test "after an outage that ends in the evening, the next shift doesn't run that same night"
+    with scenarios {
+  with_server(() => {
+    Class { game, ann, .. } = knife_class()
+    kill()
+    move_clock(day + 14h)  // to Tuesday, 23:00
+    start([])
+    wait(1m)
+    expect ann.get(game).int_at("shifts_run") == 1
+    expect ann.get(game).text_at("next_shift_at") == "2027-03-04T02:00:00.000Z"
+  })
+}
+
 test "whatever fails in the night, the shift runs once and comes out the same" with scenarios {
   set_time_limit(120s)
   with_server(() => {
