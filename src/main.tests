@@ -1,6 +1,7 @@
 // These tests run the real server on a simulated network, disk and clock.
 import json { Json }
 import tasks
+import time
 import server/access_test { Customer }
 import server/request_search
 import server/scenarios {
@@ -654,6 +655,33 @@ test "after an outage that ends in the evening, the next shift doesn't run that 
     wait(1m)
     expect ann.get(game).int_at("shifts_run") == 1
     expect ann.get(game).text_at("next_shift_at") == "2027-03-04T02:00:00.000Z"
+  })
+}
+
+// Long enough to miss the first night anywhere, and to end at any hour of the week.
+type HoursDown = Int where 25 <= it < 25 + 7 * 24
+
+test "however an outage ends, the next shift follows the first whole afternoon at work" (
+  hours_down: HoursDown,
+) with scenarios {
+  (time_zone, hours_ahead) = each(("UTC", 0), ("Asia/Tokyo", 9), ("America/Phoenix", -7))
+  with_server(() => {
+    tess = sign_up("tess")
+    body = knife_game(10, "[8]").replace(`"shifts"`, "\"time_zone\": \"{time_zone}\", \"shifts\"")
+    game = "/games/" + tess.post("/games", body).text_at("id")
+    kill()
+    move_clock(1h * hours_down)
+    start([])
+    wait(1m)
+
+    // These count hours from the start of the scene's Monday, by the game's clocks.
+    back_at = 9 + hours_ahead + hours_down
+    var noon = 12
+    while noon <= back_at or noon / 24 % 7 >= 5 { noon += 24 }
+    monday = time.parse("2027-03-01T00:00:00Z") else panic("that's a time")
+    shown = tess.get(game)
+    expect shown.int_at("shifts_run") == 1
+    expect time.parse(shown.text_at("next_shift_at")) == monday + 1h * (noon + 14 - hours_ahead)
   })
 }
 
