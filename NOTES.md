@@ -20,7 +20,7 @@ None.
 - A missed delivery is a lost sale. Only a customer's order counts as a delivery. A workshop that lacks parts waits, which shows as idle time.
 - Shifts run at 02:00 in the game's time zone, in the night after each of Monday to Friday. The first day has to be within the coming year.
 - A shift that the trainer runs by hand is an extra one. The next still runs when it was due.
-- After an outage only one overdue shift runs, so players get a day to plan each.
+- After an outage only one overdue shift runs, so players get a day to plan each. If it runs at noon or later, that's the next working day.
 - Stores start full, and a rehearsal runs on the starting plans when a game is created. It has no debrief, but a trace can reach back into it, as shift 0.
 - The clock stands still between shifts, so bins, batches and changeovers carry on where they were.
 - A part's orders are spread evenly over the shift, and nothing is random.

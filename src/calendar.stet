@@ -14,9 +14,19 @@ pub fn today(time_zone: TimeZone, now: Moment) -> Date { load(time_zone).to_loca
 // Returns when the shift runs for this day, or for the Monday after a weekend.
 pub fn night_after(time_zone: TimeZone, day: Date) -> Moment {
   days_to_work = if day.weekday() <= 5 { 0 } else { 8 - day.weekday() }
-  date = day.plus_days(days_to_work + 1) else panic("a game ends before the calendar does")
+  date = days_after(day, days_to_work + 1)
   two_o_clock = time.TimeOfDay { hour: 2, minute: 0, second: 0, ms: 0 }
   match load(time_zone).to_moment(zone.LocalTime { date, time: two_o_clock }) {
     :unique(at) | :ambiguous(at, _) | :skipped(_, at) => at
   }
+}
+
+// Returns when the next shift runs, if one runs `now`. Players need at least an afternoon to plan.
+pub fn next_night(time_zone: TimeZone, now: Moment) -> Moment {
+  local = load(time_zone).to_local(now)
+  night_after(time_zone, days_after(local.date, if local.time.hour < 12 { 0 } else { 1 }))
+}
+
+fn days_after(day: Date, days: Int) -> Date {
+  day.plus_days(days) else panic("a game ends before the calendar does")
 }

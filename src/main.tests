@@ -609,10 +609,11 @@ test "a shift runs in the night after each working day" with scenarios {
     expect created.text_at("next_shift_at") == "2027-03-04T17:00:00.000Z"
 
     game = "/games/" + created.text_at("id")
+    move_clock(8h)  // to 02:00 in Tokyo, so that each shift runs on time
     for shifts_run in [0, 0, 0, 1, 2, 2, 2, 3, 3] {
-      move_clock(day)
       wait(5s)
       expect tess.get(game).int_at("shifts_run") == shifts_run
+      move_clock(day)
     }
 
     expect tess.get(game).json_at("next_shift_at") == "null"

@@ -44,12 +44,12 @@ fn schedule(edit state: State, game: Str, at: Moment?) {
   _ = state.games.update(game, row => { row.next_shift_at = at })
 }
 
-// The next night is counted from today, and not from when this one was due. So after an outage the
+// The next night is counted from now, and not from when this one was due. So after an outage the
 // players still get a day to plan each shift.
 fn run_overnight(edit state: State, edit tx: Tx, game: Str) {
   viewer = access.night_shift(state, tx, game)
   time_zone = viewer.setup(state).time_zone
-  schedule(edit state, game, calendar.night_after(time_zone, calendar.today(time_zone, tx.now)))
+  schedule(edit state, game, calendar.next_night(time_zone, tx.now))
   run_next(edit state, viewer)
 }
 
