@@ -164,9 +164,15 @@ test "the workshop that holds a line back is named, and not those that cost it a
   var floor = shift.opening_floor(built, plans), misses = List<Trace>()
   for _ in 1..=6 { misses.append(shift.run(edit floor, built, plans).misses) }
 
-  cause: Cause = if fault is :slow_machine { :machine_busy } else { :too_few_cards }
   expect misses.size > 0
-  for miss in misses { expect (miss.origin().part, miss.cause) == (1, cause) }
+  for miss in misses {
+    // In the rehearsal the full stores are drawn down at once, so a bin may be wanted back sooner
+    // than any machine could fill it.
+    bin = miss.origin()
+    is_rushed = bin.emptied_at < 480 and bin.wanted_at < bin.emptied_at + pace + 2
+    cause: Cause = if fault is :one_card or is_rushed { :too_few_cards } else { :machine_busy }
+    expect (bin.part, miss.cause) == (1, cause)
+  }
 }
 
 // What someone walking the floor saw at the end of a minute.
