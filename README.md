@@ -102,7 +102,7 @@ A game has at most 31 shifts, 40 workshops and 480 orders a shift. A workshop ma
 
 ## What's proved, and what's tested
 
-The proofs are about calls that return, so they don't rule out a panic unless they say so. They trust the library's sign-in and store.
+The proofs are about calls that return, so they don't rule out a panic unless they say so. They trust the library's sign-in and store. Those about cards, bins and misses cover the running of a shift. That it's given the right plans and cards, that a new plan takes effect, and that the result is saved are only tested.
 
 ### Proved
 
@@ -117,12 +117,12 @@ Missed deliveries:
 - Each of a shift's orders is sold, or else finds the store empty and gets exactly one trace, which starts at that part and minute.
 - A trace starts at the next card in line for the store, and there always is one.
 - A card's delays account for every minute that it has spent on the board. Each minute is put down to something that was so at the time, and a supplier is named only if the machine stood idle while that supplier's store had too little for it.
-- Going by those delays, a trace stops at a workshop just if its bin would have been late with every part at hand. Otherwise there's always a supplier's trace to go on with, so tracing never panics for lack of one.
+- A trace stops at a workshop just if the bin would still be late with its card's minutes of waiting for parts taken off. Otherwise there's always a supplier's trace to go on with, so tracing never panics for lack of one. That's about one bin, so mending the workshop that's named may not end the misses (see [NOTES.md](NOTES.md#open-questions)).
 - Only tested: which holdup is charged when two are so at once, and which supplier's trace is followed.
 
 Stored data, for every route and job:
 - Only a workshop's manager changes its plan, or the trainer while it has none. A seat is taken only by using up the trainer's invitation, and ended only by its player or the trainer. Matching the code to the invitation is only tested.
-- Shifts run once, in order and never past the game's end. Their reports and the game's setup never change until it's deleted, and only a shift moves cards.
+- Shifts run once, in order and never past the game's end. Their reports and the game's setup never change until it's deleted, and only a shift moves cards. That only the trainer runs one by hand is only tested.
 
 Who sees what:
 - A request opens a game's chain, plans, cards and reports only if its caller is stored as its trainer or in one of its seats. The exceptions are the night's job, and the rule that reads a game's number of shifts.
@@ -139,7 +139,7 @@ Amplification:
 Generated chains are either small and busy, or go up to every limit. Those for the observer have at most 10 workshops, and those that go through the routes at most 6.
 - Each miss has the cards, the origin and the cause that an observer works out from a minute-by-minute log of the floor.
 - In lines that are built with one workshop far too slow, every miss names it, though the others each cost it a few minutes.
-- The timing of batches and changeovers, and the debrief's figures. No accepted plans jam the line, though a wide chain is only watched for ten shifts.
+- The timing of batches and changeovers, and the debrief's figures. No accepted plans jam the line: once orders stop, every store gets stock again. A wide chain is only watched for ten shifts. While orders go on, a part can be starved of a scarce supply.
 - On generated games with changing plans, `made_if_steady` and `amplification` agree with a second play of the game on steady sales. After each shift, the real cards, stock and traces are those of a play that works out no such figures.
 - Nothing that a player is sent depends on sales to come. That's tried on every route for one game, and on the game, its workshops and its debriefs for generated ones.
-- That valid requests are accepted, the nightly schedule, and that a shift comes out the same through crashes and disk faults.
+- That valid requests are accepted, the nightly schedule with and without an outage, and that a shift comes out the same through crashes and disk faults.
