@@ -1,14 +1,7 @@
 # Notes
 
 ## Open questions
-- **Should a trace ask what a whole workshop would have done with all its parts?** Here it goes by the late bin's own delays, and ignores what a shortage did to the bins around it. That can mislead either way. Replaying each workshop with ample parts would tell these apart, but it would have no empty bins to show.
-  - A mill has 1 card for a 15-minute tube. A shop makes two parts from it (15 minutes, a changeover of 10, 2 cards, a batch of 2, 12 orders each). Every miss is the shop's `filling_batch`, though it misses nothing once the mill has 40 cards.
-  - A shop with 40 cards takes an hour a bin, and waits 2 minutes for each bin's steel. At 16 orders a shift every miss goes to the steel, though nearly all remain with ample steel.
-- **At which minute is a supplier's bin "late"?** Here each minute of the wait is judged, and the most minutes decide. Going by the first alone would blame the paint shop when the bicycle factory's welding has 1 card.
-- **Should scarce parts be kept for whoever has waited longest?** Here they go to whoever can use them at once, so a part can go unmade for a whole game. If a 5-minute tube has 3 cards and 48 orders, a shop that needs 3 at once never gets them.
-- **Should the built-in factory's later sales be secret?** Here any player can create a game of their own on it, and run it to the end. A trainer who wants them secret has to pass a chain.
-- **Should a trace skip a surplus card?** Here it names one that's about to be withdrawn. The workshop and cause are the same either way.
-- **Should signing up, or the size of an account's games, be limited?** Here anyone may join and keep 50 of the largest games, at about 35 MB each. Eleven filled a server that was limited to 512 MB. Each of their shifts holds up other changes for half a second.
+None.
 
 ## Rules that must always hold
 1. Nothing is made without a free card and all the parts it needs.
@@ -25,7 +18,6 @@
 
 ## Other rules
 - A wait begins at the first workshop, going upstream, whose bin would have been late even if its machine had never stood waiting for parts.
-- A trace names the next card in line for the store, even a surplus one that will be withdrawn when it gets back.
 - If two workshops or causes cost a machine equally many minutes of waiting, a trace follows the later. If `filling_batch` and `changeovers` tie, the first is named.
 - A missed delivery is a lost sale. Only a customer's order counts as a delivery. A workshop that lacks parts waits, which shows as idle time.
 - Shifts run at 02:00 in the game's time zone, in the night after each of Monday to Friday. The first day has to be within the coming year.

@@ -100,6 +100,17 @@ Pass a `chain` shaped like [src/bicycles.json](src/bicycles.json), with supplier
 
 A game has at most 31 shifts, 40 workshops and 480 orders a shift. A workshop makes up to 5 parts, each with up to 40 cards, and needing up to 10 bins each of 5 others.
 
+## Limits
+
+- **Anyone who can reach the service can sign up, which suits only a company's own network.** One account may keep 50 games, and the largest takes about 35 MB of memory. Eleven of those filled a server that was limited to 512 MB. Each of their shifts holds up other changes for half a second.
+- **The built-in factory's later sales aren't secret.** Any player can create a game of their own on it, and run it to the end. A trainer who wants them secret has to pass a chain.
+- **Scarce parts go to whoever can use them at once,** and aren't kept for whoever has waited longest. So a part can go unmade for a whole game. If a 5-minute tube has 3 cards and 48 orders, a shop that needs 3 at once never gets them.
+- **A trace goes by the late bin's own delays,** and ignores what a shortage did to the bins around it. So it can name a workshop whose mending wouldn't end the misses, upstream or down:
+  - A mill has 1 card for a 15-minute tube. A shop makes two parts from it (15 minutes, a changeover of 10, 2 cards, a batch of 2, 12 orders each). Every miss is the shop's `filling_batch`, though it misses nothing once the mill has 40 cards.
+  - A shop with 40 cards takes an hour a bin, and waits 2 minutes for each bin's steel. At 16 orders a shift every miss goes to the steel, though nearly all remain with ample steel.
+- **A wait for parts has one origin.** A supplier's bin is judged in each minute of the wait, and the most minutes decide, even if something else started it.
+- **A trace can name a surplus card,** if that's next in line for the store, though it will be withdrawn when it gets back. The workshop and cause are the same either way.
+
 ## What's proved, and what's tested
 
 The proofs are about calls that return, so they don't rule out a panic unless they say so. They trust the library's sign-in and store. Those about cards, bins and misses cover the running of a shift. That it's given the right plans and cards, that a new plan takes effect, and that the result is saved are only tested.
@@ -117,7 +128,7 @@ Missed deliveries:
 - Each of a shift's orders is sold, or else finds the store empty and gets exactly one trace, which starts at that part and minute.
 - A trace starts at the next card in line for the store, and there always is one.
 - A card's delays account for every minute that it has spent on the board. Each minute is put down to something that was so at the time, and a supplier is named only if the machine stood idle while that supplier's store had too little for it.
-- A trace stops at a workshop just if the bin would still be late with its card's minutes of waiting for parts taken off. Otherwise there's always a supplier's trace to go on with, so tracing never panics for lack of one. That's about one bin, so mending the workshop that's named may not end the misses (see [NOTES.md](NOTES.md#open-questions)).
+- A trace stops at a workshop just if the bin would still be late with its card's minutes of waiting for parts taken off. Otherwise there's always a supplier's trace to go on with, so tracing never panics for lack of one. That's about one bin, so mending the workshop that's named may not end the misses (see [Limits](#limits)).
 - Only tested: which holdup is charged when two are so at once, and which supplier's trace is followed.
 
 Stored data, for every route and job:
