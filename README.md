@@ -97,6 +97,8 @@ Pass a `chain` shaped like [src/bicycles.json](src/bicycles.json), with supplier
 | `changeover_from` | none | Other times for that, by the part that was made before |
 | `sales` | none | Orders in shift 1, 2 and so on. The last figure repeats |
 | `cards`, `batch` | 10, 1 | The starting plan |
+| `stock_price` | 1 | For holding one bin for a whole shift. A whole number from 0 to 1,000 |
+| `miss_price` | 50 | For each missed order. A whole number from 0 to 100,000 |
 
 A game has at most 31 shifts, 40 workshops and 480 orders a shift. A workshop makes up to 5 parts, each with up to 40 cards, and needing up to 10 bins each of 5 others.
 

@@ -15,6 +15,8 @@ pub type Minute = Int
 
 pub type CardCount = Int where 1 <= it <= max_cards
 pub type BinsNeeded = Int where 1 <= it <= 10
+pub type StockPrice = Int where 0 <= it <= 1_000
+pub type MissPrice = Int where 0 <= it <= 100_000
 
 // What one bin of a part takes of another.
 pub data Need { part: PartId, bins: BinsNeeded }
@@ -28,6 +30,10 @@ pub data Part {
   changeover_from: List<(PartId, Int)>,  // exceptions, by the part that was made before
   needs: List<Need>,
   sales: List<Int>,  // customers' orders in shift 1, 2 and so on
+
+  // Games that were saved without prices are read with these defaults.
+  stock_price: StockPrice = 1,  // for holding one bin for a whole shift
+  miss_price: MissPrice = 50,   // for each missed order
 }
 
 pub data Workshop { name: Text, parts: List<PartId> }

@@ -33,6 +33,8 @@ data PartView {
   changeover_from: Map<Text, Int>,
   needs: Map<Text, Int>,
   opening_sales: Int,
+  stock_price: Int,
+  miss_price: Int,
 }
 
 fn part_view(chain: Chain, part: Part) -> PartView {
@@ -47,6 +49,8 @@ fn part_view(chain: Chain, part: Part) -> PartView {
     ),
     needs: Map.of(part.needs, need => (chain.parts[need.part].name, Int(need.bins))),
     opening_sales: part.orders_in(1),
+    stock_price: part.stock_price,
+    miss_price: part.miss_price,
   }
 }
 

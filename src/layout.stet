@@ -2,7 +2,8 @@
 import error
 import json { Json }
 import ./chain {
-  BinsNeeded, CardCount, Chain, Need, Part, PartId, Workshop, WorkshopId, max_shifts,
+  BinsNeeded, CardCount, Chain, MissPrice, Need, Part, PartId, StockPrice, Workshop, WorkshopId,
+  max_shifts,
 }
 import ./plan { Plan, Setting }
 
@@ -31,6 +32,8 @@ pub data PartLayout {
   sales: Sales = [],
   cards: CardCount = 10,
   batch: CardCount = 1,
+  stock_price: StockPrice = 1,
+  miss_price: MissPrice = 50,
 }
 
 pub type PartLayouts = List<PartLayout> where 1 <= it.size <= 5
@@ -78,6 +81,8 @@ pub fn Layout.to_chain(self) -> Chain {
         changeover_from,
         needs,
         sales: part.sales.map(orders => Int(orders)),
+        stock_price: part.stock_price,
+        miss_price: part.miss_price,
       })
     }
 

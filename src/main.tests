@@ -73,6 +73,43 @@ test "a trainer can bring their own chain, and is told what's wrong with it" wit
   })
 }
 
+// Returns one field of each part in a game, with a list for each workshop.
+fn of_each_part(shown: Reply, field: Str) -> List<List<Int>> {
+  List.filled_by(shown.int_at("workshops.size"), id => {
+    parts = "workshops.{id}.parts"
+    List.filled_by(shown.int_at("{parts}.size"), at => shown.int_at("{parts}.{at}.{field}"))
+  })
+}
+
+test "the bicycle factory's stock costs more the further it has come" with scenarios {
+  with_server(() => {
+    tess = sign_up("tess")
+    shown = tess.get(new_game(tess))
+    expect of_each_part(shown, "stock_price")
+      == [[1, 1], [1, 1], [2, 2], [3, 3, 3], [3, 3], [8, 8, 8]]
+    expect of_each_part(shown, "miss_price").all(prices => prices.all(price => price == 50))
+  })
+}
+
+test "a price is a whole number within its limits" with scenarios {
+  with_server(() => {
+    tess = sign_up("tess")
+    for (field, default, highest) in [("stock_price", 1, 1_000), ("miss_price", 50, 100_000)] {
+      body = knife_game(10, "[8], \"{field}\": PRICE")
+      for price in [0, highest] {
+        created = tess.post("/games", body.replace("PRICE", "{price}"))
+        expect of_each_part(created, field) == [[default], [price]]
+      }
+
+      for price in ["{highest + 1}", "-1", "1.5"] {
+        refused = tess.post("/games", body.replace("PRICE", price))
+        expect refused.status() == 400
+        expect refused.text_at("field") == "chain.workshops[1].parts[0].{field}"
+      }
+    }
+  })
+}
+
 fn invite(trainer: TestClient, game: Str, workshop: Str) -> Reply {
   trainer.post("{game}/workshops/{workshop}/invitation", "")
 }
@@ -721,7 +758,7 @@ test "an old session needs the password to delete the account" with scenarios {
 fn set_up_customer(name: Str) -> Customer {
   trainer = sign_up(name)
   (player, leaver) = (sign_up("{name}-player"), sign_up("{name}-leaver"))
-  body = knife_game(60, "[16]")
+  body = knife_game(60, `[16], "stock_price": 4, "miss_price": 100`)
     .replace("Knives", "{name}'s knives")
     .replace("knife", "{name}-knife")
     .replace(`"shifts"`, `"time_zone": "Europe/Paris", "first_day": "2027-03-02", "shifts"`)
