@@ -48,6 +48,7 @@ Ann paints from light to dark, which takes less cleaning. Tess runs the first sh
 | `PUT /games/:game/workshops/:workshop/plan` | Its manager, or the trainer if it's vacant | Sets the plan from the next shift on |
 | `POST /games/:game/shifts` | The trainer | Runs the next `shift` now |
 | `GET /games/:game/shifts/:number` | Trainer and players | The debrief |
+| `GET /games/:game/score` | Trainer and players | What the shifts so far have cost |
 
 A refusal has an `error` code and a `message`, and the `field` at fault if there is one.
 
@@ -84,6 +85,16 @@ For each workshop, `ripple` lists what it `made` in each shift so far. `made_if_
 0 isn't always good news. In the untouched bicycle factory every workshop gets 0, because the paint shop can't keep up and the extra orders are lost.
 
 `sales_swing_percent` and `output_swing_percent` are the highest shift less the lowest, over the average. The swing in output includes what batches and new plans cause by themselves.
+
+## The score
+
+**A class plays for the lowest total `cost`.** Stock and missed orders both cost something, at the prices that the game shows for each part.
+
+- A workshop pays for the stock of the parts that it makes. In each shift, that's each part's exact average stock times its `stock_price`, added up and then rounded once, with a half going up.
+- A miss costs the `miss_price` of the part that the customer ordered, and is charged to the workshop where it began.
+- The rehearsal is free.
+
+The score has `ordered`, `missed`, `cost`, each shift's cost in `by_shift`, and the `workshops` in the chain's order. Each of those has its `name`, `stock_cost`, `miss_cost`, their sum `cost`, `by_shift`, and the `misses` that began there, by cause.
 
 ## A chain of your own
 

@@ -16,6 +16,7 @@ import ./cards
 import ./floor
 import ./games
 import ./privacy
+import ./scores
 import ./seats
 import ./shifts
 import ./workshops
@@ -54,6 +55,7 @@ fn add_routes(edit router: http.Router<Text>) {
   seats.add_routes(edit router)
   workshops.add_routes(edit router)
   shifts.add_routes(edit router)
+  scores.add_routes(edit router)
   router.health("/healthz", () => true)
 }
 

@@ -399,6 +399,82 @@ test "a fall in sales reaches the forge, whose blanks go two to a tool" with sce
   })
 }
 
+// A forge with one card for its slow blanks, and a shop that turns them into tools.
+fn tool_game(sales: Str = "[6, 12, 12]") -> Text {
+  """
+    \{"name": "Tools", "shifts": 3, "chain": \{"workshops": [
+      \{"name": "forge", "parts": [
+        \{"name": "blank", "minutes_per_bin": 50, "cards": 1, "miss_price": 7}]},
+      \{"name": "shop", "parts": [
+        \{"name": "tool", "minutes_per_bin": 5, "cards": 2, "needs": \{"blank": 1},
+          "sales": {sales}, "stock_price": 4, "miss_price": 100}]}]}}
+    """
+}
+
+// Creates a game, runs its first shifts, and returns its path.
+fn played(trainer: TestClient, body: Str, shifts: Int) -> Text {
+  game = "/games/" + trainer.post("/games", body).text_at("id")
+  _ = play(trainer, game, 1, shifts)
+  game
+}
+
+// Returns a score as "612 by [8,203,401], 6 missed".
+fn summary(score: Reply) -> Text {
+  "{score.int_at("cost")} by {score.json_at("by_shift")}, {score.int_at("missed")} missed"
+}
+
+fn of_each_workshop(score: Reply, field: Str) -> List<Int> {
+  List.filled_by(score.int_at("workshops.size"), id => score.int_at("workshops.{id}.{field}"))
+}
+
+test "a miss costs the price of what was ordered, and the workshop where it began pays"
+    with scenarios {
+  with_server(() => {
+    (tess, ann, eve) = (sign_up("tess"), sign_up("ann"), sign_up("eve"))
+    game = played(tess, tool_game(), 0)
+    expect seat(tess, game, "shop", ann) == 201
+    expect summary(ann.get("{game}/score")) == "0 by [], 0 missed"
+
+    _ = play(tess, game, 1, 3)
+    score = ann.get("{game}/score")
+    expect score.int_at("ordered") == 30 and summary(score) == "612 by [8,203,401], 6 missed"
+    expect score.json_at("workshops.0")
+      == `{"name":"forge","stock_cost":0,"miss_cost":600,"cost":600,"by_shift":[0,200,400],`
+        + `"misses":{"too_few_cards":6,"filling_batch":0,"changeovers":0,"machine_busy":0}}`
+    expect score.json_at("workshops.1")
+      == `{"name":"shop","stock_cost":12,"miss_cost":0,"cost":12,"by_shift":[8,3,1],`
+        + `"misses":{"too_few_cards":0,"filling_batch":0,"changeovers":0,"machine_busy":0}}`
+
+    expect tess.get("{game}/score").body == score.body
+    expect eve.get("{game}/score").status() == 404
+  })
+}
+
+test "a game whose prices are all 0 costs nothing, and still counts its misses" with scenarios {
+  with_server(() => {
+    tess = sign_up("tess")
+    free = `"stock_price": 0, "miss_price": 0`
+    body = tool_game()
+      .replace(`"miss_price": 7`, free)
+      .replace(`"stock_price": 4, "miss_price": 100`, free)
+    score = tess.get("{played(tess, body, 3)}/score")
+    expect summary(score) == "0 by [0,0,0], 6 missed"
+    expect of_each_workshop(score, "misses.too_few_cards") == [6, 0]
+  })
+}
+
+test "the paint shop pays the most in the untouched bicycle factory" with scenarios {
+  with_server(() => {
+    tess = sign_up("tess")
+    score = tess.get("{played(tess, `{"name":"March"}`, 20)}/score")
+    expect score.int_at("ordered") == 633 and score.int_at("missed") == 91
+    expect score.int_at("cost") == 7_427
+    expect of_each_workshop(score, "cost") == [632, 325, 460, 4_922, 628, 460]
+    expect score.int_at("workshops.3.stock_cost") == 372
+    expect score.int_at("workshops.3.misses.changeovers") == 91
+  })
+}
+
 // The bins of a part that go into one shift's orders.
 fn bins_ordered(built: Chain, part: PartId, number: Int) -> Int {
   var bins = built.parts[part].orders_in(number)
@@ -577,7 +653,9 @@ test "nothing that a player is sent depends on the sales of shifts that haven't 
 
     expect ann.put("{game}/workshops/shop/plan", one_part_plan("knife", 3, 4)).status() == 400
     expect ann.put("{game}/workshops/shop/plan", one_part_plan("knife", 5, 2)).status() == 200
-    worlds.also_get(["workshops/forge", "shifts/1", "shifts/2"].map(path => "{game}/{path}"))
+    worlds.also_get(
+      ["workshops/forge", "shifts/1", "shifts/2", "score"].map(path => "{game}/{path}")
+    )
   })
 }
 
@@ -585,7 +663,7 @@ type ShiftsRun = Int where 0 <= it <= 3
 
 // Returns each reply that someone in this game can get by reading, without the game's id.
 fn all_replies(client: TestClient, game: Str, built: Chain) -> List<Text> {
-  paths = [copy game]
+  paths = [copy game, "{game}/score"]
     + built.workshops.map(workshop => "{game}/workshops/{workshop.name}")
     + List.filled_by(6, number => "{game}/shifts/{number}")
   paths.map(path => client.get(path).body.replace(game.trim_prefix("/games/"), ""))
@@ -761,17 +839,19 @@ fn set_up_customer(name: Str) -> Customer {
   body = knife_game(60, `[16], "stock_price": 4, "miss_price": 100`)
     .replace("Knives", "{name}'s knives")
     .replace("knife", "{name}-knife")
+    .replace(`"shop"`, "\"{name}-shop\"")
     .replace(`"shifts"`, `"time_zone": "Europe/Paris", "first_day": "2027-03-02", "shifts"`)
   created = trainer.post("/games", body)
   game = "/games/" + created.text_at("id")
   expect seat(trainer, game, "forge", player) == 201
-  expect seat(trainer, game, "shop", leaver) == 201
+  expect seat(trainer, game, "{name}-shop", leaver) == 201
   expect player.put("{game}/workshops/forge/plan", one_part_plan("blade", 2, 2)).status() == 200
   expect run_shift(trainer, game, 1).status() == 201
   expect player.get("{game}/shifts/1").status() == 200
+  expect player.get("{game}/score").status() == 200
   Customer {
     people: [trainer, player],
-    leavers: [(leaver, trainer.new_request("DELETE", "{game}/workshops/shop/manager", ""))],
+    leavers: [(leaver, trainer.new_request("DELETE", "{game}/workshops/{name}-shop/manager", ""))],
   }
 }
 
