@@ -49,6 +49,7 @@ Ann paints from light to dark, which takes less cleaning. Tess runs the first sh
 | `POST /games/:game/shifts` | The trainer | Runs the next `shift` now |
 | `GET /games/:game/shifts/:number` | Trainer and players | The debrief |
 | `GET /games/:game/score` | Trainer and players | What the shifts so far have cost |
+| `POST /games/:game/what-if` | Trainer and players | What they would have cost on other `plans`, starting at `from_shift` |
 
 A refusal has an `error` code and a `message`, and the `field` at fault if there is one.
 
@@ -95,6 +96,23 @@ For each workshop, `ripple` lists what it `made` in each shift so far. `made_if_
 - The rehearsal is free.
 
 The score has `ordered`, `missed`, `cost`, each shift's cost in `by_shift`, and the `workshops` in the chain's order. Each of those has its `name`, `stock_cost`, `miss_cost`, their sum `cost`, `by_shift`, and the `misses` that began there, by cause.
+
+### What if
+
+**A what-if, rather than your workshop's own charge, tells whether your change helped.** New batches at assembly can cut its own stock, and cause misses that all begin elsewhere. So replay the game on the plan that you had before, and compare the totals. Here Ann asks what the paint shop's starting plan would have cost.
+
+    as $ann $game/score
+    as $ann $game/what-if --json '{"from_shift": 1, "plans": {"paint": {"order": [
+      {"part": "black-frame", "cards": 5, "batch": 4},
+      {"part": "red-frame", "cards": 5, "batch": 4},
+      {"part": "white-frame", "cards": 5, "batch": 4}]}}}'
+
+The answer is the score that the game would have now, had those workshops used those plans in every shift from `from_shift` on. Anyone in the game may ask about any workshops, even once it's over, and nothing is saved.
+
+- Earlier shifts stand as they were, and the replay goes on from the cards and stock that they left.
+- Sales are the real ones, and every other workshop uses the plan that it really had in each shift. A plan that's set for tonight plays no part.
+- An unknown workshop, a plan that would be refused, or a `from_shift` that hasn't run gets 400.
+- A game that was saved before there were prices is scored at 1 and 50 for every part. A what-if on it gets 409, `no_history`.
 
 ## A chain of your own
 

@@ -70,7 +70,7 @@ data GameView {
 GameView is Json { writes_null = true }
 
 fn game_view(state: State, people: Members, viewer: Viewer) -> GameView {
-  Setup { name, shifts, time_zone, chain } = viewer.setup(state)
+  Setup { name, shifts, time_zone, chain, .. } = viewer.setup(state)
   var workshops = List<WorkshopView>()
   for id, workshop in chain.workshops {
     workshops.push(WorkshopView {
@@ -127,6 +127,7 @@ fn create(caller: SignedIn<Text>, request: Request, new: NewGame) -> Response {
       shifts: new.shifts,
       time_zone: new.time_zone,
       chain,
+      starting_plans: plans,
     }))
 
     state.floors.insert(id, Private(id, floor))

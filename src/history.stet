@@ -13,7 +13,8 @@ pub data History { chain: Chain, starting_plans: List<Plan>, shifts: List<Played
 
 // Returns the score, had these workshops used these plans in every shift from `from_shift` on. None
 // of the plans may have a flaw.
-pub fn History.what_if(self, from_shift: Int, other_plans: Map<WorkshopId, Plan>) -> Score {
+pub fn History.what_if(self, from_shift: Int, other_plans: Map<WorkshopId, Plan>) -> Score
+    uses nothing {
   require 1 <= from_shift <= @shifts.size
 
   var floor = shift.opening_floor(@chain, @starting_plans), bills = List<Bill>()

@@ -15,6 +15,7 @@ import ./accounts
 import ./cards
 import ./floor
 import ./games
+import ./history
 import ./privacy
 import ./scores
 import ./seats
@@ -45,9 +46,10 @@ claim never uses access.Viewer.setup_known_after except [
 // No card leaves the board for a machine without the check for its parts.
 claim never uses cards.Loop.start_bin except [floor.Floor.start_bin]
 
-// Full bins come only from a machine, or from the stores that a new game starts with.
+// Full bins come only from a machine, or from the stores that a new game starts with. A what-if
+// starts the game again on a floor of its own, and can neither save that nor give it out.
 claim never uses cards.Loop.ship_bin except [floor.Floor.deliver]
-claim never uses cards.Loop.new except [games.create]
+claim never uses cards.Loop.new except [games.create, history.History.what_if]
 
 fn add_routes(edit router: http.Router<Text>) {
   accounts.add_routes(edit router)

@@ -338,16 +338,17 @@ test "the change in sales reaches nobody in the untouched bicycle factory" with 
   })
 }
 
+const light_to_dark = """
+  \{"order": [
+    \{"part": "white-frame", "cards": 5, "batch": 4},
+    \{"part": "red-frame", "cards": 5, "batch": 4},
+    \{"part": "black-frame", "cards": 5, "batch": 4}]}
+  """
+
 test "the change in sales grows upstream once the paint shop keeps up" with scenarios {
   with_server(() => {
     tess = sign_up("tess")
     game = new_game(tess)
-    light_to_dark = """
-      \{"order": [
-        \{"part": "white-frame", "cards": 5, "batch": 4},
-        \{"part": "red-frame", "cards": 5, "batch": 4},
-        \{"part": "black-frame", "cards": 5, "batch": 4}]}
-      """
     expect tess.put("{game}/workshops/paint/plan", light_to_dark).status() == 200
     expect upstream(play(tess, game, 1, 20), "amplification")
       == "assembly 1.7, paint 3.0, wheels 2.3, machining 2.8, welding 2.0, mill 3.3"
@@ -472,6 +473,78 @@ test "the paint shop pays the most in the untouched bicycle factory" with scenar
     expect of_each_workshop(score, "cost") == [632, 325, 460, 4_922, 628, 460]
     expect score.int_at("workshops.3.stock_cost") == 372
     expect score.int_at("workshops.3.misses.changeovers") == 91
+  })
+}
+
+// Each of `plans` is a workshop's name and its plan.
+fn what_if(client: TestClient, game: Str, from_shift: Int, plans: [(Text, Text)]) -> Reply {
+  entries = plans.map(((workshop, plan)) => "\"{workshop}\":{plan}").join(",")
+  client.post("{game}/what-if", "\{\"from_shift\":{from_shift},\"plans\":\{{entries}}}")
+}
+
+test "a player can ask what if another workshop had planned otherwise, and nothing changes"
+    with scenarios {
+  with_server(() => {
+    (tess, ann) = (sign_up("tess"), sign_up("ann"))
+    game = played(tess, tool_game(), 3)
+    expect seat(tess, game, "shop", ann) == 201
+    paths = ["score", "shifts/1", "shifts/2", "shifts/3", "workshops/forge", "workshops/shop"]
+    before = paths.map(path => ann.get("{game}/{path}").body)
+
+    six_blanks = one_part_plan("blank", 6, 1)
+    from_second = what_if(ann, game, 2, [("forge", six_blanks)])
+    expect from_second.status() == 200 and summary(from_second) == "314 by [8,104,202], 3 missed"
+    expect of_each_workshop(from_second, "misses.machine_busy") == [3, 0]
+    expect summary(what_if(tess, game, 1, [("forge", six_blanks)])) == "26 by [10,10,6], 0 missed"
+    for from_shift in 1..=3 { expect what_if(ann, game, from_shift, []).body == before[0] }
+
+    expect paths.map(path => ann.get("{game}/{path}").body) == before
+  })
+}
+
+test "a what-if that can't be played is refused, naming the field" with scenarios {
+  with_server(() => {
+    tess = sign_up("tess")
+    game = played(tess, tool_game(), 3)
+    (blanks, knives) = (one_part_plan("blank", 6, 1), one_part_plan("knife", 6, 1))
+    for (refused, field) in [
+      (what_if(tess, game, 0, []), "from_shift"),
+      (what_if(tess, game, 4, []), "from_shift"),
+      (what_if(tess, played(tess, tool_game(), 0), 1, []), "from_shift"),
+      (what_if(tess, played(tess, tool_game(), 2), 3, []), "from_shift"),
+      (what_if(tess, game, 1, [("nowhere", blanks)]), "plans.nowhere"),
+      (what_if(tess, game, 1, [("forge", blanks), ("shop", blanks)]), "plans.shop.order"),
+      (what_if(tess, game, 1, [("shop", knives)]), "plans.shop.order"),
+      (
+        what_if(tess, game, 1, [("forge", one_part_plan("blank", 1, 2))]),
+        "plans.forge.order[0].cards",
+      ),
+      (
+        what_if(tess, game, 1, [("forge", one_part_plan("blank", 41, 1))]),
+        "plans.forge.order[0].cards",
+      ),
+      (tess.post("{game}/what-if", `{"from_shift":1}`), "plans"),
+    ] {
+      expect refused.status() == 400 and refused.text_at("field") == field
+    }
+  })
+}
+
+test "a score and a what-if hide the sales to come, and strangers get neither" with scenarios {
+  with_server(() => {
+    (tess, eve) = (sign_up("tess"), sign_up("eve"))
+    (game, other) = (played(tess, tool_game(), 2), played(tess, tool_game("[6, 12, 40]"), 2))
+    expect tess.get("{game}/score").body == tess.get("{other}/score").body
+    for from_shift in 1..=3 {
+      for cards in [1, 6, 41] {
+        plans: List<(Text, Text)> = [("forge", one_part_plan("blank", cards, 1))]
+        expect what_if(tess, game, from_shift, plans).body
+          == what_if(tess, other, from_shift, plans).body
+        expect what_if(eve, game, from_shift, plans).status() == 404
+      }
+    }
+
+    expect eve.get("{game}/score").status() == 404
   })
 }
 
@@ -849,6 +922,8 @@ fn set_up_customer(name: Str) -> Customer {
   expect run_shift(trainer, game, 1).status() == 201
   expect player.get("{game}/shifts/1").status() == 200
   expect player.get("{game}/score").status() == 200
+  (blades, knives) = (one_part_plan("blade", 4, 1), one_part_plan("{name}-knife", 4, 1))
+  expect what_if(player, game, 1, [("forge", blades), ("{name}-shop", knives)]).status() == 200
   Customer {
     people: [trainer, player],
     leavers: [(leaver, trainer.new_request("DELETE", "{game}/workshops/{name}-shop/manager", ""))],

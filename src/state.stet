@@ -28,7 +28,13 @@ pub type GameName = Text where 1 <= it.char_count() <= 100
 pub type ShiftCount = Int where 1 <= it <= max_shifts
 
 // What the trainer chose, which never changes.
-pub data Setup { name: GameName, shifts: ShiftCount, time_zone: TimeZone, chain: Chain }
+pub data Setup {
+  name: GameName,
+  shifts: ShiftCount,
+  time_zone: TimeZone,
+  chain: Chain,
+  starting_plans: List<Plan>? = none,  // the rehearsal's. Games from before what-ifs have none.
+}
 
 // Fails with 404 if the game has no such workshop.
 pub fn Setup.workshop_named(self, name: Str) -> WorkshopId {

@@ -31,26 +31,27 @@ pub fn plan_view(chain: Chain, plan: Plan) -> PlanView {
   }
 }
 
-fn PlanView.to_plan(self, chain: Chain, workshop: WorkshopId) -> Plan {
+// Fails with a 400 that names the field at fault. `path` is where `order` is in the request.
+pub fn PlanView.to_plan(self, chain: Chain, workshop: WorkshopId, path: Str) -> Plan {
   var named = Plan { order: [] }
   for setting in @order {
-    part = chain.find_part(setting.part) else fail refusal(:not_each_part_once)
+    part = chain.find_part(setting.part) else fail refusal(:not_each_part_once, path)
     named.order.push(Setting { part, cards: setting.cards, batch: setting.batch })
   }
 
-  if named.flaw(chain, workshop) is some(flaw) { fail refusal(flaw) }
+  if named.flaw(chain, workshop) is some(flaw) { fail refusal(flaw, path) }
   named
 }
 
-fn refusal(flaw: Flaw) -> error.Error {
+fn refusal(flaw: Flaw, path: Str) -> error.Error {
   match flaw {
     :not_each_part_once => error.with_field(
       error.bad_request("must list each of the workshop's parts once", code: "bad_plan"),
-      "order",
+      path,
     )
     :too_few_cards(at, fewest) => error.with_field(
       error.bad_request("must be at least {fewest}, or the line could jam", code: "bad_plan"),
-      "order[{at}].cards",
+      "{path}[{at}].cards",
     )
   }
 }
@@ -109,7 +110,7 @@ fn set_plan(
     viewer.permit(state, :plan(id))
     setup.check_not_over(state.shifts_run(game))
 
-    state.plans.put((game, id), Private(game, sent.to_plan(setup.chain, id)))
+    state.plans.put((game, id), Private(game, sent.to_plan(setup.chain, id, "order")))
     http.json_of(200, sent)
   })
 }
