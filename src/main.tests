@@ -8,11 +8,12 @@ import server/scenarios {
   Reply, TestClient, anonymous, as_user, day, kill, move_clock, start, wait,
 }
 import server/two_worlds
-import ./chain { Chain, PartId }
+import ./chain { CardCount, Chain, PartId }
 import ./floor { Floor }
 import ./ripple { Tenths }
-import ./samples { Scale, Sketch }
+import ./samples { Drawn, Scale, Sketch }
 import ./shift { Report }
+import ./workshops { PlanView, SettingView }
 
 fn with_server(scenario: fn()) { scenarios.run(main, scenario) }
 
@@ -548,6 +549,134 @@ test "a score and a what-if hide the sales to come, and strangers get neither" w
   })
 }
 
+// Each setting is a part, its cards and its batch.
+fn plan_json(order: [(Str, CardCount, CardCount)]) -> Text {
+  json.encode(PlanView {
+    order: order.map(((part, cards, batch)) => SettingView { part, cards, batch }),
+  })
+}
+
+fn with_40_cards(plan: Str) -> Text {
+  var edited = json.decode<PlanView>(plan)
+  for edit setting in edited.order { setting.cards = 40 }
+  json.encode(edited)
+}
+
+fn cost_and_missed(score: Reply) -> (Int, Int) { (score.int_at("cost"), score.int_at("missed")) }
+
+test "painting light to dark would have paid, and 40 cards of everything wouldn't" with scenarios {
+  with_server(() => {
+    (tess, ann) = (sign_up("tess"), sign_up("ann"))
+    game = played(tess, `{"name":"March"}`, 20)
+    expect seat(tess, game, "mill", ann) == 201
+    expect cost_and_missed(what_if(ann, game, 1, [("paint", light_to_dark)])) == (3_471, 4)
+    expect cost_and_missed(what_if(ann, game, 11, [("paint", light_to_dark)])) == (5_418, 46)
+
+    var plans: List<(Text, Text)> = [("paint", with_40_cards(light_to_dark))]
+    for name in ["mill", "machining", "welding", "wheels", "assembly"] {
+      plans.push((name, with_40_cards(ann.get("{game}/workshops/{name}").json_at("plan"))))
+    }
+
+    expect cost_and_missed(what_if(ann, game, 1, plans)) == (13_621, 10)
+  })
+}
+
+test "a what-if shows that assembly's batches caused misses that began elsewhere" with scenarios {
+  with_server(() => {
+    tess = sign_up("tess")
+    game = new_game(tess)
+    for (workshop, plan, first, last) in [
+      ("paint", Text(light_to_dark), 1, 3),
+      (
+        "assembly",
+        plan_json([("white-bike", 8, 8), ("red-bike", 13, 12), ("black-bike", 2, 1)]),
+        4,
+        6,
+      ),
+      ("mill", plan_json([("tube", 24, 16), ("rim", 24, 16)]), 7, 10),
+    ] {
+      expect tess.put("{game}/workshops/{workshop}/plan", plan).status() == 200
+      _ = play(tess, game, first, last)
+    }
+
+    score = tess.get("{game}/score")
+    expect cost_and_missed(score) == (4_150, 47)
+    expect of_each_workshop(score, "miss_cost") == [0, 0, 7 * 50, 40 * 50, 0, 0]
+
+    tonight = plan_json([("rim", 1, 1), ("tube", 1, 1)])
+    expect tess.put("{game}/workshops/mill/plan", tonight).status() == 200
+    kill()
+    start([])
+
+    kept = plan_json([("white-bike", 4, 2), ("red-bike", 4, 2), ("black-bike", 4, 2)])
+    expect summary(what_if(tess, game, 4, [("assembly", kept)]))
+      == "1663 by [158,164,176,179,173,164,150,137,184,178], 2 missed"
+    expect what_if(tess, game, 1, []).body == score.body
+  })
+}
+
+// Runs one more shift of a drawn game, on the plans that are drawn for `plans_number`.
+fn play_drawn(trainer: TestClient, game: Str, drawn: Drawn, plans_number: Int) {
+  for (workshop, plan) in named_plans(drawn, plans_number) {
+    expect trainer.put("{game}/workshops/{workshop}/plan", plan).status() == 200
+  }
+
+  expect run_shift(trainer, game, trainer.get(game).int_at("shifts_run") + 1).status() == 201
+}
+
+fn named_plans(drawn: Drawn, plans_number: Int) -> List<(Text, Text)> {
+  plans = drawn.plans(plans_number)
+  List.filled_by(
+    plans.size,
+    id => ("w{id}", json.encode(workshops.plan_view(drawn.chain, plans[id]))),
+  )
+}
+
+test "of any two games that part ways, each one's what-if is the other's score" (sketch: Sketch)
+    with scenarios {
+  set_time_limit(120s)
+  drawn = sketch.draw(each(Scale.all), most_workshops: 4)
+  with_server(() => {
+    tess = sign_up("tess")
+    body = json.object().put("name", "Drawn").put("chain", drawn.layout).finish()
+    (game, other) = (played(tess, body, 0), played(tess, body, 0))
+    for plans_number in [1, 2, 2] { play_drawn(tess, game, drawn, plans_number) }
+    for plans_number in [1, 3, 3] { play_drawn(tess, other, drawn, plans_number) }
+    kill()
+    start([])
+
+    expect what_if(tess, game, 2, named_plans(drawn, 3)).body == tess.get("{other}/score").body
+    expect what_if(tess, other, 2, named_plans(drawn, 2)).body == tess.get("{game}/score").body
+    expect what_if(tess, game, 1, []).body == tess.get("{game}/score").body
+  })
+}
+
+test "what-ifs, a plan and a shift, all at once, leave the game as if nobody had asked"
+    with scenarios {
+  with_server(() => {
+    tess = sign_up("tess")
+    body = tool_game().replace(`"shifts": 3`, `"shifts": 4`)
+    (game, twin) = (played(tess, body, 2), played(tess, body, 2))
+    (blanks, tools) = (one_part_plan("blank", 6, 1), one_part_plan("tool", 2, 1))
+    replies = simulate(only: [], () => tasks.map_index(4, i => match i {
+      0 => run_shift(tess, game, 3)
+      1 => tess.put("{game}/workshops/shop/plan", tools)
+      else => what_if(tess, game, 2, [("forge", blanks)])
+    }))
+
+    // Each answer is for the game as it stood either before the shift or after it.
+    expect replies[0].status() == 201 and replies[1].status() == 200
+    for answer in replies[2..] {
+      expect ["112 by [8,104], 1 missed", "314 by [8,104,202], 3 missed"].has(summary(answer))
+    }
+
+    _ = run_shift(tess, twin, 3)
+    for path in ["score", "shifts/3", "workshops/forge", "workshops/shop"] {
+      expect tess.get("{game}/{path}").body == tess.get("{twin}/{path}").body
+    }
+  })
+}
+
 // The bins of a part that go into one shift's orders.
 fn bins_ordered(built: Chain, part: PartId, number: Int) -> Int {
   var bins = built.parts[part].orders_in(number)
@@ -726,6 +855,8 @@ test "nothing that a player is sent depends on the sales of shifts that haven't 
 
     expect ann.put("{game}/workshops/shop/plan", one_part_plan("knife", 3, 4)).status() == 400
     expect ann.put("{game}/workshops/shop/plan", one_part_plan("knife", 5, 2)).status() == 200
+    expect what_if(ann, game, 1, [("forge", one_part_plan("blade", 6, 1))]).status() == 200
+    expect what_if(ann, game, 2, []).status() == 400
     worlds.also_get(
       ["workshops/forge", "shifts/1", "shifts/2", "score"].map(path => "{game}/{path}")
     )
@@ -735,11 +866,12 @@ test "nothing that a player is sent depends on the sales of shifts that haven't 
 type ShiftsRun = Int where 0 <= it <= 3
 
 // Returns each reply that someone in this game can get by reading, without the game's id.
-fn all_replies(client: TestClient, game: Str, built: Chain) -> List<Text> {
+fn all_replies(client: TestClient, game: Str, drawn: Drawn) -> List<Text> {
   paths = [copy game, "{game}/score"]
-    + built.workshops.map(workshop => "{game}/workshops/{workshop.name}")
+    + drawn.chain.workshops.map(workshop => "{game}/workshops/{workshop.name}")
     + List.filled_by(6, number => "{game}/shifts/{number}")
   paths.map(path => client.get(path).body.replace(game.trim_prefix("/games/"), ""))
+    + List.filled_by(5, number => what_if(client, game, number, named_plans(drawn, 1)).body)
 }
 
 test "two games that differ only in sales to come look the same" (
@@ -759,7 +891,7 @@ test "two games that differ only in sales to come look the same" (
       body = json.object().put("name", "Drawn").put("chain", layout).finish()
       game = "/games/" + tess.post("/games", body).text_at("id")
       _ = play(tess, game, 1, shifts_run)
-      all_replies(tess, game, drawn.chain)
+      all_replies(tess, game, drawn)
     })
 
     expect replies[0] == replies[1]
@@ -923,6 +1055,7 @@ fn set_up_customer(name: Str) -> Customer {
   expect player.get("{game}/shifts/1").status() == 200
   expect player.get("{game}/score").status() == 200
   (blades, knives) = (one_part_plan("blade", 4, 1), one_part_plan("{name}-knife", 4, 1))
+  expect what_if(player, game, 1, [("forge", blades)]).status() == 200
   expect what_if(player, game, 1, [("forge", blades), ("{name}-shop", knives)]).status() == 200
   Customer {
     people: [trainer, player],
