@@ -5,6 +5,7 @@ import json { Json }
 import settings
 import unix
 import web
+import ./built
 
 data Joined is Json { token: Text }
 data Game is Json { id: Text, shifts_run: Int }
@@ -52,18 +53,9 @@ fn largest_game() -> NewGame {
   NewGame { name: "Largest", shifts: 31, chain: Chain { workshops } }
 }
 
-// Starts the server, and waits until it says that it's ready.
-fn start() -> exec.Child {
-  program = settings.program("PROGRAM") else panic("PROGRAM isn't set")
-  options = exec.Start { output: :pipe, error: :inherit, overrides: exec.any_environment() }
-  :started(server) = exec.start(program, options) else panic("the server didn't start")
-  if Exec.stream(server, :output)?.next() is none { panic("the server didn't start") }
-  server
-}
-
 fn main() {
   url = settings.url("URL") else panic("URL isn't set")
-  var api = web.Client { site: web.site(url) }, server = start()
+  var api = web.Client { site: web.site(url) }, server = built.start()
   token = api.post_json<Joined>("/join", `{"name":"tess","password":"a long password"}`).token
   api.auth = web.bearer_from_secret(copy token, url)
   id = api.post_json<Game>("/games", json.encode(largest_game())).id
@@ -71,7 +63,7 @@ fn main() {
   for shift in 1..=31 {
     if shift == 31 {
       _ = exec.stop(server, :kill, 0s)
-      server = start()
+      server = built.start()
     }
 
     _ = api.post_json<Shift>("/games/{id}/shifts", json.encode(Shift { shift }))

@@ -1,0 +1,2 @@
+
+2780180240 20798 9 2 6099
