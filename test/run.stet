@@ -6,6 +6,7 @@ import settings
 import unix
 import web
 import ./built
+import ./largest
 
 data Joined is Json { token: Text }
 data Game is Json { id: Text, shifts_run: Int }
@@ -15,50 +16,14 @@ data Miss { began_at: Text, empty_bins: List<Link> }
 data Stage { made: List<Int>, made_if_steady: List<Int> }
 data Ripple { upstream: List<Stage> }
 data Debrief is Json { misses: List<Miss>, ripple: Ripple }
-
-data Part {
-  name: Text,
-  minutes_per_bin: Int,
-  travel_minutes: Int,
-  cards: Int,
-  needs: Map<Text, Int>,
-  sales: List<Int>,
-}
-
-data Workshop { name: Text, parts: List<Part> }
-data Chain { workshops: List<Workshop> }
-data NewGame is Json { name: Text, shifts: Int, chain: Chain }
-
-// 40 workshops in a line, each needing all five parts of the one before. The first is far too slow,
-// so every wait reaches back to it.
-fn largest_game() -> NewGame {
-  workshops = List.filled_by(40, tier => {
-    var needs = Map<Text, Int>()
-    if tier > 0 {
-      for input in 0..5 { needs["p{tier - 1}-{input}"] = 10 }
-    }
-
-    parts = List.filled_by(5, at => Part {
-      name: "p{tier}-{at}",
-      minutes_per_bin: if tier == 0 { 480 } else { 1 },
-      travel_minutes: 1,
-      cards: 40,
-      needs,
-      sales: if tier == 39 { List.filled(31, 96) } else { [] },
-    })
-
-    Workshop { name: "w{tier}", parts }
-  })
-
-  NewGame { name: "Largest", shifts: 31, chain: Chain { workshops } }
-}
+data Score is Json { ordered: Int }
 
 fn main() {
   url = settings.url("URL") else panic("URL isn't set")
   var api = web.Client { site: web.site(url) }, server = built.start()
   token = api.post_json<Joined>("/join", `{"name":"tess","password":"a long password"}`).token
   api.auth = web.bearer_from_secret(copy token, url)
-  id = api.post_json<Game>("/games", json.encode(largest_game())).id
+  id = api.post_json<Game>("/games", json.encode(largest.game())).id
 
   for shift in 1..=31 {
     if shift == 31 {
@@ -80,6 +45,8 @@ fn main() {
   if ripple.upstream.any(stage => stage.made != stage.made_if_steady) {
     panic("sales were steady, so the two floors should have made the same")
   }
+
+  if api.get_json<Score>("/games/{id}/score").ordered != 31 * 480 { panic("a shift isn't scored") }
 
   // On Windows, :term is a kill.
   stopped = exec.stop(server, :term, 10s)
