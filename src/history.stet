@@ -17,6 +17,10 @@ pub fn History.what_if(self, from_shift: Int, other_plans: Map<WorkshopId, Plan>
     uses nothing {
   require 1 <= from_shift <= @shifts.size
 
+  // It covers just the shifts that have run, and those before `from_shift` cost what they did.
+  claim result.by_shift.size == @shifts.size
+  claim every at in 0..from_shift - 1 { result.by_shift[at] == @shifts[at].bill.cost() }
+
   var floor = shift.opening_floor(@chain, @starting_plans), bills = List<Bill>()
   for played in @shifts[..from_shift - 1] {
     _ = shift.run(edit floor, @chain, played.plans)
@@ -31,5 +35,10 @@ pub fn History.what_if(self, from_shift: Int, other_plans: Map<WorkshopId, Plan>
 }
 
 fn Played.plans_with(self, other_plans: Map<WorkshopId, Plan>) -> List<Plan> {
+  // A workshop that isn't named keeps the plan that it really had.
+  claim result.size == @plans.size and every workshop, plan in result {
+    if other_plans.get(workshop) is some(other) { plan == other } else { plan == @plans[workshop] }
+  }
+
   List.filled_by(@plans.size, workshop => other_plans.get(workshop) else @plans[workshop])
 }
