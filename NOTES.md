@@ -37,10 +37,4 @@ None.
 - An invitation works once, and a new one replaces it. A member manages at most one workshop in a game.
 - A member trains at most 50 games, and plays in at most 50.
 - Deleting an account deletes the games that it trains, and leaves its workshops vacant.
-- A part has a `stock_price` (0 to 1,000, default 1) for holding a bin for a shift, and a `miss_price` (0 to 100,000, default 50) for each missed order.
-- A workshop pays for the average stock of the parts that it makes, rounded once for each shift, with a half going up. The rehearsal is free.
-- A miss costs the `miss_price` of the part that was ordered, and is charged to the workshop where it began.
-- A what-if replays the shifts so far on the real sales, with other plans for any workshops from one shift on. It holds up no change and no shift.
-- The trainer and every player may see the score and ask any what-if, even once the game is over.
-- A game that was saved before there were prices is scored at 1 and 50, and a what-if on it gets 409.
 - A what-if needs `plans`, even if it's empty. A stranger gets 404, and a game with no history 409, whatever fields are sent.

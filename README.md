@@ -1,6 +1,6 @@
 # Cards That Pull Parts
 
-A factory game for new hires, as an HTTP service. Each player runs one workshop in a branching supply chain, and may fill a bin only when its card comes back from the next. By day they set card counts, batch sizes and the order of changeovers. Overnight the service runs a shift, and its debrief shows stock, idle time, how a change in sales grew upstream, and where each missed delivery began.
+A factory game for new hires, as an HTTP service. Each player runs one workshop in a branching supply chain, and may fill a bin only when its card comes back from the next. By day they set card counts, batch sizes and the order of changeovers. Overnight the service runs a shift, and its debrief shows stock, idle time, how a change in sales grew upstream, and where each missed delivery began. A score puts a price on the stock and the misses, and a what-if replays the game on other plans.
 
 ## Running it
 
@@ -133,7 +133,8 @@ A game has at most 31 shifts, 40 workshops and 480 orders a shift. A workshop ma
 
 ## Limits
 
-- **Anyone who can reach the service can sign up, which suits only a company's own network.** One account may keep 50 games, and the largest takes about 35 MB of memory. Eleven of those filled a server that was limited to 512 MB. Each of their shifts holds up other changes for half a second.
+- **Anyone who can reach the service can sign up, which suits only a company's own network.** One account may keep 50 games, and the largest takes 35 to 45 MB of memory, where a bicycle factory takes under 1 MB. Eleven of the largest filled a server that was limited to 512 MB. Each of their shifts holds up other changes for half a second.
+- **A what-if replays the whole game,** whatever its `from_shift`. That takes 20 ms for the bicycle factory, and about 15 s and 10 MB for the largest game. It holds up no change and no shift, but what-ifs share the processor, and one that isn't done in 5 minutes gets 504.
 - **The built-in factory's later sales aren't secret.** Any player can create a game of their own on it, and run it to the end. A trainer who wants them secret has to pass a chain.
 - **Scarce parts go to whoever can use them at once,** and aren't kept for whoever has waited longest. So a part can go unmade for a whole game. If a 5-minute tube has 3 cards and 48 orders, a shop that needs 3 at once never gets them.
 - **A trace goes by the late bin's own delays,** and ignores what a shortage did to the bins around it. So it can name a workshop whose mending wouldn't end the misses, upstream or down:
@@ -173,6 +174,14 @@ Who sees what:
 Amplification:
 - A workshop whose `made` equals its `made_if_steady` never shows an amplification above 0. Working out those two lists, and any other amplification, is only tested.
 
+The score:
+- In each shift, a workshop is charged for the stock of just the parts that it makes, rounded once with a half going up. No part is left out or charged twice.
+- Each miss in a shift's report is charged once, at the price of the part that was ordered, to the workshop at the end of its trace.
+- Each workshop's cost is the sum of its own charges. The workshops' costs add up to the game's, and so do the shifts'.
+- A what-if has a cost for each shift that it's given, and those before `from_shift` are the ones that it was given.
+- Neither route can save anything, and both read only the setup that has no sales to come.
+- Only tested: the stock that a report records in each minute, the game's counts of orders and of misses by cause, that the routes pass on the right reports and plans, and what the replayed shifts cost.
+
 ### Checked at run time
 - The proofs about a shift suppose that it starts from a floor and plans that are as src/audit.stet describes, and they show that it leaves the floor so. That's checked as each shift begins, and the shift doesn't run otherwise. That new floors and accepted plans pass is only tested.
 - The rules on stored data are also checked on every change. The limits of 50 games and 50 seats are only checked.
@@ -183,5 +192,7 @@ Generated chains are either small and busy, or go up to every limit. Those for t
 - In lines that are built with one workshop far too slow, every miss names it, though the others each cost it a few minutes.
 - The timing of batches and changeovers, and the debrief's figures. No accepted plans jam the line: once orders stop, every store gets stock again. A wide chain is only watched for ten shifts. While orders go on, a part can be starved of a scarce supply.
 - On generated games with changing plans, `made_if_steady` and `amplification` agree with a second play of the game on steady sales. After each shift, the real cards, stock and traces are those of a play that works out no such figures.
-- Nothing that a player is sent depends on sales to come. That's tried on every route for one game, and on the game, its workshops and its debriefs for generated ones.
+- Nothing that a player is sent depends on sales to come. That's tried on every route for one game, and on the game, its workshops, debriefs, score and what-ifs for generated ones.
+- On generated games, a what-if on the plans that were really used gives the real score, and one on other plans gives the score of a second game that was played on them.
+- On the built server, another game goes on while the largest chain is replayed, and a game that was saved before there were prices carries on. The gate replays 4 shifts, and slow/what_if.sh all 31.
 - That valid requests are accepted, the nightly schedule with and without an outage, and that a shift comes out the same through crashes and disk faults.
