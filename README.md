@@ -99,7 +99,7 @@ The score has `ordered`, `missed`, `cost`, each shift's cost in `by_shift`, and 
 
 ### What if
 
-**A what-if, rather than your workshop's own charge, tells whether your change helped.** New batches at assembly can cut its own stock, and cause misses that all begin elsewhere. So replay the game on the plan that you had before, and compare the totals. Here Ann asks what the paint shop's starting plan would have cost.
+**A what-if, rather than your workshop's own charge, tells whether your change helped.** New batches at assembly can cause misses that all begin elsewhere, and are charged there. So replay the game on the plan that you had before, and compare the totals. Here Ann asks what the paint shop's starting plan would have cost.
 
     as $ann $game/score
     as $ann $game/what-if --json '{"from_shift": 1, "plans": {"paint": {"order": [
