@@ -1,4 +1,5 @@
-// Replays a game on other plans. The replay has a floor of its own, and gives out only a score.
+// Replays a game on other plans, and runs on into shifts ahead. The replay has a floor of its own,
+// and gives out only a score.
 import ./chain { Chain, WorkshopId }
 import ./plan { Plan }
 import ./score { Bill, Score }
@@ -7,38 +8,61 @@ import ./shift
 // The plan that each workshop really had in a shift, and what the shift cost.
 pub data Played { plans: List<Plan>, bill: Bill }
 
-// Nothing is random, so this is enough to bring back the cards and stock that any shift left.
-// `starting_plans` are the rehearsal's, and `shifts` starts at shift 1.
-pub data History { chain: Chain, starting_plans: List<Plan>, shifts: List<Played> }
+// Nothing is random, so this is enough to bring back the cards and stock that any shift left, and
+// to go on from there. `starting_plans` are the rehearsal's, and `shifts` starts at shift 1.
+pub data History {
+  chain: Chain,
+  starting_plans: List<Plan>,
+  shifts: List<Played>,
+  tonights_plans: List<Plan>,
+}
 
-// Returns the score, had these workshops used these plans in every shift from `from_shift` on. None
-// of the plans may have a flaw.
-pub fn History.what_if(self, from_shift: Int, other_plans: Map<WorkshopId, Plan>) -> Score
-    uses nothing {
-  require 1 <= from_shift <= @shifts.size
+// Returns the score once `through_shift` has run, had these workshops used these plans in every
+// shift from `from_shift` on. None of the plans may have a flaw.
+pub fn History.what_if(
+  self,
+  from_shift: Int,
+  through_shift: Int,
+  other_plans: Map<WorkshopId, Plan>,
+) -> Score uses nothing {
+  require 1 <= from_shift <= through_shift and @shifts.size <= through_shift
 
-  // It covers just the shifts that have run, and those before `from_shift` cost what they did.
-  claim result.by_shift.size == @shifts.size
-  claim every at in 0..from_shift - 1 { result.by_shift[at] == @shifts[at].bill.cost() }
-
-  var floor = shift.opening_floor(@chain, @starting_plans), bills = List<Bill>()
-  for played in @shifts[..from_shift - 1] {
-    _ = shift.run(edit floor, @chain, played.plans)
-    bills.push(played.bill)
+  // It covers just the shifts that were asked for, and those that ran before `from_shift` cost what
+  // they did.
+  claim result.by_shift.size == through_shift
+  claim every at, played in @shifts {
+    if at + 1 < from_shift { result.by_shift[at] == played.bill.cost() }
   }
 
-  for played in @shifts[from_shift - 1..] {
-    bills.push(Bill(@chain, shift.run(edit floor, @chain, played.plans_with(other_plans))))
+  var floor = shift.opening_floor(@chain, @starting_plans), bills = List<Bill>()
+  for at in 0..through_shift {
+    report = shift.run(edit floor, @chain, @plans_in(at + 1, from_shift, other_plans))
+    stands = at < @shifts.size and at + 1 < from_shift
+    bills.push(if stands { @shifts[at].bill } else { Bill(@chain, report) })
   }
 
   Score(@chain, bills)
 }
 
-fn Played.plans_with(self, other_plans: Map<WorkshopId, Plan>) -> List<Plan> {
-  // A workshop that isn't named keeps the plan that it really had.
-  claim result.size == @plans.size and every workshop, plan in result {
-    if other_plans.get(workshop) is some(other) { plan == other } else { plan == @plans[workshop] }
+// The plans that a what-if uses in the shift with this number.
+fn History.plans_in(
+  self,
+  number: Int,
+  from_shift: Int,
+  other_plans: Map<WorkshopId, Plan>,
+) -> List<Plan> {
+  // A workshop keeps the plan that it really had, or tonight's in a shift ahead, unless it's named
+  // and `from_shift` has come.
+  spec own = if 1 <= number <= @shifts.size { @shifts[number - 1].plans } else { @tonights_plans }
+  claim result.size == own.size and every workshop, plan in result {
+    if number >= from_shift and other_plans.get(workshop) is some(other) {
+      plan == other
+    } else {
+      plan == own[workshop]
+    }
   }
 
-  List.filled_by(@plans.size, workshop => other_plans.get(workshop) else @plans[workshop])
+  plans = @shifts.get(number - 1)?.plans else @tonights_plans
+  if number < from_shift { return plans }
+  List.filled_by(plans.size, workshop => other_plans.get(workshop) else plans[workshop])
 }

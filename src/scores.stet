@@ -41,7 +41,7 @@ fn what_if(caller: SignedIn<Text>, request: Request, game: Str, body: http.Later
   }
 
   other_plans = asked.other_plans(real.chain)
-  request.compute(() => real.what_if(asked.from_shift, other_plans))
+  request.compute(() => real.what_if(asked.from_shift, real.shifts.size, other_plans))
 }
 
 fn history_of(state: State, viewer: Viewer) -> History {
@@ -56,6 +56,7 @@ fn history_of(state: State, viewer: Viewer) -> History {
       report = viewer.report(state, at + 1)
       Played { plans: report.workshops.map(workshop => workshop.plan), bill: Bill(chain, report) }
     }),
+    tonights_plans: List.filled_by(chain.workshops.size, workshop => viewer.plan(state, workshop)),
   }
 }
 
