@@ -478,9 +478,16 @@ test "the paint shop pays the most in the untouched bicycle factory" with scenar
 }
 
 // Each of `plans` is a workshop's name and its plan.
-fn what_if(client: TestClient, game: Str, from_shift: Int, plans: [(Text, Text)]) -> Reply {
+fn what_if(
+  client: TestClient,
+  game: Str,
+  from_shift: Int,
+  plans: [(Text, Text)],
+  through: Int? = none,
+) -> Reply {
   entries = plans.map(((workshop, plan)) => "\"{workshop}\":{plan}").join(",")
-  client.post("{game}/what-if", "\{\"from_shift\":{from_shift},\"plans\":\{{entries}}}")
+  ahead = through.map(number => "\"through_shift\":{number},") else ""
+  client.post("{game}/what-if", "\{\"from_shift\":{from_shift},{ahead}\"plans\":\{{entries}}}")
 }
 
 test "a player can ask what if another workshop had planned otherwise, and nothing changes"
@@ -612,6 +619,134 @@ test "a what-if shows that assembly's batches caused misses that began elsewhere
     expect summary(what_if(tess, game, 4, [("assembly", kept)]))
       == "1663 by [158,164,176,179,173,164,150,137,184,178], 2 missed"
     expect what_if(tess, game, 1, []).body == score.body
+  })
+}
+
+test "a player can try a plan before the first shift, and nothing changes" with scenarios {
+  with_server(() => {
+    (tess, ann) = (sign_up("tess"), sign_up("ann"))
+    game = new_game(tess)
+    expect seat(tess, game, "paint", ann) == 201
+    board = ann.get("{game}/workshops/paint").body
+
+    untouched = what_if(ann, game, 1, [], through: 4)
+    expect untouched.int_at("ordered") == 120
+    expect summary(untouched) == "1094 by [207,244,345,298], 10 missed"
+    expect summary(what_if(ann, game, 1, [("paint", light_to_dark)], through: 4))
+      == "677 by [158,164,176,179], 0 missed"
+    expect summary(what_if(ann, game, 3, [("paint", light_to_dark)], through: 4))
+      == "797 by [207,244,191,155], 4 missed"
+
+    expect summary(ann.get("{game}/score")) == "0 by [], 0 missed"
+    expect ann.get("{game}/workshops/paint").body == board
+    _ = play(tess, game, 1, 4)
+    expect ann.get("{game}/score").body == untouched.body
+  })
+}
+
+test "the bicycle factory's last shifts run on the plan that paint has set for tonight"
+    with scenarios {
+  with_server(() => {
+    tess = sign_up("tess")
+    game = played(tess, `{"name":"March"}`, 16)
+    expect tess.put("{game}/workshops/paint/plan", light_to_dark).status() == 200
+    ahead = what_if(tess, game, 17, [], through: 20)
+    expect cost_and_missed(ahead) == (6_617, 75)
+    expect json.decode<List<Int>>(ahead.json_at("by_shift"))[16..] == [286, 190, 241, 246]
+
+    kept = plan_json([("black-frame", 5, 4), ("red-frame", 5, 4), ("white-frame", 5, 4)])
+    expect cost_and_missed(what_if(tess, game, 17, [("paint", kept)], through: 20)) == (7_427, 91)
+
+    so_far = what_if(tess, game, 1, [])
+    expect so_far.int_at("cost") == 5_654 and so_far.body == tess.get("{game}/score").body
+  })
+}
+
+// Returns the path of a tool game that has run two of its five shifts.
+fn two_of_five(trainer: TestClient, sales: Str = "[6, 12]") -> Text {
+  played(trainer, tool_game(sales).replace(`"shifts": 3`, `"shifts": 5`), 2)
+}
+
+fn forge_with(cards: Int) -> List<(Text, Text)> { [("forge", one_part_plan("blank", cards, 1))] }
+
+test "a what-if runs on from the cards and stock that its replay left" with scenarios {
+  with_server(() => {
+    tess = sign_up("tess")
+    game = two_of_five(tess)
+    untouched = what_if(tess, game, 1, [], through: 5)
+    expect untouched.int_at("ordered") == 54
+    expect summary(untouched) == "1414 by [8,203,401,401,401], 14 missed"
+
+    for (from_shift, through, cost, by_shift) in [
+      (2, 5, 818, "[8,104,202,302,202]"),
+      (2, 3, 314, "[8,104,202]"),
+      (4, 5, 1_116, "[8,203,401,302,202]"),
+    ] {
+      answer = what_if(tess, game, from_shift, forge_with(6), through)
+      expect answer.int_at("cost") == cost and answer.json_at("by_shift") == by_shift
+      expect of_each_workshop(answer, "cost").sum() == cost
+    }
+  })
+}
+
+test "tonight's plan counts only in shifts ahead, until another takes over" with scenarios {
+  with_server(() => {
+    tess = sign_up("tess")
+    game = two_of_five(tess)
+    expect tess.put("{game}/workshops/forge/plan", one_part_plan("blank", 6, 1)).status() == 200
+    for (answer, cost, by_shift) in [
+      (what_if(tess, game, 1, [], through: 5), 1_017, "[8,203,302,202,302]"),
+      (what_if(tess, game, 5, forge_with(1), through: 5), 1_117, "[8,203,302,202,402]"),
+      (what_if(tess, game, 1, [], through: 2), 211, "[8,203]"),
+    ] {
+      expect answer.int_at("cost") == cost and answer.json_at("by_shift") == by_shift
+    }
+
+    expect what_if(tess, game, 1, [], through: 2).body == tess.get("{game}/score").body
+  })
+}
+
+test "a what-if ends between the latest shift and the game's last" with scenarios {
+  with_server(() => {
+    (tess, eve) = (sign_up("tess"), sign_up("eve"))
+    game = two_of_five(tess)
+    for through in ["0", "1", "6", "2.5", "-1", "null", `"3"`, "99999999999999999999"] {
+      body = `{"from_shift":1,"through_shift":N,"plans":{}}`.replace("N", through)
+      refused = tess.post("{game}/what-if", body)
+      expect refused.status() == 400 and refused.text_at("field") == "through_shift"
+      expect eve.post("{game}/what-if", body).status() == 404
+    }
+
+    for (refused, field) in [
+      (what_if(tess, game, 5, [], through: 4), "from_shift"),
+      (what_if(tess, game, 0, [], through: 4), "from_shift"),
+      (what_if(tess, game, 3, []), "from_shift"),
+      (what_if(tess, game, 7, [], through: 6), "through_shift"),
+      (what_if(tess, new_game(tess), 1, [], through: 0), "through_shift"),
+      (what_if(tess, game, 3, forge_with(41), through: 4), "plans.forge.order[0].cards"),
+    ] {
+      expect refused.status() == 400 and refused.text_at("field") == field
+    }
+
+    expect what_if(eve, game, 1, [], through: 5).status() == 404
+
+    _ = play(tess, game, 3, 5)
+    at_the_end = what_if(tess, game, 2, forge_with(6), through: 5)
+    expect at_the_end.int_at("cost") == 818
+    expect at_the_end.body == what_if(tess, game, 2, forge_with(6)).body
+  })
+}
+
+test "shifts ahead repeat the latest sales, and not those that are really to come" with scenarios {
+  with_server(() => {
+    tess = sign_up("tess")
+    rising = two_of_five(tess, "[6, 12, 40, 0, 3]")
+    expect what_if(tess, rising, 1, [], through: 5).body
+      == what_if(tess, two_of_five(tess), 1, [], through: 5).body
+
+    _ = run_shift(tess, rising, 3)
+    expect what_if(tess, rising, 1, [], through: 5).int_at("ordered") == 6 + 12 + 3 * 40
+    expect what_if(tess, played(tess, tool_game(), 0), 1, [], through: 3).int_at("ordered") == 3 * 6
   })
 }
 

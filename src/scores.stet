@@ -31,19 +31,22 @@ fn show(caller: SignedIn<Text>, request: Request, game: Str) -> Score {
 }
 
 // `plans` is by the workshop's name.
-data WhatIf is Json { from_shift: Int, plans: Map<Text, PlanView> }
+data WhatIf { from_shift: Int, through_shift: Int?, plans: Map<Text, PlanView> }
+WhatIf is Json { null_is_none = false }
 
 fn what_if(caller: SignedIn<Text>, request: Request, game: Str, body: http.Later<WhatIf>) -> Score {
-  real = database.read(request, state => history_of(state, access.viewer_for(state, caller, game)))
-  asked = body.read()
-  if not 1 <= asked.from_shift <= real.shifts.size {
-    fail error.with_field(error.bad_request("must be a shift that has run"), "from_shift")
-  }
+  (real, last_shift) = database.read(request, state => {
+    viewer = access.viewer_for(state, caller, game)
+    (history_of(state, viewer), viewer.setup(state).shifts)
+  })
 
+  asked = body.read()
+  through_shift = asked.checked_through_shift(real.shifts.size, last_shift)
   other_plans = asked.other_plans(real.chain)
-  request.compute(() => real.what_if(asked.from_shift, real.shifts.size, other_plans))
+  request.compute(() => real.what_if(asked.from_shift, through_shift, other_plans))
 }
 
+// Its chain has no sales to come, so shifts ahead repeat the latest that are known.
 fn history_of(state: State, viewer: Viewer) -> History {
   Setup { chain, starting_plans, .. } = viewer.setup(state)
   History {
@@ -60,13 +63,38 @@ fn history_of(state: State, viewer: Viewer) -> History {
   }
 }
 
+// Returns the last shift to score, or fails with a 400 that names the field at fault.
+fn WhatIf.checked_through_shift(self, shifts_run: Int, last_shift: Int) -> Int {
+  through_shift = @through_shift else {
+    if not 1 <= @from_shift <= shifts_run {
+      fail invalid("from_shift", "must be a shift that has run")
+    }
+
+    return shifts_run
+  }
+
+  earliest = max(1, shifts_run)
+  if not earliest <= through_shift <= last_shift {
+    fail invalid("through_shift", "must be from {earliest} to {last_shift}")
+  }
+
+  if not 1 <= @from_shift <= through_shift {
+    fail invalid("from_shift", "must be from 1 to {through_shift}")
+  }
+
+  through_shift
+}
+
 fn WhatIf.other_plans(self, chain: Chain) -> Map<WorkshopId, Plan> {
   var by_id = Map<WorkshopId, Plan>()
   for name, sent in @plans {
-    id = chain.find_workshop(name)
-      else fail error.with_field(error.bad_request("must be one of the workshops"), "plans.{name}")
+    id = chain.find_workshop(name) else fail invalid("plans.{name}", "must be one of the workshops")
     by_id[id] = sent.to_plan(chain, id, "plans.{name}.order")
   }
 
   by_id
+}
+
+fn invalid(field: Str, take reason: error.Sentence) -> error.Error {
+  error.with_field(error.bad_request(reason), field)
 }
