@@ -10,6 +10,7 @@ import server/scenarios {
 import server/two_worlds
 import ./chain { CardCount, Chain, PartId }
 import ./floor { Floor }
+import ./layout { Layout }
 import ./ripple { Tenths }
 import ./samples { Drawn, Scale, Sketch }
 import ./shift { Report }
@@ -750,12 +751,15 @@ test "shifts ahead repeat the latest sales, and not those that are really to com
   })
 }
 
-// Runs one more shift of a drawn game, on the plans that are drawn for `plans_number`.
-fn play_drawn(trainer: TestClient, game: Str, drawn: Drawn, plans_number: Int) {
+fn set_drawn_plans(trainer: TestClient, game: Str, drawn: Drawn, plans_number: Int) {
   for (workshop, plan) in named_plans(drawn, plans_number) {
     expect trainer.put("{game}/workshops/{workshop}/plan", plan).status() == 200
   }
+}
 
+// Runs one more shift of a drawn game, on the plans that are drawn for `plans_number`.
+fn play_drawn(trainer: TestClient, game: Str, drawn: Drawn, plans_number: Int) {
+  set_drawn_plans(trainer, game, drawn, plans_number)
   expect run_shift(trainer, game, trainer.get(game).int_at("shifts_run") + 1).status() == 201
 }
 
@@ -765,6 +769,16 @@ fn named_plans(drawn: Drawn, plans_number: Int) -> List<(Text, Text)> {
     plans.size,
     id => ("w{id}", json.encode(workshops.plan_view(drawn.chain, plans[id]))),
   )
+}
+
+// The drawn chain, with no change in its sales once this many shifts have run.
+fn with_sales_held(drawn: Drawn, shifts_run: Int) -> Layout {
+  var cut_short = copy drawn.layout
+  for edit workshop in cut_short.workshops {
+    for edit part in workshop.parts { part.sales = part.sales.first_items(max(1, shifts_run)) }
+  }
+
+  cut_short
 }
 
 test "of any two games that part ways, each one's what-if is the other's score" (sketch: Sketch)
@@ -783,6 +797,56 @@ test "of any two games that part ways, each one's what-if is the other's score" 
     expect what_if(tess, game, 2, named_plans(drawn, 3)).body == tess.get("{other}/score").body
     expect what_if(tess, other, 2, named_plans(drawn, 2)).body == tess.get("{game}/score").body
     expect what_if(tess, game, 1, []).body == tess.get("{game}/score").body
+  })
+}
+
+test "a what-if foretells any game whose sales stay as they are" (
+  sketch: Sketch,
+  shifts_run: ShiftsRun,
+) with scenarios {
+  set_time_limit(120s)
+  drawn = sketch.draw(each(Scale.all), most_workshops: 4)
+  with_server(() => {
+    tess = sign_up("tess")
+    body = json.object().put("name", "Drawn").put("chain", with_sales_held(drawn, shifts_run))
+    game = played(tess, body.finish(), 0)
+    for plans_number in 1..=shifts_run { play_drawn(tess, game, drawn, plans_number) }
+    set_drawn_plans(tess, game, drawn, 4)
+
+    (second, third) = (shifts_run + 2, shifts_run + 3)
+    near = what_if(tess, game, second, named_plans(drawn, 5), through: second)
+    far = what_if(tess, game, second, named_plans(drawn, 5), through: third)
+    for plans_number in [4, 5] { play_drawn(tess, game, drawn, plans_number) }
+    expect tess.get("{game}/score").body == near.body
+    _ = run_shift(tess, game, third)
+    expect tess.get("{game}/score").body == far.body
+  })
+}
+
+test "a what-if that looks ahead while a shift runs uses one night's plans and sales"
+    with scenarios {
+  with_server(() => {
+    tess = sign_up("tess")
+    (game, twin) = (two_of_five(tess, "[6, 12, 9]"), two_of_five(tess, "[6, 12, 9]"))
+    for path in [game, twin] {
+      expect tess.put("{path}/workshops/forge/plan", one_part_plan("blank", 6, 1)).status() == 200
+    }
+
+    before = what_if(tess, twin, 5, forge_with(1), through: 5).body
+    _ = run_shift(tess, twin, 3)
+    after = what_if(tess, twin, 5, forge_with(1), through: 5).body
+    expect before != after
+
+    replies = simulate(only: [], () => tasks.map_index(3, i => match i {
+      0 => run_shift(tess, game, 3)
+      else => what_if(tess, game, 5, forge_with(1), through: 5)
+    }))
+
+    expect replies[0].status() == 201
+    for answer in replies[1..] { expect answer.body == before or answer.body == after }
+    for path in ["score", "shifts/3", "workshops/forge", "workshops/shop"] {
+      expect tess.get("{game}/{path}").body == tess.get("{twin}/{path}").body
+    }
   })
 }
 
@@ -992,6 +1056,8 @@ test "nothing that a player is sent depends on the sales of shifts that haven't 
     expect ann.put("{game}/workshops/shop/plan", one_part_plan("knife", 5, 2)).status() == 200
     expect what_if(ann, game, 1, [("forge", one_part_plan("blade", 6, 1))]).status() == 200
     expect what_if(ann, game, 2, []).status() == 400
+    expect what_if(ann, game, 2, [("forge", one_part_plan("blade", 6, 1))], through: 3).status()
+      == 200
     worlds.also_get(
       ["workshops/forge", "shifts/1", "shifts/2", "score"].map(path => "{game}/{path}")
     )
@@ -1007,6 +1073,7 @@ fn all_replies(client: TestClient, game: Str, drawn: Drawn) -> List<Text> {
     + List.filled_by(6, number => "{game}/shifts/{number}")
   paths.map(path => client.get(path).body.replace(game.trim_prefix("/games/"), ""))
     + List.filled_by(5, number => what_if(client, game, number, named_plans(drawn, 1)).body)
+    + List.filled_by(5, through => what_if(client, game, 1, named_plans(drawn, 1), through).body)
 }
 
 test "two games that differ only in sales to come look the same" (
@@ -1015,14 +1082,9 @@ test "two games that differ only in sales to come look the same" (
 ) with scenarios {
   set_time_limit(120s)
   drawn = sketch.draw(each(Scale.all), most_workshops: 6)
-  var cut_short = copy drawn.layout
-  for edit workshop in cut_short.workshops {
-    for edit part in workshop.parts { part.sales = part.sales.first_items(max(1, shifts_run)) }
-  }
-
   with_server(() => {
     tess = sign_up("tess")
-    replies = [copy drawn.layout, copy cut_short].map(layout => {
+    replies = [copy drawn.layout, with_sales_held(drawn, shifts_run)].map(layout => {
       body = json.object().put("name", "Drawn").put("chain", layout).finish()
       game = "/games/" + tess.post("/games", body).text_at("id")
       _ = play(tess, game, 1, shifts_run)
@@ -1192,6 +1254,7 @@ fn set_up_customer(name: Str) -> Customer {
   (blades, knives) = (one_part_plan("blade", 4, 1), one_part_plan("{name}-knife", 4, 1))
   expect what_if(player, game, 1, [("forge", blades)]).status() == 200
   expect what_if(player, game, 1, [("forge", blades), ("{name}-shop", knives)]).status() == 200
+  expect what_if(player, game, 2, [("forge", blades)], through: 3).status() == 200
   Customer {
     people: [trainer, player],
     leavers: [(leaver, trainer.new_request("DELETE", "{game}/workshops/{name}-shop/manager", ""))],

@@ -33,10 +33,12 @@ fn main() {
     panic("an old game should carry on, and be scored at 1 and 50")
   }
 
-  :response(refused) = api.send("/games/{id}/what-if", post(`{"from_shift":1,"plans":{}}`))
-    else panic("a what-if got no answer")
-  if refused.status != 409 or json.decode<Refusal>(refused.body).error != "no_history" {
-    panic("a what-if on an old game should get 409, no_history")
+  for body in [`{"from_shift":1,"plans":{}}`, `{"from_shift":1,"through_shift":3,"plans":{}}`] {
+    :response(refused) =
+      api.send("/games/{id}/what-if", post(body)) else panic("a what-if got no answer")
+    if refused.status != 409 or json.decode<Refusal>(refused.body).error != "no_history" {
+      panic("a what-if on an old game should get 409, no_history")
+    }
   }
 
   _ = exec.stop(server, :term, 10s)
