@@ -1,5 +1,6 @@
 #!/bin/sh
-# Replays all 31 shifts of the largest game, which takes too long for the gate.
+# Looks ahead through all 31 shifts of the largest game, and later replays them, which takes too
+# long for the gate.
 set -e
 cd "$(dirname "$0")/.."
 stet build
