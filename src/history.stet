@@ -1,6 +1,9 @@
 // Replays a game on other plans, and runs on into shifts ahead. The replay has a floor of its own,
 // and gives out only a score.
+part history_terms
+
 import ./chain { Chain, WorkshopId }
+import ./floor { Floor }
 import ./plan { Plan }
 import ./score { Bill, Score }
 import ./shift
@@ -34,14 +37,41 @@ pub fn History.what_if(
     if at + 1 < from_shift { result.by_shift[at] == played.bill.cost() }
   }
 
+  // Each shift's cost is one that doesn't depend on `through_shift`.
+  claim every at, cost in result.by_shift { @cost_of(at + 1, from_shift, other_plans) == cost }
+
+  // The workshops' costs add up to the total, and so do the shifts'.
+  claim result.cost == result.workshops.sum(workshop => workshop.cost)
+  claim result.cost == result.by_shift.sum()
+
   var floor = shift.opening_floor(@chain, @starting_plans), bills = List<Bill>()
   for at in 0..through_shift {
+    invariant @floor_after(at, from_shift, other_plans) == floor
+    invariant bills.size == at and every earlier, bill in bills {
+      @cost_of(earlier + 1, from_shift, other_plans) == bill.cost()
+    }
+
     report = shift.run(edit floor, @chain, @plans_in(at + 1, from_shift, other_plans))
     stands = at < @shifts.size and at + 1 < from_shift
     bills.push(if stands { @shifts[at].bill } else { Bill(@chain, report) })
   }
 
   Score(@chain, bills)
+}
+
+pub proof fn looking_further_changes_no_earlier_cost(
+  real: History,
+  from_shift: Int,
+  near: Int,
+  far: Int,
+  other_plans: Map<WorkshopId, Plan>,
+) {
+  require 1 <= from_shift <= near <= far and real.shifts.size <= near
+
+  claim if real.what_if(from_shift, near, other_plans) returns nearer
+      and real.what_if(from_shift, far, other_plans) returns further {
+    further.by_shift[..near] == nearer.by_shift
+  }
 }
 
 // The plans that a what-if uses in the shift with this number.
