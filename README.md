@@ -1,6 +1,6 @@
 # Cards That Pull Parts
 
-A factory game for new hires, as an HTTP service. Each player runs one workshop in a branching supply chain, and may fill a bin only when its card comes back from the next. By day they set card counts, batch sizes and the order of changeovers. Overnight the service runs a shift, and its debrief shows stock, idle time, how a change in sales grew upstream, and where each missed delivery began. A score puts a price on the stock and the misses, and a what-if replays the game on other plans.
+A factory game for new hires, as an HTTP service. Each player runs one workshop in a branching supply chain, and may fill a bin only when its card comes back from the next. By day they set card counts, batch sizes and the order of changeovers. Overnight the service runs a shift, and its debrief shows stock, idle time, how a change in sales grew upstream, and where each missed delivery began. A score puts a price on the stock and the misses, and a what-if replays the game on other plans, or tries them in shifts ahead.
 
 ## Running it
 
@@ -22,12 +22,19 @@ Tess, the trainer, creates a game on the built-in bicycle factory, and gives Ann
     game=$api/games/$(as $tess $api/games --json '{"name": "March intake"}' | field id)
     as $tess -X POST $game/workshops/paint/invitation | as $ann $api/seats --json @-
 
-Ann paints from light to dark, which takes less cleaning. Tess runs the first shift without waiting for the night.
+Painting from light to dark takes less cleaning. Before any shift has run, Ann [tries that](#looking-ahead) on the first four. They'd cost 1,094 as things stand, and 677 her way.
 
-    as $ann -X PUT $game/workshops/paint/plan --json '{"order": [
+    plan='{"order": [
       {"part": "white-frame", "cards": 5, "batch": 4},
       {"part": "red-frame", "cards": 5, "batch": 4},
       {"part": "black-frame", "cards": 5, "batch": 4}]}'
+    as $ann $game/what-if --json '{"from_shift": 1, "through_shift": 4, "plans": {}}' | field cost
+    as $ann $game/what-if --json '{"from_shift": 1, "through_shift": 4,
+      "plans": {"paint": '"$plan"'}}' | field cost
+
+So she sets that plan, and Tess runs the first shift without waiting for the night.
+
+    as $ann -X PUT $game/workshops/paint/plan --json "$plan"
     as $tess $game/shifts --json '{"shift": 1}'
     as $ann $game/shifts/1
 
@@ -49,7 +56,7 @@ Ann paints from light to dark, which takes less cleaning. Tess runs the first sh
 | `POST /games/:game/shifts` | The trainer | Runs the next `shift` now |
 | `GET /games/:game/shifts/:number` | Trainer and players | The debrief |
 | `GET /games/:game/score` | Trainer and players | What the shifts so far have cost |
-| `POST /games/:game/what-if` | Trainer and players | What they would have cost on other `plans`, starting at `from_shift` |
+| `POST /games/:game/what-if` | Trainer and players | What they would have cost on other `plans`, starting at `from_shift`. With `through_shift`, it runs on to that shift |
 
 A refusal has an `error` code and a `message`, and the `field` at fault if there is one.
 
@@ -107,12 +114,20 @@ The score has `ordered`, `missed`, `cost`, each shift's cost in `by_shift`, and 
       {"part": "red-frame", "cards": 5, "batch": 4},
       {"part": "white-frame", "cards": 5, "batch": 4}]}}}'
 
-The answer is the score that the game would have now, had those workshops used those plans in every shift from `from_shift` on. Anyone in the game may ask about any workshops, even once it's over, and nothing is saved.
+Without a `through_shift`, the answer is the score that the game would have now, had those workshops used those plans in every shift from `from_shift` on. Anyone in the game may ask about any workshops, even once it's over, and nothing is saved.
 
 - Earlier shifts stand as they were, and the replay goes on from the cards and stock that they left.
 - Sales are the real ones, and every other workshop uses the plan that it really had in each shift. A plan that's set for tonight plays no part.
 - An unknown workshop, a plan that would be refused, or a `from_shift` that hasn't run gets 400.
 - A game that was saved before there were prices is scored at 1 and 50 for every part. A what-if on it gets 409, `no_history`.
+
+### Looking ahead
+
+With a `through_shift`, a what-if answers with the score once that shift has run, as in [the first game](#a-first-game). Shifts that have run are replayed as above. Those ahead go on from the cards and stock that the replay left, and are charged like any other.
+
+- **Customers go on ordering what they did in the latest shift,** or shift 1's sales before any has run. The real sales to come are secret, so if they change, the real score can differ from the answer.
+- In a shift ahead, each workshop uses the plan that's set for tonight. From `from_shift` on, one that's named in `plans` uses the plan given there.
+- `through_shift` is from 1 to the game's last shift, and not before the latest that has run. `from_shift` is then any shift from 1 to `through_shift`. Anything else gets 400.
 
 ## A chain of your own
 
@@ -134,7 +149,7 @@ A game has at most 31 shifts, 40 workshops and 480 orders a shift. A workshop ma
 ## Limits
 
 - **Anyone who can reach the service can sign up, which suits only a company's own network.** One account may keep 50 games, and the largest takes 35 to 45 MB of memory, where a bicycle factory takes under 1 MB. Eleven of the largest filled a server that was limited to 512 MB. Each of their shifts holds up other changes for half a second.
-- **A what-if replays the whole game,** whatever its `from_shift`. That takes 20 ms for the bicycle factory, and about 15 s and 10 MB for the largest game. It holds up no change and no shift, but what-ifs share the processor, and one that isn't done in 5 minutes gets 504.
+- **A what-if runs every shift that it scores,** whatever its `from_shift`. That takes 20 ms for all of the bicycle factory, and about 15 s and 10 MB for all of the largest game, even before its first shift. It holds up no change and no shift, but what-ifs share the processor, and one that isn't done in 5 minutes gets 504.
 - **The built-in factory's later sales aren't secret.** Any player can create a game of their own on it, and run it to the end. A trainer who wants them secret has to pass a chain.
 - **Scarce parts go to whoever can use them at once,** and aren't kept for whoever has waited longest. So a part can go unmade for a whole game. If a 5-minute tube has 3 cards and 48 orders, a shop that needs 3 at once never gets them.
 - **A trace goes by the late bin's own delays,** and ignores what a shortage did to the bins around it. So it can name a workshop whose mending wouldn't end the misses, upstream or down:
@@ -178,9 +193,10 @@ The score:
 - In each shift, a workshop is charged for the stock of just the parts that it makes, rounded once with a half going up. No part is left out or charged twice.
 - Each miss in a shift's report is charged once, at the price of the part that was ordered, to the workshop at the end of its trace.
 - Each workshop's cost is the sum of its own charges. The workshops' costs add up to the game's, and so do the shifts'.
-- A what-if has a cost for each shift that it's given, and those before `from_shift` are the ones that it was given.
+- A what-if has a cost for each shift through the last that it's asked for, and its workshops and shifts each add up to its total. Shifts that ran before `from_shift` keep the costs that it was given.
+- Looking further ahead, from the same history and on the same plans, never changes what an earlier shift costs.
 - Neither route can save anything, and both read only the setup that has no sales to come.
-- Only tested: the stock that a report records in each minute, the game's counts of orders and of misses by cause, that the routes pass on the right reports and plans, and what the replayed shifts cost.
+- Only tested: the stock that a report records in each minute, the game's counts of orders and of misses by cause, that the routes pass on the right reports, plans and shift numbers, and what the shifts that are replayed or ahead cost.
 
 ### Checked at run time
 - The proofs about a shift suppose that it starts from a floor and plans that are as src/audit.stet describes, and they show that it leaves the floor so. That's checked as each shift begins, and the shift doesn't run otherwise. That new floors and accepted plans pass is only tested.
@@ -192,7 +208,7 @@ Generated chains are either small and busy, or go up to every limit. Those for t
 - In lines that are built with one workshop far too slow, every miss names it, though the others each cost it a few minutes.
 - The timing of batches and changeovers, and the debrief's figures. No accepted plans jam the line: once orders stop, every store gets stock again. A wide chain is only watched for ten shifts. While orders go on, a part can be starved of a scarce supply.
 - On generated games with changing plans, `made_if_steady` and `amplification` agree with a second play of the game on steady sales. After each shift, the real cards, stock and traces are those of a play that works out no such figures.
-- Nothing that a player is sent depends on sales to come. That's tried on every route for one game, and on the game, its workshops, debriefs, score and what-ifs for generated ones.
-- On generated games, a what-if on the plans that were really used gives the real score, and one on other plans gives the score of a second game that was played on them.
-- On the built server, another game goes on while the largest chain is replayed, and a game that was saved before there were prices carries on. The gate replays 4 shifts, and slow/what_if.sh all 31.
+- Nothing that a player is sent depends on sales to come. That's tried on every route for one game, and on the game, its workshops, debriefs, score and what-ifs, back and ahead, for generated ones.
+- On generated games, a what-if on the plans that were really used gives the real score, and one on other plans gives the score of a second game that was played on them. One that looks ahead gives the score that the game later has on those plans, if its sales don't change.
+- On the built server, another game goes on while a what-if looks ahead or back on the largest chain, and a game that was saved before there were prices carries on. The gate runs 4 shifts, and slow/what_if.sh all 31.
 - That valid requests are accepted, the nightly schedule with and without an outage, and that a shift comes out the same through crashes and disk faults.
