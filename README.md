@@ -173,18 +173,21 @@ Cards and bins:
 
 Missed deliveries:
 - Each of a shift's orders is sold, or else finds the store empty and gets exactly one trace, which starts at that part and minute.
-- A trace starts at the next card in line for the store, and there always is one.
-- A card's delays account for every minute that it has spent on the board. Each minute is put down to something that was so at the time, and a supplier is named only if the machine stood idle while that supplier's store had too little for it.
-- A trace stops at a workshop just if the bin would still be late with its card's minutes of waiting for parts taken off. Otherwise there's always a supplier's trace to go on with, so tracing never panics for lack of one. That's about one bin, so mending the workshop that's named may not end the misses (see [Limits](#limits)).
-- Only tested: which holdup is charged when two are so at once, and which supplier's trace is followed.
+- Each step of a trace looks at the next card in line for the store, and there always is one.
+- Every minute that a free card waits is put down to something that was true at the time. A supplier is named only if the machine stood idle while that supplier's store had too little for it.
+- A step ends the trace if the bin would have been late even without its waits for parts. Otherwise it goes on to a supplier, and there always is one. This judges one bin, so mending the workshop that's named may not end the misses (see [Limits](#limits)).
+- Only tested: which reason a minute gets when two apply, which supplier is followed, and that the steps are joined into the trace that's reported. So which workshop a miss is finally charged to is tested, and not proved.
 
 Stored data, for every route and job:
-- Only a workshop's manager changes its plan, or the trainer while it has none. A seat is taken only by using up the trainer's invitation, and ended only by its player or the trainer. Matching the code to the invitation is only tested.
-- Shifts run once, in order and never past the game's end. Their reports and the game's setup never change until it's deleted, and only a shift moves cards. That only the trainer runs one by hand is only tested.
+- Only a workshop's manager changes its plan, or the trainer while it has none.
+- A player becomes a manager only by using up the trainer's invitation. Only that player or the trainer can make the workshop vacant again.
+- Shifts run once, in order and never past the game's end. Their reports and the game's setup never change until it's deleted, and only a shift moves cards.
+- Only tested: that a code has to match its invitation, that nobody is invited to a workshop that has a manager, and that only the trainer runs a shift by hand.
 
 Who sees what:
-- A request opens a game's chain, plans, cards and reports only if its caller is stored as its trainer or in one of its seats. The exceptions are the night's job, and the rule that reads a game's number of shifts.
-- The setup that routes read is the same whatever the sales of shifts to come. Only the running of a shift reads that shift's sales. This stops at src/access.stet, which opens the stored setup, and at `POST /games`, which has the whole chain in hand. It says nothing of timing.
+- Only a game's trainer and players can read its chain, plans, cards and reports. The service also reads them itself, to run the night's shift and to check the game's length.
+- The chain that routes read, the score and what-ifs included, has no sales to come except shift 1's, which players see from the start. A later shift's sales are first read to run it.
+- Not proved: that those sales don't leak from the two places that hold them all, `POST /games` and src/access.stet, or through how long a reply takes.
 
 Amplification:
 - A workshop whose `made` equals its `made_if_steady` never shows an amplification above 0. Working out those two lists, and any other amplification, is only tested.
@@ -193,10 +196,14 @@ The score:
 - In each shift, a workshop is charged for the stock of just the parts that it makes, rounded once with a half going up. No part is left out or charged twice.
 - Each miss in a shift's report is charged once, at the price of the part that was ordered, to the workshop at the end of its trace.
 - Each workshop's cost is the sum of its own charges. The workshops' costs add up to the game's, and so do the shifts'.
-- A what-if has a cost for each shift through the last that it's asked for, and its workshops and shifts each add up to its total. Shifts that ran before `from_shift` keep the costs that it was given.
-- Looking further ahead, from the same history and on the same plans, never changes what an earlier shift costs.
-- Neither route can save anything, and both read only the setup that has no sales to come.
-- Only tested: the stock that a report records in each minute, the game's counts of orders and of misses by cause, that the routes pass on the right reports, plans and shift numbers, and what the shifts that are replayed or ahead cost.
+- A what-if has a cost for each shift that it's asked for, and they add up in the same way. Shifts that ran before `from_shift` keep their totals.
+- If two what-ifs on an unchanged game differ only in `through_shift`, they give the same total for each shift that both cover.
+- Asking for the score or a what-if saves nothing.
+- Only tested:
+  - the average stock that's charged, and the counts of orders and of misses by cause
+  - how a workshop's cost is split by shift
+  - that the routes use the right reports, plans and shift numbers
+  - that a what-if's costs are those that the game would really have had
 
 ### Checked at run time
 - The proofs about a shift suppose that it starts from a floor and plans that are as src/audit.stet describes, and they show that it leaves the floor so. That's checked as each shift begins, and the shift doesn't run otherwise. That new floors and accepted plans pass is only tested.
