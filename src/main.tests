@@ -751,6 +751,92 @@ test "shifts ahead repeat the latest sales, and not those that are really to com
   })
 }
 
+// Returns a what-if's `assumed_sales`, if it has that field.
+fn assumed_sales(answer: Reply) -> Text? {
+  if answer.contains("assumed_sales") { answer.json_at("assumed_sales") } else { none }
+}
+
+fn bikes_from(first_shift: Int, white: Int, red: Int, black: Int) -> Text {
+  orders = json.object().put("white-bike", white).put("red-bike", red).put("black-bike", black)
+  json.object().put("first_shift", first_shift).object("orders", orders).finish()
+}
+
+test "before any shift has run, only the first one's sales are known" with scenarios {
+  with_server(() => {
+    tess = sign_up("tess")
+    game = new_game(tess)
+    (first, four) = (what_if(tess, game, 1, [], through: 1), what_if(tess, game, 1, [], through: 4))
+    expect first.int_at("cost") == 207 and assumed_sales(first) is none
+    expect four.int_at("cost") == 1_094
+    expect assumed_sales(four)
+      == `{"first_shift":2,"orders":{"white-bike":10,"red-bike":10,"black-bike":10}}`
+  })
+}
+
+test "a plan that looks like a saving comes with the sales that it was tried on" with scenarios {
+  with_server(() => {
+    tess = sign_up("tess")
+    game = new_game(tess)
+    expect tess.put("{game}/workshops/paint/plan", light_to_dark).status() == 200
+    _ = play(tess, game, 1, 4)
+
+    lean: List<(Text, Text)> = [
+      ("assembly", plan_json([("white-bike", 2, 2), ("red-bike", 2, 2), ("black-bike", 2, 2)])),
+    ]
+    for (answer, cost) in [
+      (what_if(tess, game, 5, [], through: 20), 3_545),
+      (what_if(tess, game, 5, lean, through: 20), 2_975),
+    ] {
+      expect answer.int_at("cost") == cost and assumed_sales(answer) == bikes_from(5, 10, 10, 10)
+    }
+
+    score = tess.get("{game}/score")
+    expect score.int_at("cost") == 677 and assumed_sales(score) is none
+    expect what_if(tess, game, 1, [], through: 4).body == score.body
+    expect what_if(tess, game, 1, []).body == score.body
+
+    _ = play(tess, game, 5, 5)
+    risen = what_if(tess, game, 6, [], through: 20)
+    expect risen.int_at("cost") == 3_658 and assumed_sales(risen) == bikes_from(6, 11, 11, 11)
+
+    // Sales won't change again, but nobody knows that yet.
+    _ = play(tess, game, 6, 16)
+    settled = what_if(tess, game, 17, [], through: 20)
+    expect settled.int_at("cost") == 3_471 and assumed_sales(settled) == bikes_from(17, 11, 10, 12)
+
+    _ = play(tess, game, 17, 20)
+    exact = what_if(tess, game, 17, [], through: 20)
+    expect exact.int_at("cost") == 3_471 and assumed_sales(exact) is none
+    expect what_if(tess, game, 5, lean).int_at("cost") == 4_688
+  })
+}
+
+fn tool_and_jig_game(tool_sales: Str, jig_sales: Str) -> Text {
+  """
+    \{"name": "Jigs", "shifts": 5, "chain": \{"workshops": [\{"name": "shop", "parts": [
+      \{"name": "tool", "minutes_per_bin": 5, "sales": {tool_sales}},
+      \{"name": "jig", "minutes_per_bin": 5, "sales": {jig_sales}}]}]}}
+    """
+}
+
+test "assumed sales leave out a part with no orders, even if it will have some" with scenarios {
+  with_server(() => {
+    tess = sign_up("tess")
+    games = [tool_and_jig_game("[6, 0, 9]", "[0, 0, 4]"), tool_and_jig_game("[6, 0]", "[0]")].map(
+      body => played(tess, body, 0)
+    )
+    for (number, ordered, assumed) in [
+      (1, 30, `{"first_shift":2,"orders":{"tool":6}}`),
+      (2, 6, `{"first_shift":3,"orders":{}}`),
+    ] {
+      for game in games { _ = play(tess, game, number, number) }
+      answer = what_if(tess, games[0], 1, [], through: 5)
+      expect answer.int_at("ordered") == ordered and assumed_sales(answer) == assumed
+      expect what_if(tess, games[1], 1, [], through: 5).body == answer.body
+    }
+  })
+}
+
 fn set_drawn_plans(trainer: TestClient, game: Str, drawn: Drawn, plans_number: Int) {
   for (workshop, plan) in named_plans(drawn, plans_number) {
     expect trainer.put("{game}/workshops/{workshop}/plan", plan).status() == 200
