@@ -10,7 +10,7 @@ import server/scenarios {
 import server/two_worlds
 import ./chain { CardCount, Chain, PartId }
 import ./floor { Floor }
-import ./layout { Layout }
+import ./layout { Layout, Orders }
 import ./ripple { Tenths }
 import ./samples { Drawn, Scale, Sketch }
 import ./shift { Report }
@@ -756,6 +756,12 @@ fn assumed_sales(answer: Reply) -> Text? {
   if answer.contains("assumed_sales") { answer.json_at("assumed_sales") } else { none }
 }
 
+// Returns a what-if's answer without its `assumed_sales`.
+fn score_in(answer: Reply) -> Text {
+  shown = assumed_sales(answer) else return answer.body
+  answer.body.replace(",\"assumed_sales\":{shown}", "")
+}
+
 fn bikes_from(first_shift: Int, white: Int, red: Int, black: Int) -> Text {
   orders = json.object().put("white-bike", white).put("red-bike", red).put("black-bike", black)
   json.object().put("first_shift", first_shift).object("orders", orders).finish()
@@ -906,6 +912,50 @@ test "a what-if foretells any game whose sales stay as they are" (
     expect tess.get("{game}/score").body == near.body
     _ = run_shift(tess, game, third)
     expect tess.get("{game}/score").body == far.body
+  })
+}
+
+data SalesShown is Json { first_shift: Int, orders: Map<Text, Orders> }
+
+// The drawn chain, with its sales replaced by those that a what-if showed.
+fn with_sales_shown(drawn: Drawn, shown: SalesShown) -> Layout {
+  var supposed = copy drawn.layout
+  for id, workshop in drawn.chain.workshops {
+    for at, part in workshop.parts {
+      edit listed = supposed.workshops[id].parts[at]
+      listed.sales =
+        List.filled_by(shown.first_shift - 1, shift => drawn.chain.parts[part].orders_in(shift + 1))
+      listed.sales.push(shown.orders.get(listed.name) else 0)
+    }
+  }
+
+  supposed
+}
+
+test "any what-if comes true, on the real sales or else on those that it shows" (
+  sketch: Sketch,
+  shifts_run: ShiftsRun,
+) with scenarios {
+  set_time_limit(120s)
+  drawn = sketch.draw(each(Scale.all), most_workshops: 4)
+  with_server(() => {
+    tess = sign_up("tess")
+    body = json.object().put("name", "Drawn").put("chain", drawn.layout)
+    game = played(tess, body.finish(), shifts_run)
+    known = max(1, shifts_run)
+    for through in known..=known + 2 {
+      answer = what_if(tess, game, 1, [], through)
+      shown = assumed_sales(answer).map(text => json.decode_strict<SalesShown>(text))
+      layout = shown.map(sales => with_sales_shown(drawn, sales)) else drawn.layout
+      twin = played(tess, json.object().put("name", "Twin").put("chain", layout).finish(), through)
+      expect score_in(answer) == tess.get("{twin}/score").body
+
+      // It owns up to a guess even when that's right, and names only parts that have orders.
+      expect shown?.first_shift == if through > known { some(known + 1) } else { none }
+      for name, orders in (shown else continue).orders {
+        expect orders > 0 and drawn.chain.find_part(name) is not none
+      }
+    }
   })
 }
 
