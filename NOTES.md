@@ -1,8 +1,5 @@
 # Notes
 
-## Open questions
-- **Is it right that a look-ahead doesn't use the real sales to come?** The ticket asks for "the score that the game would have", but that would give those sales away, against rule 9. So the latest known sales carry on, and the answer differs from the later score wherever sales then change. None of the ticket's cases looks across a change.
-
 ## Rules that must always hold
 1. Nothing is made without a free card and all the parts it needs.
 2. Every card is always in exactly one place.
@@ -16,6 +13,7 @@
 10. A what-if on the plans that were really used gives exactly the real score.
 11. Every miss and all stock are charged once, so the workshops' costs add up to the game's, as do the shifts'. That goes for a what-if too, however far it looks.
 12. Looking further ahead never changes what an earlier shift costs.
+13. A what-if that rests on guessed sales says so, and the sales that it shows are those that it used.
 
 ## Other rules
 - A wait begins at the first workshop, going upstream, whose bin would have been late even if its machine had never stood waiting for parts.
@@ -39,5 +37,4 @@
 - A member trains at most 50 games, and plays in at most 50.
 - Deleting an account deletes the games that it trains, and leaves its workshops vacant.
 - A what-if needs `plans`, even if it's empty. A stranger gets 404, and a game with no history 409, whatever fields are sent.
-- In a what-if's shifts ahead, customers order what they did in the latest shift that has run, or before any has, shift 1's sales, which players already see. That's so even if the trainer asks.
 - A `through_shift` of null gets 400. If it and `from_shift` are both out of range, `through_shift` is named.

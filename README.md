@@ -125,9 +125,17 @@ Without a `through_shift`, the answer is the score that the game would have now,
 
 With a `through_shift`, a what-if answers with the score once that shift has run, as in [the first game](#a-first-game). Shifts that have run are replayed as above. Those ahead go on from the cards and stock that the replay left, and are charged like any other.
 
-- **Customers go on ordering what they did in the latest shift,** or shift 1's sales before any has run. The real sales to come are secret, so if they change, the real score can differ from the answer.
+- **Customers go on ordering what they did in the latest shift,** or shift 1's sales before any has run. The real sales to come are secret, even when the trainer asks, so if they change, the real score can differ from the answer.
 - In a shift ahead, each workshop uses the plan that's set for tonight. From `from_shift` on, one that's named in `plans` uses the plan given there.
 - `through_shift` is from 1 to the game's last shift, and not before the latest that has run. `from_shift` is then any shift from 1 to `through_shift`. Anything else gets 400.
+
+A shift's sales are *known* if it has run, or if it's shift 1. An answer that covers any other shift also has `assumed_sales`, even if the real sales turn out the same. Other answers don't, and nor does the score.
+
+    "assumed_sales": {"first_shift": 5, "orders": {"white-bike": 10, "red-bike": 10, "black-bike": 10}}
+
+`first_shift` is the first whose sales aren't known, and `orders` is what was supposed for each part, in that shift and each later one. A part with none is left out, so `orders` may be empty.
+
+**Looking ahead favors plans that leave no room for a rise in sales.** In the bicycle factory, set paint light to dark and run four shifts. From shift 5 through 20, a what-if gives 3,545 as things stand, and 2,975 with assembly's three bikes at 2 cards and a batch of 2. That looks like a saving, but it supposes 10 of each bike to the end. On the real sales, that plan costs 4,688 against 3,471.
 
 ## A chain of your own
 
@@ -198,15 +206,17 @@ The score:
 - Each workshop's cost is the sum of its own charges. The workshops' costs add up to the game's, and so do the shifts'.
 - A what-if has a cost for each shift that it's asked for, and they add up in the same way. Shifts that ran before `from_shift` keep their totals.
 - If two what-ifs on an unchanged game differ only in `through_shift`, they give the same total for each shift that both cover.
+- A what-if has assumed sales just when it goes past the known shifts. They start at the first that isn't known, and from there on they're the orders in the chain that it runs on. That supposes that no two parts share a name, and refusing such a chain is only tested.
 - Asking for the score or a what-if saves nothing.
 - Only tested:
   - the average stock that's charged, and the counts of orders and of misses by cause
   - how a workshop's cost is split by shift
-  - that the routes use the right reports, plans and shift numbers
+  - that the routes use the right reports, plans and shift numbers, and send the assumed sales
   - that a what-if's costs are those that the game would really have had
 
 ### Checked at run time
 - The proofs about a shift suppose that it starts from a floor and plans that are as src/audit.stet describes, and they show that it leaves the floor so. That's checked as each shift begins, and the shift doesn't run otherwise. That new floors and accepted plans pass is only tested.
+- Each what-if checks that its chain has no sales to come, which the proof about its assumed sales supposes.
 - The rules on stored data are also checked on every change. The limits of 50 games and 50 seats are only checked.
 
 ### Only tested
@@ -216,6 +226,6 @@ Generated chains are either small and busy, or go up to every limit. Those for t
 - The timing of batches and changeovers, and the debrief's figures. No accepted plans jam the line: once orders stop, every store gets stock again. A wide chain is only watched for ten shifts. While orders go on, a part can be starved of a scarce supply.
 - On generated games with changing plans, `made_if_steady` and `amplification` agree with a second play of the game on steady sales. After each shift, the real cards, stock and traces are those of a play that works out no such figures.
 - Nothing that a player is sent depends on sales to come. That's tried on every route for one game, and on the game, its workshops, debriefs, score and what-ifs, back and ahead, for generated ones.
-- On generated games, a what-if on the plans that were really used gives the real score, and one on other plans gives the score of a second game that was played on them. One that looks ahead gives the score that the game later has on those plans, if its sales don't change.
+- On generated games, a what-if on the plans that were really used gives the real score, and one on other plans gives the score of a second game that was played on them. One that looks ahead gives the score that the game later has on those plans, if its sales don't change. Any what-if gives the score of a game that's played on the `assumed_sales` that it shows, or on the real sales if it shows none.
 - On the built server, another game goes on while a what-if looks ahead or back on the largest chain, and a game that was saved before there were prices carries on. The gate runs 4 shifts, and slow/what_if.sh all 31.
 - That valid requests are accepted, the nightly schedule with and without an outage, and that a shift comes out the same through crashes and disk faults.

@@ -1,5 +1,5 @@
 // Replays a game on other plans, and runs on into shifts ahead. The replay has a floor of its own,
-// and gives out only a score.
+// and gives out only a score and the sales that it supposed.
 part history_terms
 
 import ./chain { Chain, WorkshopId }
@@ -71,6 +71,50 @@ pub proof fn looking_further_changes_no_earlier_cost(
   claim if real.what_if(from_shift, near, other_plans) returns nearer
       and real.what_if(from_shift, far, other_plans) returns further {
     further.by_shift[..near] == nearer.by_shift
+  }
+}
+
+// `orders` is by the part's name, and holds for `first_shift` and each later one.
+pub data AssumedSales { first_shift: Int, orders: Map<Text, Int> }
+
+// Returns the sales that a what-if has to suppose to get through this shift, if it needs any.
+pub fn History.assumed_sales(self, through_shift: Int) -> AssumedSales? {
+  // The chain has no sales to come, or a what-if would run on those.
+  require every part in @chain.parts { part.sales.size <= max(1, @shifts.size) }
+
+  // A shift's sales are known if it has run, or if it's the first.
+  claim (result is none) == (through_shift <= 1 or through_shift <= @shifts.size)
+  claim if result is some(assumed) { assumed.first_shift == max(2, @shifts.size + 1) }
+
+  // In each shift that isn't known, every part has the orders that are shown, or else none.
+  claim if result is some(assumed) and has_distinct_names(@chain) {
+    every number in assumed.first_shift..=through_shift {
+      every part in @chain.parts {
+        part.orders_in(number) == (assumed.orders.get(part.name) else 0)
+      }
+    }
+  }
+
+  first_shift = max(1, @shifts.size) + 1
+  if through_shift < first_shift { return none }
+
+  var orders = Map<Text, Int>()
+  for id, part in @chain.parts {
+    invariant if has_distinct_names(@chain) {
+      every at, other in @chain.parts {
+        (orders.get(other.name) else 0) == if at < id { other.orders_in(first_shift) } else { 0 }
+      }
+    }
+
+    if part.orders_in(first_shift) != 0 { orders[part.name] = part.orders_in(first_shift) }
+  }
+
+  AssumedSales { first_shift, orders }
+}
+
+spec fn has_distinct_names(chain: Chain) -> Bool {
+  every id, part in chain.parts {
+    every earlier in 0..id { chain.parts[earlier].name != part.name }
   }
 }
 

@@ -641,7 +641,7 @@ test "a player can try a plan before the first shift, and nothing changes" with 
     expect summary(ann.get("{game}/score")) == "0 by [], 0 missed"
     expect ann.get("{game}/workshops/paint").body == board
     _ = play(tess, game, 1, 4)
-    expect ann.get("{game}/score").body == untouched.body
+    expect ann.get("{game}/score").body == score_in(untouched)
   })
 }
 
@@ -909,9 +909,9 @@ test "a what-if foretells any game whose sales stay as they are" (
     near = what_if(tess, game, second, named_plans(drawn, 5), through: second)
     far = what_if(tess, game, second, named_plans(drawn, 5), through: third)
     for plans_number in [4, 5] { play_drawn(tess, game, drawn, plans_number) }
-    expect tess.get("{game}/score").body == near.body
+    expect tess.get("{game}/score").body == score_in(near)
     _ = run_shift(tess, game, third)
-    expect tess.get("{game}/score").body == far.body
+    expect tess.get("{game}/score").body == score_in(far)
   })
 }
 

@@ -1,11 +1,12 @@
 // The routes that show what a game's plans have cost, and what others would have.
 import error
+import format { Flat }
 import json { Json }
 import server/http { Request, SignedIn }
 import server/verbs { Verbs }
 import ./access { Viewer }
 import ./chain { Chain, WorkshopId }
-import ./history { History, Played }
+import ./history { AssumedSales, History, Played }
 import ./plan { Plan }
 import ./score { Bill, Score }
 import ./state { Setup, State, database }
@@ -34,7 +35,14 @@ fn show(caller: SignedIn<Text>, request: Request, game: Str) -> Score {
 data WhatIf { from_shift: Int, through_shift: Int?, plans: Map<Text, PlanView> }
 WhatIf is Json { null_is_none = false }
 
-fn what_if(caller: SignedIn<Text>, request: Request, game: Str, body: http.Later<WhatIf>) -> Score {
+data Answer is Json { score: Flat<Score>, assumed_sales: AssumedSales? }
+
+fn what_if(
+  caller: SignedIn<Text>,
+  request: Request,
+  game: Str,
+  body: http.Later<WhatIf>,
+) -> Answer {
   (real, last_shift) = database.read(request, state => {
     viewer = access.viewer_for(state, caller, game)
     (history_of(state, viewer), viewer.setup(state).shifts)
@@ -43,7 +51,8 @@ fn what_if(caller: SignedIn<Text>, request: Request, game: Str, body: http.Later
   asked = body.read()
   through_shift = asked.checked_through_shift(real.shifts.size, last_shift)
   other_plans = asked.other_plans(real.chain)
-  request.compute(() => real.what_if(asked.from_shift, through_shift, other_plans))
+  score = request.compute(() => real.what_if(asked.from_shift, through_shift, other_plans))
+  Answer { score: Flat(score), assumed_sales: real.assumed_sales(through_shift) }
 }
 
 // Its chain has no sales to come, so shifts ahead repeat the latest that are known.

@@ -63,8 +63,12 @@ fn main() {
   replayed = ask_beside_another_game(api, id, largest_what_if(none))
 
   score = api.get("/games/{id}/score").body
-  if foretold != score {
-    panic("on steady sales, a look ahead should give the later score")
+  orders = List.filled_by(5, at => "\"p39-{at}\":96").join(",")
+  assumed = ",\"assumed_sales\":\{\"first_shift\":2,\"orders\":\{{orders}}}"
+  if foretold != concat([score[..score.size - 1], assumed, "}"]) {
+    panic(
+      "on steady sales, a look ahead should give the later score, and the sales that it supposed"
+    )
   }
 
   if replayed != score {
