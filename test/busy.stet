@@ -1,0 +1,129 @@
+// Sends one member's what-ifs at the same time, on the built server. A scene can't keep them
+// waiting, since its work takes no time.
+import error
+import exec
+import json { Json }
+import settings
+import tasks
+import web
+import ./built
+import ./largest
+
+data Joined is Json { token: Text }
+data Game is Json { id: Text }
+data Refusal is Json { error: Text }
+
+const too_many = "429 too_many_what_ifs"
+
+// `route` is "join" or "login".
+fn sign_in(route: Str, name: Str) -> web.Client {
+  url = settings.url("URL") else panic("URL isn't set")
+  var api = web.Client { site: web.site(url), timeout: 5m }
+  body = json.object().put("name", name).put("password", "a long password").finish()
+  api.auth = web.bearer_from_secret(copy api.post_json<Joined>("/{route}", body).token, url)
+  api
+}
+
+// Returns the status, with the code of a 429. If its task is canceled, it hangs up.
+fn send(api: web.Client, method: Str, path: Url, body: Str) -> Text {
+  request = web.Request { method, body: :bytes("application/json", body), abort_ok: true }
+  sent = api.send(path, request)
+  if sent is :canceled(_) { return "hung up" }
+  :response(reply) = sent else panic("a request got no answer")
+  if reply.status == 429 { "429 {reply.parse_json<Refusal>().error}" } else { "{reply.status}" }
+}
+
+fn what_if(
+  api: web.Client,
+  game: Str,
+  from_shift: Int,
+  through_shift: Int,
+  plans: Str = "",
+) -> Text {
+  body = "\{\"from_shift\":{from_shift},\"through_shift\":{through_shift},\"plans\":\{{plans}}}"
+  send(api, "POST", "/games/{game}/what-if", body)
+}
+
+fn check(what: Str, got: Str, wanted: Str) {
+  if got != wanted { panic("{what}: got {got}, and not {wanted}") }
+}
+
+fn twelve_at_once(logins: [web.Client], games: [Text]) {
+  ends = tasks.map_index(12, i => (what_if(logins[i % 2], games[i / 6], 1, 6), Clock.monotonic()))
+  check(
+    "12 what-ifs at once, in the order that they ended",
+    ends.sorted_by(((_, at)) => at).map(((outcome, _)) => outcome).join(", "),
+    "{too_many}, ".repeat(10) + "200, 200",
+  )
+}
+
+// Sends three long what-ifs. Once one is refused, the others are being worked out, so it calls
+// `meanwhile` and then hangs up on them.
+fn beside_two(api: web.Client, game: Str, meanwhile: concurrent fn() fails error.Error) {
+  outcomes = tasks.map_index(3, _ => {
+    outcome = what_if(api, game, 1, 31)
+    if outcome == too_many {
+      meanwhile()
+      tasks.cancel_siblings()
+    }
+
+    outcome
+  })
+
+  check("three long what-ifs", outcomes.sorted().join(", "), "{too_many}, hung up, hung up")
+}
+
+// The server takes a moment to notice that a caller has gone.
+fn two_are_allowed_again(api: web.Client, game: Str) {
+  for _ in 0..20 {
+    outcomes = tasks.map_index(2, _ => what_if(api, game, 1, 2))
+    if outcomes.all(outcome => outcome == "200") { return }
+    for outcome in outcomes {
+      if outcome != "200" { check("a what-if after hanging up", outcome, too_many) }
+    }
+
+    _ = tasks.sleep(100ms)
+  }
+
+  panic("a what-if that was abandoned still counts")
+}
+
+fn one_after_another(api: web.Client, game: Str) {
+  for number in 1..=100 {
+    if number % 10 == 0 {
+      check("an unknown workshop", what_if(api, game, 1, 20, `"nowhere":{"order":[]}`), "400")
+    } else {
+      check("a what-if after the last one's answer", what_if(api, game, 1, 20), "200")
+    }
+  }
+}
+
+fn main() {
+  // Ann's connections land on several cores, which have to share one count.
+  server = built.start([exec.EnvVar { name: "STET_CORES", value: "4" }])
+  (ann, tess) = (sign_in("join", "ann"), sign_in("join", "tess"))
+  logins = [copy ann, sign_in("login", "ann")]
+  large = List.filled_by(2, _ => ann.post_json<Game>("/games", json.encode(largest.game())).id)
+  bicycles = ann.post_json<Game>("/games", `{"name":"Ann's"}`).id
+  not_hers = tess.post_json<Game>("/games", `{"name":"Tess's"}`).id
+  invitation = ann.post("/games/{bicycles}/workshops/paint/invitation", :empty)
+  check("a seat", send(tess, "POST", "/seats", invitation.text()), "201")
+
+  twelve_at_once(logins, large)
+
+  beside_two(ann, large[0], () => {
+    check("a what-if on another game", what_if(logins[1], bicycles, 1, 20), too_many)
+    check("a from_shift of 0", what_if(ann, bicycles, 0, 20), "400")
+    check("an unknown workshop", what_if(ann, bicycles, 1, 20, `"nowhere":{"order":[]}`), "400")
+    check("a game that she isn't in", what_if(ann, not_hers, 1, 20), "404")
+    check("a score", "{ann.get("/games/{bicycles}/score").status}", "200")
+
+    plan = `{"order":[{"part":"tube","cards":9,"batch":1},{"part":"rim","cards":9,"batch":1}]}`
+    check("a plan", send(ann, "PUT", "/games/{bicycles}/workshops/mill/plan", plan), "200")
+    check("another member's what-if", what_if(tess, bicycles, 1, 20), "200")
+  })
+
+  two_are_allowed_again(ann, large[1])
+  tasks.map_index(2, _ => one_after_another(ann, bicycles))
+  _ = exec.stop(server, :term, 10s)
+}
