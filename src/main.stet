@@ -10,6 +10,7 @@ import server/http
 import server/members
 import server/private_rows
 import server/saved_state
+import server/slots
 import ./access
 import ./accounts
 import ./cards
@@ -50,6 +51,9 @@ claim never uses cards.Loop.start_bin except [floor.Floor.start_bin]
 // starts the game again on a floor of its own, and can neither save that nor give it out.
 claim never uses cards.Loop.ship_bin except [floor.Floor.deliver]
 claim never uses cards.Loop.new except [games.create, history.History.what_if]
+
+// Whichever route asks for a what-if, it's only worked out while it holds a slot.
+claim before history.History.what_if(_, _, _, _) inside slots.try_run { true }
 
 fn add_routes(edit router: http.Router<Text>) {
   accounts.add_routes(edit router)

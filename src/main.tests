@@ -1012,6 +1012,51 @@ test "what-ifs, a plan and a shift, all at once, leave the game as if nobody had
   })
 }
 
+type Asking = rightly | wrongly
+type Askings = List<Asking> where it.size <= 4
+
+fn ask(client: TestClient, game: Str, how: Asking) -> Reply {
+  match how {
+    :rightly => what_if(client, game, 1, [], through: 3)
+    :wrongly => what_if(client, game, 0, [], through: 3)
+  }
+}
+
+// Runs two scripts side by side, each of which waits for one answer before it asks again.
+fn expect_two_scripts_served(client: TestClient, game: Str, answer: Str) {
+  tasks.map_index(2, _ => {
+    expect ask(client, game, :rightly).body == answer
+    expect ask(client, game, :wrongly).status() == 400
+    expect ask(client, game, :rightly).body == answer
+  })
+}
+
+test "whatever one member sends at once, it counts against nobody else, and not once it has ended" (
+  burst: Askings,
+) with scenarios {
+  set_time_limit(120s)
+  with_server(() => {
+    Class { game, ann, bo, .. } = knife_class()
+    answer = ask(ann, game, :rightly).body
+    askings = [Asking.rightly, :rightly] + burst
+    simulate(only: [], () => {
+      (replies, _) = tasks.all(
+        () => tasks.map(askings, how => ask(ann, game, how)),
+        () => expect_two_scripts_served(bo, game, answer),
+      )
+
+      for at, reply in replies {
+        match askings[at] {
+          :rightly => expect reply.body == answer or reply.text_at("error") == "too_many_what_ifs"
+          :wrongly => expect reply.status() == 400
+        }
+      }
+
+      expect_two_scripts_served(ann, game, answer)
+    })
+  })
+}
+
 // The bins of a part that go into one shift's orders.
 fn bins_ordered(built: Chain, part: PartId, number: Int) -> Int {
   var bins = built.parts[part].orders_in(number)
