@@ -14,6 +14,7 @@
 11. Every miss and all stock are charged once, so the workshops' costs add up to the game's, as do the shifts'. That goes for a what-if too, however far it looks.
 12. Looking further ahead never changes what an earlier shift costs.
 13. A what-if that rests on guessed sales says so, and the sales that it shows are those that it used.
+14. No member ever has more than two what-ifs being worked out, and one that has ended never counts against them.
 
 ## Other rules
 - A wait begins at the first workshop, going upstream, whose bin would have been late even if its machine had never stood waiting for parts.

@@ -158,6 +158,7 @@ A game has at most 31 shifts, 40 workshops and 480 orders a shift. A workshop ma
 
 - **Anyone who can reach the service can sign up, which suits only a company's own network.** One account may keep 50 games, and the largest takes 35 to 45 MB of memory, where a bicycle factory takes under 1 MB. Eleven of the largest filled a server that was limited to 512 MB. Each of their shifts holds up other changes for half a second.
 - **A what-if runs every shift that it scores,** whatever its `from_shift`. That takes 20 ms for all of the bicycle factory, and about 15 s and 10 MB for all of the largest game, even before its first shift. It holds up no change and no shift, but what-ifs share the processor, and one that isn't done in 5 minutes gets 504.
+- **A member may have two what-ifs being worked out at a time,** counting all their games, logins and connections. A further one gets 429, `too_many_what_ifs`, without waiting, unless it would be refused for another reason. One stops counting when its work ends, whether it was answered, ran out of time or was abandoned. So a script that waits for each answer never gets the 429. Hanging up usually ends the work at once, but one that's abandoned just as it's sent may run to its end. Nothing limits how many members ask at once.
 - **The built-in factory's later sales aren't secret.** Any player can create a game of their own on it, and run it to the end. A trainer who wants them secret has to pass a chain.
 - **Scarce parts go to whoever can use them at once,** and aren't kept for whoever has waited longest. So a part can go unmade for a whole game. If a 5-minute tube has 3 cards and 48 orders, a shop that needs 3 at once never gets them.
 - **A trace goes by the late bin's own delays,** and ignores what a shortage did to the bins around it. So it can name a workshop whose mending wouldn't end the misses, upstream or down:
@@ -214,6 +215,9 @@ The score:
   - that the routes use the right reports, plans and shift numbers, and send the assumed sales
   - that a what-if's costs are those that the game would really have had
 
+The limit on what-ifs:
+- A what-if is only worked out while it holds one of the library's slots. That each member has two of those, on all cores together, and gets them back is only tested.
+
 ### Checked at run time
 - The proofs about a shift suppose that it starts from a floor and plans that are as src/audit.stet describes, and they show that it leaves the floor so. That's checked as each shift begins, and the shift doesn't run otherwise. That new floors and accepted plans pass is only tested.
 - Each what-if checks that its chain has no sales to come, which the proof about its assumed sales supposes.
@@ -228,4 +232,5 @@ Generated chains are either small and busy, or go up to every limit. Those for t
 - Nothing that a player is sent depends on sales to come. That's tried on every route for one game, and on the game, its workshops, debriefs, score and what-ifs, back and ahead, for generated ones.
 - On generated games, a what-if on the plans that were really used gives the real score, and one on other plans gives the score of a second game that was played on them. One that looks ahead gives the score that the game later has on those plans, if its sales don't change. Any what-if gives the score of a game that's played on the `assumed_sales` that it shows, or on the real sales if it shows none.
 - On the built server, another game goes on while a what-if looks ahead or back on the largest chain, and a game that was saved before there were prices carries on. The gate runs 4 shifts, and slow/what_if.sh all 31.
+- On the built server, a member's third what-if is refused while two run, their other requests and another member's what-if go on, and one that's answered or abandoned stops counting. No test waits 5 minutes for one to run out of time.
 - That valid requests are accepted, the nightly schedule with and without an outage, and that a shift comes out the same through crashes and disk faults.

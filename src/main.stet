@@ -79,7 +79,9 @@ fn main() {
 
   // Check the settings first, since opening the data may upgrade it, and that can't be undone.
   http_config.validate(host)
-  with saved_state.Store = database.open() {
+
+  // All cores share the slots, so a member's what-ifs are counted together.
+  with saved_state.Store = database.open(), slots.Slots = slots.SlotTable.new() {
     cores.each(config.core_count(port), _ => {
       http.serve(
         host,

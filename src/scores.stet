@@ -3,6 +3,7 @@ import error
 import format { Flat }
 import json { Json }
 import server/http { Request, SignedIn }
+import server/slots
 import server/verbs { Verbs }
 import ./access { Viewer }
 import ./chain { Chain, WorkshopId }
@@ -11,6 +12,8 @@ import ./plan { Plan }
 import ./score { Bill, Score }
 import ./state { Setup, State, database }
 import ./workshops { PlanView }
+
+const what_ifs_per_member = slots.Limit { name: "what-ifs", max_per_key: 2 }
 
 pub fn add_routes(edit router: http.Router<Text>) {
   router.read("GET /games/:game/score", show)
@@ -51,7 +54,14 @@ fn what_if(
   asked = body.read()
   through_shift = asked.checked_through_shift(real.shifts.size, last_shift)
   other_plans = asked.other_plans(real.chain)
-  score = request.compute(() => real.what_if(asked.from_shift, through_shift, other_plans))
+
+  // This comes after every other refusal, so a request that's at fault never takes a slot.
+  score = slots.try_run(
+    what_ifs_per_member,
+    caller.id,
+    () => request.compute(() => real.what_if(asked.from_shift, through_shift, other_plans)),
+  ) else fail error.new(429, "wait for one of your what-ifs to end", code: "too_many_what_ifs")
+
   Answer { score: Flat(score), assumed_sales: real.assumed_sales(through_shift) }
 }
 

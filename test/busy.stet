@@ -1,5 +1,5 @@
 // Sends one member's what-ifs at the same time, on the built server. A scene can't keep them
-// waiting, since its work takes no time.
+// running, since its work takes no time.
 import error
 import exec
 import json { Json }
