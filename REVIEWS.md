@@ -15,10 +15,10 @@
 
 These are gaps that README.md or NOTES.md already names, and each could hurt a player.
 
-1. **A look-ahead can recommend a plan that makes the score worse, and its answer doesn't say that sales were assumed.** In the bicycle factory, set paint to white, red, black at 5/4 and run four shifts. Ask from shift 5 through 20. It gives 3,545 as things stand, and 2,975 with assembly's three bikes at 2/2, the best of 56 plans tried. On the real sales those cost 3,471 and 4,688. This is NOTES.md's open question. Using the real sales would give them away, but should the answer show the sales that it used?
+1. **A look-ahead can recommend a plan that makes the score worse, and its answer doesn't say that sales were assumed.** In the bicycle factory, set paint to white, red, black at 5/4 and run four shifts. Ask from shift 5 through 20. It gives 3,545 as things stand, and 2,975 with assembly's three bikes at 2/2, the best of 56 plans tried. On the real sales those cost 3,471 and 4,688. This is NOTES.md's open question. Using the real sales would give them away, but should the answer show the sales that it used? *Settled: it does now, as `assumed_sales`.*
 2. **A player can pay for misses that another workshop's plan caused.** Over 5 shifts of the mill and shop in README.md's Limits, the shop pays 2,000 for 40 misses and the mill nothing. With 40 cards at the mill there are no misses. The other way around, a 52-minute steel with 1 card pays 6,750 for 135 misses in 20 shifts, when it feeds a 60-minute shop with 40 cards and 16 orders. With 40 cards of steel, 129 remain. The class's total is right either way. Is that enough, if players are judged by their own charge?
 3. **A workshop can be starved for a whole game.** With the 3-card tube in Limits, a shop that needs 3 at once missed all 50 of its orders in 5 shifts. The mill is charged for them, as `too_few_cards`.
-4. **One member can slow everyone's large what-ifs, or fill the memory.** Nothing limits how many they run at once, and one account's 50 large games took about 950 MB, 46 of them before any shift.
+4. **One member can slow everyone's large what-ifs, or fill the memory.** Nothing limits how many they run at once, and one account's 50 large games took about 950 MB, 46 of them before any shift. *Since then, a member may run two what-ifs at once. The memory that games take stands.*
 
 ## 2027-01-08, a second look
 
