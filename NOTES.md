@@ -8,16 +8,15 @@
 5. Nobody else changes my workshop's plan, and nobody outside my game sees it.
 6. Each shift runs once, and its results never change afterward.
 7. A workshop whose output the change in sales didn't alter never shows an amplification above 0, whatever its batches and however plans changed.
-8. Working out what would have happened never alters the real game's cards, stock or misses.
-9. A what-if never changes the real game, and neither it nor the score reveals anything about sales in shifts that haven't run.
+8. Working out what would have happened, on steady sales or in a what-if, never changes the real game.
+9. Nothing that a player is sent reveals the sales of a shift that hasn't run, except shift 1's.
 10. A what-if on the plans that were really used gives exactly the real score.
-11. Every miss and all stock are charged once, so the workshops' costs add up to the game's, as do the shifts'. That goes for a what-if too, however far it looks.
+11. In a score or a what-if, every miss and all stock are charged once, so the workshops' costs add up to the total, as do the shifts'.
 12. Looking further ahead never changes what an earlier shift costs.
 13. A what-if that rests on guessed sales says so, and the sales that it shows are those that it used.
 14. No member ever has more than two what-ifs being worked out, and one that has ended never counts against them.
 
 ## Other rules
-- A wait begins at the first workshop, going upstream, whose bin would have been late even if its machine had never stood waiting for parts.
 - If two workshops or causes cost a machine equally many minutes of waiting, a trace follows the later. If `filling_batch` and `changeovers` tie, the first is named.
 - A missed delivery is a lost sale. Only a customer's order counts as a delivery. A workshop that lacks parts waits, which shows as idle time.
 - Shifts run at 02:00 in the game's time zone, in the night after each of Monday to Friday. The first day has to be within the coming year.
@@ -26,7 +25,6 @@
 - Stores start full, and a rehearsal runs on the starting plans when a game is created. It has no debrief, but a trace can reach back into it, as shift 0.
 - The clock stands still between shifts, so bins, batches and changeovers carry on where they were.
 - A part's orders are spread evenly over the shift, and nothing is random.
-- Players see the first shift's sales in advance, and later ones only in debriefs. They see each other's plans and cards.
 - A workshop has one machine. It goes around the plan's order to the next part that has a batch of free cards and the parts for one bin.
 - A batch that runs out of parts holds the machine. It ends early only if a new plan withdraws its cards.
 - A part has one store. Customers draw on it first, and then the workshop whose machine has stood longest.
@@ -38,4 +36,4 @@
 - A member trains at most 50 games, and plays in at most 50.
 - Deleting an account deletes the games that it trains, and leaves its workshops vacant.
 - A what-if needs `plans`, even if it's empty. A stranger gets 404, and a game with no history 409, whatever fields are sent.
-- A `through_shift` of null gets 400. If it and `from_shift` are both out of range, `through_shift` is named.
+- If a what-if's `from_shift` and `through_shift` are both out of range, `through_shift` is named.
