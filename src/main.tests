@@ -13,28 +13,22 @@ import ./floor { Floor }
 import ./layout { Layout, Orders }
 import ./ripple { Tenths }
 import ./samples { Drawn, Scale, Sketch }
+import ./scenes/bodies {
+  GameBody, bicycle_game, big_batch_game, game_on, knife_game, tool_and_jig_game, tool_game,
+}
+import ./scenes/steps { new_game, path_of, post_game, run_shift, run_shifts, sign_up }
 import ./shift { Report }
 import ./workshops { PlanView, SettingView }
 
 fn with_server(scenario: fn()) { scenarios.run(main, scenario) }
 
-fn sign_up(name: Str) -> TestClient {
-  as_user(name).with_login(anonymous().post("/join", "name={name}&password={name}+password", :form))
-}
-
-// Returns the path of a new game on the bicycle chain.
-fn new_game(trainer: TestClient) -> Text {
-  id = trainer.post("/games", `{"name":"March"}`).text_at("id")
-  "/games/{id}"
-}
-
 test "a game is created once for each idempotency key, even across a crash" with scenarios {
   with_server(() => {
     tess = sign_up("tess").with_header("idempotency-key", "k")
-    id = tess.post("/games", `{"name":"March"}`).text_at("id")
+    game = new_game(tess)
     kill()
     start([])
-    expect tess.post("/games", `{"name":"March"}`).text_at("id") == id
+    expect new_game(tess) == game
   })
 }
 
@@ -50,27 +44,17 @@ test "a game is shown to its trainer until it's deleted, and never to a stranger
   })
 }
 
-// A forge that takes `minutes` for each blade, and a shop that turns them into knives.
-fn knife_game(minutes: Int, sales: Str) -> Text {
-  """
-    \{"name": "Knives", "shifts": 3, "chain": \{"workshops": [
-      \{"name": "forge", "parts": [\{"name": "blade", "minutes_per_bin": {minutes}, "cards": 3}]},
-      \{"name": "shop", "parts": [
-        \{"name": "knife", "minutes_per_bin": 5, "cards": 3, "needs": \{"blade": 1},
-          "batch": 1, "travel_minutes": 5, "changeover_minutes": 0, "changeover_from": \{},
-          "sales": {sales}}]}]}}
-    """
-}
-
 test "a trainer can bring their own chain, and is told what's wrong with it" with scenarios {
   with_server(() => {
     tess = sign_up("tess")
-    expect tess.post("/games", knife_game(10, "[8]")).text_at("workshops.1.name") == "shop"
+    expect post_game(tess, knife_game()).text_at("workshops.1.name") == "shop"
 
-    refused = tess.post("/games", knife_game(10, "[8]").replace(`"blade": 1`, `"handle": 1`))
+    var body = knife_game()
+    body.workshop(1).parts[0].needs = bodies.needing("handle")
+    refused = post_game(tess, body)
     expect refused.status() == 400
     expect refused.text_at("field") == "chain.workshops[1].parts[0].needs"
-    expect tess.post("/games", knife_game(0, "[8]")).text_at("field")
+    expect post_game(tess, knife_game(minutes: 0)).text_at("field")
       == "chain.workshops[0].parts[0].minutes_per_bin"
   })
 }
@@ -93,20 +77,32 @@ test "the bicycle factory's stock costs more the further it has come" with scena
   })
 }
 
+type Price = stock_price | miss_price
+
+fn knives_priced(field: Price, price: F64) -> GameBody {
+  var body = knife_game()
+  edit knife = body.workshop(1).parts[0]
+  match field {
+    :stock_price => knife.stock_price = price
+    :miss_price => knife.miss_price = price
+  }
+
+  body
+}
+
 test "a price is a whole number within its limits" with scenarios {
   with_server(() => {
     tess = sign_up("tess")
-    for (field, default, highest) in [("stock_price", 1, 1_000), ("miss_price", 50, 100_000)] {
-      body = knife_game(10, "[8], \"{field}\": PRICE")
+    for (field, default, highest) in [(Price.stock_price, 1, 1_000), (:miss_price, 50, 100_000)] {
       for price in [0, highest] {
-        created = tess.post("/games", body.replace("PRICE", "{price}"))
-        expect of_each_part(created, field) == [[default], [price]]
+        created = post_game(tess, knives_priced(field, F64(price)))
+        expect of_each_part(created, field.name) == [[default], [price]]
       }
 
-      for price in ["{highest + 1}", "-1", "1.5"] {
-        refused = tess.post("/games", body.replace("PRICE", price))
+      for price in [F64(highest + 1), -1.0, 1.5] {
+        refused = post_game(tess, knives_priced(field, price))
         expect refused.status() == 400
-        expect refused.text_at("field") == "chain.workshops[1].parts[0].{field}"
+        expect refused.text_at("field") == "chain.workshops[1].parts[0].{field.name}"
       }
     }
   })
@@ -123,9 +119,9 @@ fn seat(trainer: TestClient, game: Str, workshop: Str, player: TestClient) -> In
 // Tess trains a knife game, in which Ann has the forge and Bo the shop.
 data Class { game: Text, tess: TestClient, ann: TestClient, bo: TestClient }
 
-fn knife_class(minutes: Int = 10, sales: Str = "[8]") -> Class {
+fn knife_class(minutes: Int = 10, sales: [Int] = [8]) -> Class {
   (tess, ann, bo) = (sign_up("tess"), sign_up("ann"), sign_up("bo"))
-  game = "/games/" + tess.post("/games", knife_game(minutes, sales)).text_at("id")
+  game = new_game(tess, knife_game(minutes, sales))
   expect seat(tess, game, "forge", ann) == 201 and seat(tess, game, "shop", bo) == 201
   Class { game, tess, ann, bo }
 }
@@ -223,10 +219,6 @@ test "a plan that can't run is refused, and the last one stands" with scenarios 
   })
 }
 
-fn run_shift(client: TestClient, game: Str, number: Int) -> Reply {
-  client.post("{game}/shifts", "\{\"shift\":{number}}")
-}
-
 test "the trainer runs each shift once and in order, until the game is over" with scenarios {
   with_server(() => {
     Class { game, tess, ann, .. } = knife_class()
@@ -261,7 +253,7 @@ test "the debrief shows deliveries, stock and idle time, on the plan that was se
 
 test "the debrief traces the shop's misses to the forge, across a restart" with scenarios {
   with_server(() => {
-    Class { game, tess, bo, .. } = knife_class(minutes: 60, sales: "[16]")
+    Class { game, tess, bo, .. } = knife_class(minutes: 60, sales: [16])
     _ = run_shift(tess, game, 1)
     kill()
     start([])
@@ -282,7 +274,7 @@ test "the debrief traces the shop's misses to the forge, across a restart" with 
 
 test "a debrief shows how a change in sales grew, and later shifts don't alter it" with scenarios {
   with_server(() => {
-    Class { game, tess, ann, .. } = knife_class(sales: "[9, 10, 77]")
+    Class { game, tess, ann, .. } = knife_class(sales: [9, 10, 77])
     _ = ann.put("{game}/workshops/forge/plan", one_part_plan("blade", 3, 2))
     for number in 1..=2 { _ = run_shift(tess, game, number) }
 
@@ -296,24 +288,6 @@ test "a debrief shows how a change in sales grew, and later shifts don't alter i
     _ = run_shift(tess, game, 3)
     expect ann.get("{game}/shifts/2").body == debrief.body
   })
-}
-
-// A forge that makes blanks 20 at a time, and a shop that turns `blanks` of them into each tool.
-fn small_game(trainer: TestClient, sales: Str, blanks: Int = 1) -> Text {
-  body = """
-    \{"name": "Tools", "chain": \{"workshops": [
-      \{"name": "forge", "parts": [
-        \{"name": "blank", "minutes_per_bin": 5, "cards": 30, "batch": 20}]},
-      \{"name": "shop", "parts": [
-        \{"name": "tool", "minutes_per_bin": 5, "needs": \{"blank": {blanks}}, "sales": {sales}}]}]}}
-    """
-  "/games/" + trainer.post("/games", body).text_at("id")
-}
-
-// Runs a game's shifts from `first` to `last`, and returns the last one's debrief.
-fn play(trainer: TestClient, game: Str, first: Int, last: Int) -> Reply {
-  for number in first..=last { expect run_shift(trainer, game, number).status() == 201 }
-  trainer.get("{game}/shifts/{last}")
 }
 
 // Returns one field of each workshop in the ripple, as in "shop [8,9], forge [0,20]".
@@ -330,10 +304,12 @@ test "the change in sales reaches nobody in the untouched bicycle factory" with 
   with_server(() => {
     tess = sign_up("tess")
     game = new_game(tess)
-    expect upstream(play(tess, game, 1, 4), "amplification")
+    run_shifts(tess, game, 1, 4)
+    expect upstream(tess.get("{game}/shifts/4"), "amplification")
       == "assembly null, paint null, wheels null, machining null, welding null, mill null"
 
-    last = play(tess, game, 5, 20)
+    run_shifts(tess, game, 5, 20)
+    last = tess.get("{game}/shifts/20")
     expect upstream(last, "made_if_steady") == upstream(last, "made")
     expect upstream(last, "amplification")
       == "assembly 0.0, paint 0.0, wheels 0.0, machining 0.0, welding 0.0, mill 0.0"
@@ -352,7 +328,8 @@ test "the change in sales grows upstream once the paint shop keeps up" with scen
     tess = sign_up("tess")
     game = new_game(tess)
     expect tess.put("{game}/workshops/paint/plan", light_to_dark).status() == 200
-    expect upstream(play(tess, game, 1, 20), "amplification")
+    run_shifts(tess, game, 1, 20)
+    expect upstream(tess.get("{game}/shifts/20"), "amplification")
       == "assembly 1.7, paint 3.0, wheels 2.3, machining 2.8, welding 2.0, mill 3.3"
   })
 }
@@ -360,8 +337,9 @@ test "the change in sales grows upstream once the paint shop keeps up" with scen
 test "one more tool sold reaches the forge a shift later, across a restart" with scenarios {
   with_server(() => {
     tess = sign_up("tess")
-    game = small_game(tess, "[8, 8, 9]")
-    third = play(tess, game, 1, 3)
+    game = new_game(tess, big_batch_game([8, 8, 9]))
+    run_shifts(tess, game, 1, 3)
+    third = tess.get("{game}/shifts/3")
     expect upstream(third, "made") == "shop [8,8,9], forge [0,20,0]"
     expect upstream(third, "made_if_steady") == "shop [8,8,8], forge [0,20,0]"
     expect upstream(third, "amplification") == "shop 1.0, forge 0.0"
@@ -381,11 +359,12 @@ test "one more tool sold reaches the forge a shift later, across a restart" with
 test "what a new plan does isn't put down to the change in sales" with scenarios {
   with_server(() => {
     tess = sign_up("tess")
-    game = small_game(tess, "[8, 8, 8, 9]")
+    game = new_game(tess, big_batch_game([8, 8, 8, 9]))
     _ = run_shift(tess, game, 1)
     expect tess.put("{game}/workshops/shop/plan", one_part_plan("tool", 20, 1)).status() == 200
 
-    debrief = play(tess, game, 2, 4)
+    run_shifts(tess, game, 2, 4)
+    debrief = tess.get("{game}/shifts/4")
     expect upstream(debrief, "made") == "shop [8,18,8,9], forge [0,20,20,0]"
     expect upstream(debrief, "made_if_steady") == "shop [8,18,8,8], forge [0,20,20,0]"
     expect upstream(debrief, "amplification") == "shop 1.0, forge 0.0"
@@ -395,30 +374,12 @@ test "what a new plan does isn't put down to the change in sales" with scenarios
 test "a fall in sales reaches the forge, whose blanks go two to a tool" with scenarios {
   with_server(() => {
     tess = sign_up("tess")
-    debrief = play(tess, small_game(tess, "[8, 4]", blanks: 2), 1, 2)
+    game = new_game(tess, big_batch_game([8, 4], blanks: 2), shifts_run: 2)
+    debrief = tess.get("{game}/shifts/2")
     expect upstream(debrief, "made") == "shop [8,4], forge [20,10]"
     expect upstream(debrief, "made_if_steady") == "shop [8,8], forge [20,20]"
     expect upstream(debrief, "amplification") == "shop 1.0, forge 1.3"
   })
-}
-
-// A forge with one card for its slow blanks, and a shop that turns them into tools.
-fn tool_game(sales: Str = "[6, 12, 12]") -> Text {
-  """
-    \{"name": "Tools", "shifts": 3, "chain": \{"workshops": [
-      \{"name": "forge", "parts": [
-        \{"name": "blank", "minutes_per_bin": 50, "cards": 1, "miss_price": 7}]},
-      \{"name": "shop", "parts": [
-        \{"name": "tool", "minutes_per_bin": 5, "cards": 2, "needs": \{"blank": 1},
-          "sales": {sales}, "stock_price": 4, "miss_price": 100}]}]}}
-    """
-}
-
-// Creates a game, runs its first shifts, and returns its path.
-fn played(trainer: TestClient, body: Str, shifts: Int) -> Text {
-  game = "/games/" + trainer.post("/games", body).text_at("id")
-  _ = play(trainer, game, 1, shifts)
-  game
 }
 
 // Returns a score as "612 by [8,203,401], 6 missed".
@@ -434,11 +395,11 @@ test "a miss costs the price of what was ordered, and the workshop where it bega
     with scenarios {
   with_server(() => {
     (tess, ann, eve) = (sign_up("tess"), sign_up("ann"), sign_up("eve"))
-    game = played(tess, tool_game(), 0)
+    game = new_game(tess, tool_game())
     expect seat(tess, game, "shop", ann) == 201
     expect summary(ann.get("{game}/score")) == "0 by [], 0 missed"
 
-    _ = play(tess, game, 1, 3)
+    run_shifts(tess, game, 1, 3)
     score = ann.get("{game}/score")
     expect score.int_at("ordered") == 30 and summary(score) == "612 by [8,203,401], 6 missed"
     expect score.json_at("workshops.0")
@@ -456,11 +417,14 @@ test "a miss costs the price of what was ordered, and the workshop where it bega
 test "a game whose prices are all 0 costs nothing, and still counts its misses" with scenarios {
   with_server(() => {
     tess = sign_up("tess")
-    free = `"stock_price": 0, "miss_price": 0`
-    body = tool_game()
-      .replace(`"miss_price": 7`, free)
-      .replace(`"stock_price": 4, "miss_price": 100`, free)
-    score = tess.get("{played(tess, body, 3)}/score")
+    var body = tool_game()
+    for at in 0..2 {
+      edit part = body.workshop(at).parts[0]
+      part.stock_price = 0.0
+      part.miss_price = 0.0
+    }
+
+    score = tess.get("{new_game(tess, body, shifts_run: 3)}/score")
     expect summary(score) == "0 by [0,0,0], 6 missed"
     expect of_each_workshop(score, "misses.too_few_cards") == [6, 0]
   })
@@ -469,7 +433,7 @@ test "a game whose prices are all 0 costs nothing, and still counts its misses" 
 test "the paint shop pays the most in the untouched bicycle factory" with scenarios {
   with_server(() => {
     tess = sign_up("tess")
-    score = tess.get("{played(tess, `{"name":"March"}`, 20)}/score")
+    score = tess.get("{new_game(tess, bicycle_game(), shifts_run: 20)}/score")
     expect score.int_at("ordered") == 633 and score.int_at("missed") == 91
     expect score.int_at("cost") == 7_427
     expect of_each_workshop(score, "cost") == [632, 325, 460, 4_922, 628, 460]
@@ -495,7 +459,7 @@ test "a player can ask what if another workshop had planned otherwise, and nothi
     with scenarios {
   with_server(() => {
     (tess, ann) = (sign_up("tess"), sign_up("ann"))
-    game = played(tess, tool_game(), 3)
+    game = new_game(tess, tool_game(), shifts_run: 3)
     expect seat(tess, game, "shop", ann) == 201
     paths = ["score", "shifts/1", "shifts/2", "shifts/3", "workshops/forge", "workshops/shop"]
     before = paths.map(path => ann.get("{game}/{path}").body)
@@ -514,13 +478,13 @@ test "a player can ask what if another workshop had planned otherwise, and nothi
 test "a what-if that can't be played is refused, naming the field" with scenarios {
   with_server(() => {
     tess = sign_up("tess")
-    game = played(tess, tool_game(), 3)
+    game = new_game(tess, tool_game(), shifts_run: 3)
     (blanks, knives) = (one_part_plan("blank", 6, 1), one_part_plan("knife", 6, 1))
     for (refused, field) in [
       (what_if(tess, game, 0, []), "from_shift"),
       (what_if(tess, game, 4, []), "from_shift"),
-      (what_if(tess, played(tess, tool_game(), 0), 1, []), "from_shift"),
-      (what_if(tess, played(tess, tool_game(), 2), 3, []), "from_shift"),
+      (what_if(tess, new_game(tess, tool_game()), 1, []), "from_shift"),
+      (what_if(tess, new_game(tess, tool_game(), shifts_run: 2), 3, []), "from_shift"),
       (what_if(tess, game, 1, [("nowhere", blanks)]), "plans.nowhere"),
       (what_if(tess, game, 1, [("forge", blanks), ("shop", blanks)]), "plans.shop.order"),
       (what_if(tess, game, 1, [("shop", knives)]), "plans.shop.order"),
@@ -542,7 +506,10 @@ test "a what-if that can't be played is refused, naming the field" with scenario
 test "a score and a what-if hide the sales to come, and strangers get neither" with scenarios {
   with_server(() => {
     (tess, eve) = (sign_up("tess"), sign_up("eve"))
-    (game, other) = (played(tess, tool_game(), 2), played(tess, tool_game("[6, 12, 40]"), 2))
+    (game, other) = (
+      new_game(tess, tool_game(), shifts_run: 2),
+      new_game(tess, tool_game([6, 12, 40]), shifts_run: 2),
+    )
     expect tess.get("{game}/score").body == tess.get("{other}/score").body
     for from_shift in 1..=3 {
       for cards in [1, 6, 41] {
@@ -575,7 +542,7 @@ fn cost_and_missed(score: Reply) -> (Int, Int) { (score.int_at("cost"), score.in
 test "painting light to dark would have paid, and 40 cards of everything wouldn't" with scenarios {
   with_server(() => {
     (tess, ann) = (sign_up("tess"), sign_up("ann"))
-    game = played(tess, `{"name":"March"}`, 20)
+    game = new_game(tess, bicycle_game(), shifts_run: 20)
     expect seat(tess, game, "mill", ann) == 201
     expect cost_and_missed(what_if(ann, game, 1, [("paint", light_to_dark)])) == (3_471, 4)
     expect cost_and_missed(what_if(ann, game, 11, [("paint", light_to_dark)])) == (5_418, 46)
@@ -604,7 +571,7 @@ test "a what-if shows that assembly's batches caused misses that began elsewhere
       ("mill", plan_json([("tube", 24, 16), ("rim", 24, 16)]), 7, 10),
     ] {
       expect tess.put("{game}/workshops/{workshop}/plan", plan).status() == 200
-      _ = play(tess, game, first, last)
+      run_shifts(tess, game, first, last)
     }
 
     score = tess.get("{game}/score")
@@ -640,7 +607,7 @@ test "a player can try a plan before the first shift, and nothing changes" with 
 
     expect summary(ann.get("{game}/score")) == "0 by [], 0 missed"
     expect ann.get("{game}/workshops/paint").body == board
-    _ = play(tess, game, 1, 4)
+    run_shifts(tess, game, 1, 4)
     expect ann.get("{game}/score").body == score_in(untouched)
   })
 }
@@ -649,7 +616,7 @@ test "the bicycle factory's last shifts run on the plan that paint has set for t
     with scenarios {
   with_server(() => {
     tess = sign_up("tess")
-    game = played(tess, `{"name":"March"}`, 16)
+    game = new_game(tess, bicycle_game(), shifts_run: 16)
     expect tess.put("{game}/workshops/paint/plan", light_to_dark).status() == 200
     ahead = what_if(tess, game, 17, [], through: 20)
     expect cost_and_missed(ahead) == (6_617, 75)
@@ -664,8 +631,8 @@ test "the bicycle factory's last shifts run on the plan that paint has set for t
 }
 
 // Returns the path of a tool game that has run two of its five shifts.
-fn two_of_five(trainer: TestClient, sales: Str = "[6, 12]") -> Text {
-  played(trainer, tool_game(sales).replace(`"shifts": 3`, `"shifts": 5`), 2)
+fn two_of_five(trainer: TestClient, sales: [Int] = [6, 12]) -> Text {
+  new_game(trainer, tool_game(sales, shifts: 5), shifts_run: 2)
 }
 
 fn forge_with(cards: Int) -> List<(Text, Text)> { [("forge", one_part_plan("blank", cards, 1))] }
@@ -731,7 +698,7 @@ test "a what-if ends between the latest shift and the game's last" with scenario
 
     expect what_if(eve, game, 1, [], through: 5).status() == 404
 
-    _ = play(tess, game, 3, 5)
+    run_shifts(tess, game, 3, 5)
     at_the_end = what_if(tess, game, 2, forge_with(6), through: 5)
     expect at_the_end.int_at("cost") == 818
     expect at_the_end.body == what_if(tess, game, 2, forge_with(6)).body
@@ -741,13 +708,13 @@ test "a what-if ends between the latest shift and the game's last" with scenario
 test "shifts ahead repeat the latest sales, and not those that are really to come" with scenarios {
   with_server(() => {
     tess = sign_up("tess")
-    rising = two_of_five(tess, "[6, 12, 40, 0, 3]")
+    rising = two_of_five(tess, [6, 12, 40, 0, 3])
     expect what_if(tess, rising, 1, [], through: 5).body
       == what_if(tess, two_of_five(tess), 1, [], through: 5).body
 
     _ = run_shift(tess, rising, 3)
     expect what_if(tess, rising, 1, [], through: 5).int_at("ordered") == 6 + 12 + 3 * 40
-    expect what_if(tess, played(tess, tool_game(), 0), 1, [], through: 3).int_at("ordered") == 3 * 6
+    expect what_if(tess, new_game(tess, tool_game()), 1, [], through: 3).int_at("ordered") == 3 * 6
   })
 }
 
@@ -784,7 +751,7 @@ test "a plan that looks like a saving comes with the sales that it was tried on"
     tess = sign_up("tess")
     game = new_game(tess)
     expect tess.put("{game}/workshops/paint/plan", light_to_dark).status() == 200
-    _ = play(tess, game, 1, 4)
+    run_shifts(tess, game, 1, 4)
 
     lean: List<(Text, Text)> = [
       ("assembly", plan_json([("white-bike", 2, 2), ("red-bike", 2, 2), ("black-bike", 2, 2)])),
@@ -801,41 +768,33 @@ test "a plan that looks like a saving comes with the sales that it was tried on"
     expect what_if(tess, game, 1, [], through: 4).body == score.body
     expect what_if(tess, game, 1, []).body == score.body
 
-    _ = play(tess, game, 5, 5)
+    run_shifts(tess, game, 5, 5)
     risen = what_if(tess, game, 6, [], through: 20)
     expect risen.int_at("cost") == 3_658 and assumed_sales(risen) == bikes_from(6, 11, 11, 11)
 
     // Sales won't change again, but nobody knows that yet.
-    _ = play(tess, game, 6, 16)
+    run_shifts(tess, game, 6, 16)
     settled = what_if(tess, game, 17, [], through: 20)
     expect settled.int_at("cost") == 3_471 and assumed_sales(settled) == bikes_from(17, 11, 10, 12)
 
-    _ = play(tess, game, 17, 20)
+    run_shifts(tess, game, 17, 20)
     exact = what_if(tess, game, 17, [], through: 20)
     expect exact.int_at("cost") == 3_471 and assumed_sales(exact) is none
     expect what_if(tess, game, 5, lean).int_at("cost") == 4_688
   })
 }
 
-fn tool_and_jig_game(tool_sales: Str, jig_sales: Str) -> Text {
-  """
-    \{"name": "Jigs", "shifts": 5, "chain": \{"workshops": [\{"name": "shop", "parts": [
-      \{"name": "tool", "minutes_per_bin": 5, "sales": {tool_sales}},
-      \{"name": "jig", "minutes_per_bin": 5, "sales": {jig_sales}}]}]}}
-    """
-}
-
 test "assumed sales leave out a part with no orders, even if it will have some" with scenarios {
   with_server(() => {
     tess = sign_up("tess")
-    games = [tool_and_jig_game("[6, 0, 9]", "[0, 0, 4]"), tool_and_jig_game("[6, 0]", "[0]")].map(
-      body => played(tess, body, 0)
+    games = [tool_and_jig_game([6, 0, 9], [0, 0, 4]), tool_and_jig_game([6, 0], [0])].map(
+      body => new_game(tess, body)
     )
     for (number, ordered, assumed) in [
       (1, 30, `{"first_shift":2,"orders":{"tool":6}}`),
       (2, 6, `{"first_shift":3,"orders":{}}`),
     ] {
-      for game in games { _ = play(tess, game, number, number) }
+      for game in games { run_shifts(tess, game, number, number) }
       answer = what_if(tess, games[0], 1, [], through: 5)
       expect answer.int_at("ordered") == ordered and assumed_sales(answer) == assumed
       expect what_if(tess, games[1], 1, [], through: 5).body == answer.body
@@ -850,7 +809,7 @@ fn set_drawn_plans(trainer: TestClient, game: Str, drawn: Drawn, plans_number: I
 }
 
 // Runs one more shift of a drawn game, on the plans that are drawn for `plans_number`.
-fn play_drawn(trainer: TestClient, game: Str, drawn: Drawn, plans_number: Int) {
+fn run_on_drawn_plans(trainer: TestClient, game: Str, drawn: Drawn, plans_number: Int) {
   set_drawn_plans(trainer, game, drawn, plans_number)
   expect run_shift(trainer, game, trainer.get(game).int_at("shifts_run") + 1).status() == 201
 }
@@ -879,10 +838,10 @@ test "of any two games that part ways, each one's what-if is the other's score" 
   drawn = sketch.draw(each(Scale.all), most_workshops: 4)
   with_server(() => {
     tess = sign_up("tess")
-    body = json.object().put("name", "Drawn").put("chain", drawn.layout).finish()
-    (game, other) = (played(tess, body, 0), played(tess, body, 0))
-    for plans_number in [1, 2, 2] { play_drawn(tess, game, drawn, plans_number) }
-    for plans_number in [1, 3, 3] { play_drawn(tess, other, drawn, plans_number) }
+    body = game_on(drawn.layout)
+    (game, other) = (new_game(tess, body), new_game(tess, body))
+    for plans_number in [1, 2, 2] { run_on_drawn_plans(tess, game, drawn, plans_number) }
+    for plans_number in [1, 3, 3] { run_on_drawn_plans(tess, other, drawn, plans_number) }
     kill()
     start([])
 
@@ -900,15 +859,14 @@ test "a what-if foretells any game whose sales stay as they are" (
   drawn = sketch.draw(each(Scale.all), most_workshops: 4)
   with_server(() => {
     tess = sign_up("tess")
-    body = json.object().put("name", "Drawn").put("chain", with_sales_held(drawn, shifts_run))
-    game = played(tess, body.finish(), 0)
-    for plans_number in 1..=shifts_run { play_drawn(tess, game, drawn, plans_number) }
+    game = new_game(tess, game_on(with_sales_held(drawn, shifts_run)))
+    for plans_number in 1..=shifts_run { run_on_drawn_plans(tess, game, drawn, plans_number) }
     set_drawn_plans(tess, game, drawn, 4)
 
     (second, third) = (shifts_run + 2, shifts_run + 3)
     near = what_if(tess, game, second, named_plans(drawn, 5), through: second)
     far = what_if(tess, game, second, named_plans(drawn, 5), through: third)
-    for plans_number in [4, 5] { play_drawn(tess, game, drawn, plans_number) }
+    for plans_number in [4, 5] { run_on_drawn_plans(tess, game, drawn, plans_number) }
     expect tess.get("{game}/score").body == score_in(near)
     _ = run_shift(tess, game, third)
     expect tess.get("{game}/score").body == score_in(far)
@@ -940,14 +898,13 @@ test "any what-if comes true, on the real sales or else on those that it shows" 
   drawn = sketch.draw(each(Scale.all), most_workshops: 4)
   with_server(() => {
     tess = sign_up("tess")
-    body = json.object().put("name", "Drawn").put("chain", drawn.layout)
-    game = played(tess, body.finish(), shifts_run)
+    game = new_game(tess, game_on(drawn.layout), shifts_run)
     known = max(1, shifts_run)
     for through in known..=known + 2 {
       answer = what_if(tess, game, 1, [], through)
       shown = assumed_sales(answer).map(text => json.decode_strict<SalesShown>(text))
       layout = shown.map(sales => with_sales_shown(drawn, sales)) else drawn.layout
-      twin = played(tess, json.object().put("name", "Twin").put("chain", layout).finish(), through)
+      twin = new_game(tess, game_on(layout), shifts_run: through)
       expect score_in(answer) == tess.get("{twin}/score").body
 
       // It owns up to a guess even when that's right, and names only parts that have orders.
@@ -963,7 +920,7 @@ test "a what-if that looks ahead while a shift runs uses one night's plans and s
     with scenarios {
   with_server(() => {
     tess = sign_up("tess")
-    (game, twin) = (two_of_five(tess, "[6, 12, 9]"), two_of_five(tess, "[6, 12, 9]"))
+    (game, twin) = (two_of_five(tess, [6, 12, 9]), two_of_five(tess, [6, 12, 9]))
     for path in [game, twin] {
       expect tess.put("{path}/workshops/forge/plan", one_part_plan("blank", 6, 1)).status() == 200
     }
@@ -990,8 +947,8 @@ test "what-ifs, a plan and a shift, all at once, leave the game as if nobody had
     with scenarios {
   with_server(() => {
     tess = sign_up("tess")
-    body = tool_game().replace(`"shifts": 3`, `"shifts": 4`)
-    (game, twin) = (played(tess, body, 2), played(tess, body, 2))
+    body = tool_game(shifts: 4)
+    (game, twin) = (new_game(tess, body, shifts_run: 2), new_game(tess, body, shifts_run: 2))
     (blanks, tools) = (one_part_plan("blank", 6, 1), one_part_plan("tool", 2, 1))
     replies = simulate(only: [], () => tasks.map_index(4, i => match i {
       0 => run_shift(tess, game, 3)
@@ -1176,8 +1133,7 @@ test "any game's ripple sets it against the same game on steady sales, and leave
 
   with_server(() => {
     tess = sign_up("tess")
-    body = json.object().put("name", "Drawn").put("chain", layout).finish()
-    game = "/games/" + tess.post("/games", body).text_at("id")
+    game = new_game(tess, game_on(layout))
 
     var real_floor = shift.opening_floor(built, layout.starting_plans(built))
     var held_floor = copy real_floor, real = List<Report>(), steady = List<Report>()
@@ -1190,7 +1146,8 @@ test "any game's ripple sets it against the same game on steady sales, and leave
 
       real.push(shift.run(edit real_floor, built, plans))
       steady.push(shift.run(edit held_floor, held, plans))
-      debrief = play(tess, game, number, number)
+      run_shifts(tess, game, number, number)
+      debrief = tess.get("{game}/shifts/{number}")
       expect_ripple(debrief, built, real, steady)
       expect_misses(debrief, built, real[number - 1])
       expect_real_game(tess, game, built, real_floor, real[number - 1])
@@ -1200,7 +1157,7 @@ test "any game's ripple sets it against the same game on steady sales, and leave
 
 test "players can't see how sales will change" with scenarios {
   with_server(() => {
-    Class { game, tess, ann, .. } = knife_class(sales: "[8, 477]")
+    Class { game, tess, ann, .. } = knife_class(sales: [8, 477])
     _ = run_shift(tess, game, 1)
     expect ann.get(game).int_at("workshops.1.parts.0.opening_sales") == 8
     expect not ann.get(game).json_at("workshops").contains("477")
@@ -1210,11 +1167,10 @@ test "players can't see how sales will change" with scenarios {
 
 // Nobody is shown a game's later sales, but `two_worlds` needs someone who can tell its worlds
 // apart. So Tess also plays a game of her own on these sales to its end. Returns the class's game.
-fn game_and_its_twin(tess: TestClient, sales: Str) -> Reply {
+fn game_and_its_twin(tess: TestClient, sales: [Int]) -> Reply {
   body = knife_game(60, sales)
-  twin = "/games/" + tess.post("/games", body).text_at("id")
-  for number in 1..=3 { expect run_shift(tess, twin, number).status() == 201 }
-  tess.post("/games", body)
+  _ = new_game(tess, body, shifts_run: 3)
+  post_game(tess, body)
 }
 
 test "nothing that a player is sent depends on the sales of shifts that haven't run"
@@ -1225,11 +1181,11 @@ test "nothing that a player is sent depends on the sales of shifts that haven't 
     created = worlds.secretly_either(
       owner: tess,
       outsiders: [ann],
-      () => game_and_its_twin(tess, "[16, 2, 477]"),
-      () => game_and_its_twin(tess, "[16]"),
+      () => game_and_its_twin(tess, [16, 2, 477]),
+      () => game_and_its_twin(tess, [16]),
     )
 
-    game = "/games/" + created.text_at("id")
+    game = path_of(created)
     expect seat(tess, game, "shop", ann) == 201
     expect run_shift(tess, game, 1).status() == 201
 
@@ -1266,10 +1222,7 @@ test "two games that differ only in sales to come look the same" (
   with_server(() => {
     tess = sign_up("tess")
     replies = [copy drawn.layout, with_sales_held(drawn, shifts_run)].map(layout => {
-      body = json.object().put("name", "Drawn").put("chain", layout).finish()
-      game = "/games/" + tess.post("/games", body).text_at("id")
-      _ = play(tess, game, 1, shifts_run)
-      all_replies(tess, game, drawn)
+      all_replies(tess, new_game(tess, game_on(layout), shifts_run), drawn)
     })
 
     expect replies[0] == replies[1]
@@ -1300,13 +1253,16 @@ test "plans and two calls for one shift, all at once, lose no plan and run one s
 test "a shift runs in the night after each working day" with scenarios {
   with_server(() => {
     tess = sign_up("tess")
-    created = tess.post(
-      "/games",
-      `{"name":"Osaka","shifts":3,"time_zone":"Asia/Tokyo","first_day":"2027-03-04"}`,
-    )
+    created = post_game(tess, GameBody {
+      name: "Osaka",
+      shifts: 3,
+      time_zone: "Asia/Tokyo",
+      first_day: "2027-03-04",
+    })
+
     expect created.text_at("next_shift_at") == "2027-03-04T17:00:00.000Z"
 
-    game = "/games/" + created.text_at("id")
+    game = path_of(created)
     move_clock(8h)  // to 02:00 in Tokyo, so that each shift runs on time
     for shifts_run in [0, 0, 0, 1, 2, 2, 2, 3, 3] {
       wait(5s)
@@ -1321,12 +1277,12 @@ test "a shift runs in the night after each working day" with scenarios {
 test "a game needs a real time zone, and a first day within the coming year" with scenarios {
   with_server(() => {
     tess = sign_up("tess")
-    for (field, value) in [
-      ("time_zone", "Mars/Olympus"),
-      ("first_day", "2027-02-28"),
-      ("first_day", "9999-12-31"),
+    for (body, field) in [
+      (GameBody { ..bicycle_game(), time_zone: "Mars/Olympus" }, "time_zone"),
+      (GameBody { ..bicycle_game(), first_day: "2027-02-28" }, "first_day"),
+      (GameBody { ..bicycle_game(), first_day: "9999-12-31" }, "first_day"),
     ] {
-      refused = tess.post("/games", "\{\"name\":\"March\",\"{field}\":\"{value}\"}")
+      refused = post_game(tess, body)
       expect refused.status() == 400 and refused.text_at("field") == field
     }
   })
@@ -1366,8 +1322,7 @@ test "however an outage ends, the next shift follows the first whole afternoon a
   (time_zone, hours_ahead) = each(("UTC", 0), ("Asia/Tokyo", 9), ("America/Phoenix", -7))
   with_server(() => {
     tess = sign_up("tess")
-    body = knife_game(10, "[8]").replace(`"shifts"`, "\"time_zone\": \"{time_zone}\", \"shifts\"")
-    game = "/games/" + tess.post("/games", body).text_at("id")
+    game = new_game(tess, GameBody { ..knife_game(), time_zone })
     kill()
     move_clock(1h * hours_down)
     start([])
@@ -1388,10 +1343,8 @@ test "whatever fails in the night, the shift runs once and comes out the same" w
   set_time_limit(120s)
   with_server(() => {
     tess = sign_up("tess")
-    body = knife_game(60, "[16]")
-    game = "/games/" + tess.post("/games", body).text_at("id")
-    twin = "/games/" + tess.post("/games", body.replace(`"shifts": 3`, `"shifts": 1`)).text_at("id")
-    _ = run_shift(tess, twin, 1)
+    game = new_game(tess, knife_game(60, [16]))
+    twin = new_game(tess, knife_game(60, [16], shifts: 1), shifts_run: 1)
 
     simulate(() => {
       move_clock(day)
@@ -1419,13 +1372,23 @@ test "an old session needs the password to delete the account" with scenarios {
 fn set_up_customer(name: Str) -> Customer {
   trainer = sign_up(name)
   (player, leaver) = (sign_up("{name}-player"), sign_up("{name}-leaver"))
-  body = knife_game(60, `[16], "stock_price": 4, "miss_price": 100`)
-    .replace("Knives", "{name}'s knives")
-    .replace("knife", "{name}-knife")
-    .replace(`"shop"`, "\"{name}-shop\"")
-    .replace(`"shifts"`, `"time_zone": "Europe/Paris", "first_day": "2027-03-02", "shifts"`)
-  created = trainer.post("/games", body)
-  game = "/games/" + created.text_at("id")
+  var body = GameBody {
+    ..knife_game(60, [16]),
+    name: "{name}'s knives",
+    time_zone: "Europe/Paris",
+    first_day: "2027-03-02",
+  }
+
+  edit shop = body.workshop(1)
+  shop.name = "{name}-shop"
+  shop.parts[0] = bodies.PartBody {
+    ..shop.parts[0],
+    name: "{name}-knife",
+    stock_price: 4.0,
+    miss_price: 100.0,
+  }
+
+  game = new_game(trainer, body)
   expect seat(trainer, game, "forge", player) == 201
   expect seat(trainer, game, "{name}-shop", leaver) == 201
   expect player.put("{game}/workshops/forge/plan", one_part_plan("blade", 2, 2)).status() == 200

@@ -1,0 +1,31 @@
+// The steps that scenes share. A scene runs the real server on a simulated network, disk and clock.
+// `game` is always a game's path, as in "/games/ID".
+import json
+import server/scenarios { Reply, TestClient, anonymous, as_user }
+import ./bodies { GameBody, bicycle_game }
+
+pub fn sign_up(name: Str) -> TestClient {
+  as_user(name).with_login(anonymous().post("/join", "name={name}&password={name}+password", :form))
+}
+
+pub fn post_game(trainer: TestClient, body: GameBody) -> Reply {
+  trainer.post("/games", json.encode(body))
+}
+
+pub fn path_of(created: Reply) -> Text { "/games/" + created.text_at("id") }
+
+// Creates a game, runs its first shifts, and returns its path.
+pub fn new_game(trainer: TestClient, body: GameBody = bicycle_game(), shifts_run: Int = 0) -> Text {
+  game = path_of(post_game(trainer, body))
+  run_shifts(trainer, game, 1, shifts_run)
+  game
+}
+
+pub fn run_shift(client: TestClient, game: Str, number: Int) -> Reply {
+  client.post("{game}/shifts", json.object().put("shift", number).finish())
+}
+
+// Expects each shift from `first` to `last` to run.
+pub fn run_shifts(trainer: TestClient, game: Str, first: Int, last: Int) {
+  for number in first..=last { expect run_shift(trainer, game, number).status() == 201 }
+}
