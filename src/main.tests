@@ -8,17 +8,17 @@ import server/scenarios {
   Reply, TestClient, anonymous, as_user, day, kill, move_clock, start, wait,
 }
 import server/two_worlds
-import ./chain { CardCount, Chain, PartId }
+import ./chain { Chain, PartId }
 import ./floor { Floor }
 import ./layout { Layout, Orders }
 import ./ripple { Tenths }
 import ./samples { Drawn, Scale, Sketch }
 import ./scenes/bodies {
-  GameBody, bicycle_game, big_batch_game, game_on, knife_game, tool_and_jig_game, tool_game,
+  GameBody, PlanBody, light_to_dark, plan_json, bicycle_game, big_batch_game, game_on, knife_game,
+  tool_and_jig_game, tool_game,
 }
-import ./scenes/steps { new_game, path_of, post_game, run_shift, run_shifts, sign_up }
+import ./scenes/steps { new_game, path_of, post_game, run_shift, run_shifts, set_plan, sign_up }
 import ./shift { Report }
-import ./workshops { PlanView, SettingView }
 
 fn with_server(scenario: fn()) { scenarios.run(main, scenario) }
 
@@ -177,18 +177,14 @@ test "when two players use one invitation at once, one gets the workshop" with s
   })
 }
 
-fn one_part_plan(part: Str, cards: Int, batch: Int) -> Text {
-  "\{\"order\":[\{\"part\":\"{part}\",\"cards\":{cards},\"batch\":{batch}}]}"
-}
-
 test "a plan is set by the workshop's manager, and moves no card until the next shift"
     with scenarios {
   with_server(() => {
     Class { game, tess, ann, bo } = knife_class()
-    (forge, plan) = ("{game}/workshops/forge", one_part_plan("blade", 5, 2))
-    expect bo.put("{forge}/plan", plan).status() == 403
-    expect tess.put("{forge}/plan", plan).status() == 403
-    expect ann.put("{forge}/plan", plan).status() == 200
+    (forge, plan) = ("{game}/workshops/forge", plan_json([("blade", 5, 2)]))
+    expect set_plan(bo, game, "forge", plan).status() == 403
+    expect set_plan(tess, game, "forge", plan).status() == 403
+    expect set_plan(ann, game, "forge", plan).status() == 200
 
     board = bo.get(forge)
     expect board.json_at("plan") == plan
@@ -196,26 +192,25 @@ test "a plan is set by the workshop's manager, and moves no card until the next 
       == `{"free":[],"in_work":[],"shipping":[],"stocked":[3,1,2],"returning":[]}`
 
     expect ann.delete("{forge}/manager").status() == 204
-    expect tess.put("{forge}/plan", one_part_plan("blade", 4, 1)).status() == 200
+    expect set_plan(tess, game, "forge", plan_json([("blade", 4, 1)])).status() == 200
   })
 }
 
 test "a plan that can't run is refused, and the last one stands" with scenarios {
   with_server(() => {
     Class { game, ann, .. } = knife_class()
-    forge = "{game}/workshops/forge"
     for (plan, field) in [
-      (one_part_plan("knife", 3, 1), "order"),
-      (one_part_plan("spoon", 3, 1), "order"),
-      (one_part_plan("blade", 3, 4), "order[0].cards"),
-      (one_part_plan("blade", 41, 1), "order[0].cards"),
-      (one_part_plan("blade", 3, 0), "order[0].batch"),
+      (plan_json([("knife", 3, 1)]), "order"),
+      (plan_json([("spoon", 3, 1)]), "order"),
+      (plan_json([("blade", 3, 4)]), "order[0].cards"),
+      (plan_json([("blade", 41, 1)]), "order[0].cards"),
+      (plan_json([("blade", 3, 0)]), "order[0].batch"),
     ] {
-      refused = ann.put("{forge}/plan", plan)
+      refused = set_plan(ann, game, "forge", plan)
       expect refused.status() == 400 and refused.text_at("field") == field
     }
 
-    expect ann.get(forge).json_at("plan") == one_part_plan("blade", 3, 1)
+    expect ann.get("{game}/workshops/forge").json_at("plan") == plan_json([("blade", 3, 1)])
   })
 }
 
@@ -229,7 +224,7 @@ test "the trainer runs each shift once and in order, until the game is over" wit
     for number in 1..=3 { expect run_shift(tess, game, number).status() == 201 }
     expect ann.get(game).int_at("shifts_run") == 3
     expect run_shift(tess, game, 4).text_at("error") == "game_over"
-    expect ann.put("{game}/workshops/forge/plan", one_part_plan("blade", 5, 2)).status() == 409
+    expect set_plan(ann, game, "forge", plan_json([("blade", 5, 2)])).status() == 409
     expect tess.delete(game).status() == 204
   })
 }
@@ -237,14 +232,14 @@ test "the trainer runs each shift once and in order, until the game is over" wit
 test "the debrief shows deliveries, stock and idle time, on the plan that was set" with scenarios {
   with_server(() => {
     Class { game, tess, ann, bo } = knife_class()
-    _ = ann.put("{game}/workshops/forge/plan", one_part_plan("blade", 5, 1))
+    _ = set_plan(ann, game, "forge", plan_json([("blade", 5, 1)]))
     _ = run_shift(tess, game, 1)
 
     // The forge makes a blade for each of 8 knives, and for each of its 2 new cards.
     debrief = bo.get("{game}/shifts/1")
     expect debrief.json_at("deliveries")
       == `[{"part":"knife","ordered":8,"delivered":8,"missed":0}]`
-    expect debrief.json_at("workshops.0.plan") == one_part_plan("blade", 5, 1)
+    expect debrief.json_at("workshops.0.plan") == plan_json([("blade", 5, 1)])
     expect debrief.int_at("workshops.0.idle_minutes") == 480 - 10 * 10
     expect debrief.json_at("workshops.0.stock.0")
       == `{"part":"blade","opening":3,"made":10,"taken":8,"closing":5,"average":4.7,"minutes_empty":0}`
@@ -275,7 +270,7 @@ test "the debrief traces the shop's misses to the forge, across a restart" with 
 test "a debrief shows how a change in sales grew, and later shifts don't alter it" with scenarios {
   with_server(() => {
     Class { game, tess, ann, .. } = knife_class(sales: [9, 10, 77])
-    _ = ann.put("{game}/workshops/forge/plan", one_part_plan("blade", 3, 2))
+    _ = set_plan(ann, game, "forge", plan_json([("blade", 3, 2)]))
     for number in 1..=2 { _ = run_shift(tess, game, number) }
 
     debrief = ann.get("{game}/shifts/2")
@@ -316,18 +311,11 @@ test "the change in sales reaches nobody in the untouched bicycle factory" with 
   })
 }
 
-const light_to_dark = """
-  \{"order": [
-    \{"part": "white-frame", "cards": 5, "batch": 4},
-    \{"part": "red-frame", "cards": 5, "batch": 4},
-    \{"part": "black-frame", "cards": 5, "batch": 4}]}
-  """
-
 test "the change in sales grows upstream once the paint shop keeps up" with scenarios {
   with_server(() => {
     tess = sign_up("tess")
     game = new_game(tess)
-    expect tess.put("{game}/workshops/paint/plan", light_to_dark).status() == 200
+    expect set_plan(tess, game, "paint", light_to_dark()).status() == 200
     run_shifts(tess, game, 1, 20)
     expect upstream(tess.get("{game}/shifts/20"), "amplification")
       == "assembly 1.7, paint 3.0, wheels 2.3, machining 2.8, welding 2.0, mill 3.3"
@@ -361,7 +349,7 @@ test "what a new plan does isn't put down to the change in sales" with scenarios
     tess = sign_up("tess")
     game = new_game(tess, big_batch_game([8, 8, 8, 9]))
     _ = run_shift(tess, game, 1)
-    expect tess.put("{game}/workshops/shop/plan", one_part_plan("tool", 20, 1)).status() == 200
+    expect set_plan(tess, game, "shop", plan_json([("tool", 20, 1)])).status() == 200
 
     run_shifts(tess, game, 2, 4)
     debrief = tess.get("{game}/shifts/4")
@@ -464,7 +452,7 @@ test "a player can ask what if another workshop had planned otherwise, and nothi
     paths = ["score", "shifts/1", "shifts/2", "shifts/3", "workshops/forge", "workshops/shop"]
     before = paths.map(path => ann.get("{game}/{path}").body)
 
-    six_blanks = one_part_plan("blank", 6, 1)
+    six_blanks = plan_json([("blank", 6, 1)])
     from_second = what_if(ann, game, 2, [("forge", six_blanks)])
     expect from_second.status() == 200 and summary(from_second) == "314 by [8,104,202], 3 missed"
     expect of_each_workshop(from_second, "misses.machine_busy") == [3, 0]
@@ -479,7 +467,7 @@ test "a what-if that can't be played is refused, naming the field" with scenario
   with_server(() => {
     tess = sign_up("tess")
     game = new_game(tess, tool_game(), shifts_run: 3)
-    (blanks, knives) = (one_part_plan("blank", 6, 1), one_part_plan("knife", 6, 1))
+    (blanks, knives) = (plan_json([("blank", 6, 1)]), plan_json([("knife", 6, 1)]))
     for (refused, field) in [
       (what_if(tess, game, 0, []), "from_shift"),
       (what_if(tess, game, 4, []), "from_shift"),
@@ -489,11 +477,11 @@ test "a what-if that can't be played is refused, naming the field" with scenario
       (what_if(tess, game, 1, [("forge", blanks), ("shop", blanks)]), "plans.shop.order"),
       (what_if(tess, game, 1, [("shop", knives)]), "plans.shop.order"),
       (
-        what_if(tess, game, 1, [("forge", one_part_plan("blank", 1, 2))]),
+        what_if(tess, game, 1, [("forge", plan_json([("blank", 1, 2)]))]),
         "plans.forge.order[0].cards",
       ),
       (
-        what_if(tess, game, 1, [("forge", one_part_plan("blank", 41, 1))]),
+        what_if(tess, game, 1, [("forge", plan_json([("blank", 41, 1)]))]),
         "plans.forge.order[0].cards",
       ),
       (tess.post("{game}/what-if", `{"from_shift":1}`), "plans"),
@@ -513,7 +501,7 @@ test "a score and a what-if hide the sales to come, and strangers get neither" w
     expect tess.get("{game}/score").body == tess.get("{other}/score").body
     for from_shift in 1..=3 {
       for cards in [1, 6, 41] {
-        plans: List<(Text, Text)> = [("forge", one_part_plan("blank", cards, 1))]
+        plans: List<(Text, Text)> = [("forge", plan_json([("blank", cards, 1)]))]
         expect what_if(tess, game, from_shift, plans).body
           == what_if(tess, other, from_shift, plans).body
         expect what_if(eve, game, from_shift, plans).status() == 404
@@ -524,15 +512,8 @@ test "a score and a what-if hide the sales to come, and strangers get neither" w
   })
 }
 
-// Each setting is a part, its cards and its batch.
-fn plan_json(order: [(Str, CardCount, CardCount)]) -> Text {
-  json.encode(PlanView {
-    order: order.map(((part, cards, batch)) => SettingView { part, cards, batch }),
-  })
-}
-
 fn with_40_cards(plan: Str) -> Text {
-  var edited = json.decode<PlanView>(plan)
+  var edited = json.decode<PlanBody>(plan)
   for edit setting in edited.order { setting.cards = 40 }
   json.encode(edited)
 }
@@ -544,10 +525,10 @@ test "painting light to dark would have paid, and 40 cards of everything wouldn'
     (tess, ann) = (sign_up("tess"), sign_up("ann"))
     game = new_game(tess, bicycle_game(), shifts_run: 20)
     expect seat(tess, game, "mill", ann) == 201
-    expect cost_and_missed(what_if(ann, game, 1, [("paint", light_to_dark)])) == (3_471, 4)
-    expect cost_and_missed(what_if(ann, game, 11, [("paint", light_to_dark)])) == (5_418, 46)
+    expect cost_and_missed(what_if(ann, game, 1, [("paint", light_to_dark())])) == (3_471, 4)
+    expect cost_and_missed(what_if(ann, game, 11, [("paint", light_to_dark())])) == (5_418, 46)
 
-    var plans: List<(Text, Text)> = [("paint", with_40_cards(light_to_dark))]
+    var plans: List<(Text, Text)> = [("paint", with_40_cards(light_to_dark()))]
     for name in ["mill", "machining", "welding", "wheels", "assembly"] {
       plans.push((name, with_40_cards(ann.get("{game}/workshops/{name}").json_at("plan"))))
     }
@@ -561,7 +542,7 @@ test "a what-if shows that assembly's batches caused misses that began elsewhere
     tess = sign_up("tess")
     game = new_game(tess)
     for (workshop, plan, first, last) in [
-      ("paint", Text(light_to_dark), 1, 3),
+      ("paint", light_to_dark(), 1, 3),
       (
         "assembly",
         plan_json([("white-bike", 8, 8), ("red-bike", 13, 12), ("black-bike", 2, 1)]),
@@ -570,7 +551,7 @@ test "a what-if shows that assembly's batches caused misses that began elsewhere
       ),
       ("mill", plan_json([("tube", 24, 16), ("rim", 24, 16)]), 7, 10),
     ] {
-      expect tess.put("{game}/workshops/{workshop}/plan", plan).status() == 200
+      expect set_plan(tess, game, workshop, plan).status() == 200
       run_shifts(tess, game, first, last)
     }
 
@@ -579,7 +560,7 @@ test "a what-if shows that assembly's batches caused misses that began elsewhere
     expect of_each_workshop(score, "miss_cost") == [0, 0, 7 * 50, 40 * 50, 0, 0]
 
     tonight = plan_json([("rim", 1, 1), ("tube", 1, 1)])
-    expect tess.put("{game}/workshops/mill/plan", tonight).status() == 200
+    expect set_plan(tess, game, "mill", tonight).status() == 200
     kill()
     start([])
 
@@ -600,9 +581,9 @@ test "a player can try a plan before the first shift, and nothing changes" with 
     untouched = what_if(ann, game, 1, [], through: 4)
     expect untouched.int_at("ordered") == 120
     expect summary(untouched) == "1094 by [207,244,345,298], 10 missed"
-    expect summary(what_if(ann, game, 1, [("paint", light_to_dark)], through: 4))
+    expect summary(what_if(ann, game, 1, [("paint", light_to_dark())], through: 4))
       == "677 by [158,164,176,179], 0 missed"
-    expect summary(what_if(ann, game, 3, [("paint", light_to_dark)], through: 4))
+    expect summary(what_if(ann, game, 3, [("paint", light_to_dark())], through: 4))
       == "797 by [207,244,191,155], 4 missed"
 
     expect summary(ann.get("{game}/score")) == "0 by [], 0 missed"
@@ -617,7 +598,7 @@ test "the bicycle factory's last shifts run on the plan that paint has set for t
   with_server(() => {
     tess = sign_up("tess")
     game = new_game(tess, bicycle_game(), shifts_run: 16)
-    expect tess.put("{game}/workshops/paint/plan", light_to_dark).status() == 200
+    expect set_plan(tess, game, "paint", light_to_dark()).status() == 200
     ahead = what_if(tess, game, 17, [], through: 20)
     expect cost_and_missed(ahead) == (6_617, 75)
     expect json.decode<List<Int>>(ahead.json_at("by_shift"))[16..] == [286, 190, 241, 246]
@@ -635,7 +616,7 @@ fn two_of_five(trainer: TestClient, sales: [Int] = [6, 12]) -> Text {
   new_game(trainer, tool_game(sales, shifts: 5), shifts_run: 2)
 }
 
-fn forge_with(cards: Int) -> List<(Text, Text)> { [("forge", one_part_plan("blank", cards, 1))] }
+fn forge_with(cards: Int) -> List<(Text, Text)> { [("forge", plan_json([("blank", cards, 1)]))] }
 
 test "a what-if runs on from the cards and stock that its replay left" with scenarios {
   with_server(() => {
@@ -661,7 +642,7 @@ test "tonight's plan counts only in shifts ahead, until another takes over" with
   with_server(() => {
     tess = sign_up("tess")
     game = two_of_five(tess)
-    expect tess.put("{game}/workshops/forge/plan", one_part_plan("blank", 6, 1)).status() == 200
+    expect set_plan(tess, game, "forge", plan_json([("blank", 6, 1)])).status() == 200
     for (answer, cost, by_shift) in [
       (what_if(tess, game, 1, [], through: 5), 1_017, "[8,203,302,202,302]"),
       (what_if(tess, game, 5, forge_with(1), through: 5), 1_117, "[8,203,302,202,402]"),
@@ -750,7 +731,7 @@ test "a plan that looks like a saving comes with the sales that it was tried on"
   with_server(() => {
     tess = sign_up("tess")
     game = new_game(tess)
-    expect tess.put("{game}/workshops/paint/plan", light_to_dark).status() == 200
+    expect set_plan(tess, game, "paint", light_to_dark()).status() == 200
     run_shifts(tess, game, 1, 4)
 
     lean: List<(Text, Text)> = [
@@ -804,7 +785,7 @@ test "assumed sales leave out a part with no orders, even if it will have some" 
 
 fn set_drawn_plans(trainer: TestClient, game: Str, drawn: Drawn, plans_number: Int) {
   for (workshop, plan) in named_plans(drawn, plans_number) {
-    expect trainer.put("{game}/workshops/{workshop}/plan", plan).status() == 200
+    expect set_plan(trainer, game, workshop, plan).status() == 200
   }
 }
 
@@ -816,10 +797,13 @@ fn run_on_drawn_plans(trainer: TestClient, game: Str, drawn: Drawn, plans_number
 
 fn named_plans(drawn: Drawn, plans_number: Int) -> List<(Text, Text)> {
   plans = drawn.plans(plans_number)
-  List.filled_by(
-    plans.size,
-    id => ("w{id}", json.encode(workshops.plan_view(drawn.chain, plans[id]))),
-  )
+  List.filled_by(plans.size, id => {
+    order = plans[id].order.map(setting => {
+      (drawn.chain.parts[setting.part].name[..], Int(setting.cards), Int(setting.batch))
+    })
+
+    ("w{id}", plan_json(order))
+  })
 }
 
 // The drawn chain, with no change in its sales once this many shifts have run.
@@ -922,7 +906,7 @@ test "a what-if that looks ahead while a shift runs uses one night's plans and s
     tess = sign_up("tess")
     (game, twin) = (two_of_five(tess, [6, 12, 9]), two_of_five(tess, [6, 12, 9]))
     for path in [game, twin] {
-      expect tess.put("{path}/workshops/forge/plan", one_part_plan("blank", 6, 1)).status() == 200
+      expect set_plan(tess, path, "forge", plan_json([("blank", 6, 1)])).status() == 200
     }
 
     before = what_if(tess, twin, 5, forge_with(1), through: 5).body
@@ -949,10 +933,10 @@ test "what-ifs, a plan and a shift, all at once, leave the game as if nobody had
     tess = sign_up("tess")
     body = tool_game(shifts: 4)
     (game, twin) = (new_game(tess, body, shifts_run: 2), new_game(tess, body, shifts_run: 2))
-    (blanks, tools) = (one_part_plan("blank", 6, 1), one_part_plan("tool", 2, 1))
+    (blanks, tools) = (plan_json([("blank", 6, 1)]), plan_json([("tool", 2, 1)]))
     replies = simulate(only: [], () => tasks.map_index(4, i => match i {
       0 => run_shift(tess, game, 3)
-      1 => tess.put("{game}/workshops/shop/plan", tools)
+      1 => set_plan(tess, game, "shop", tools)
       else => what_if(tess, game, 2, [("forge", blanks)])
     }))
 
@@ -1139,11 +1123,7 @@ test "any game's ripple sets it against the same game on steady sales, and leave
     var held_floor = copy real_floor, real = List<Report>(), steady = List<Report>()
     for number in 1..=4 {
       plans = drawn.plans(number / 2)  // They change before each shift but the third.
-      for id, plan in plans {
-        sent = json.encode(workshops.plan_view(built, plan))
-        expect tess.put("{game}/workshops/w{id}/plan", sent).status() == 200
-      }
-
+      set_drawn_plans(tess, game, drawn, number / 2)
       real.push(shift.run(edit real_floor, built, plans))
       steady.push(shift.run(edit held_floor, held, plans))
       run_shifts(tess, game, number, number)
@@ -1189,11 +1169,11 @@ test "nothing that a player is sent depends on the sales of shifts that haven't 
     expect seat(tess, game, "shop", ann) == 201
     expect run_shift(tess, game, 1).status() == 201
 
-    expect ann.put("{game}/workshops/shop/plan", one_part_plan("knife", 3, 4)).status() == 400
-    expect ann.put("{game}/workshops/shop/plan", one_part_plan("knife", 5, 2)).status() == 200
-    expect what_if(ann, game, 1, [("forge", one_part_plan("blade", 6, 1))]).status() == 200
+    expect set_plan(ann, game, "shop", plan_json([("knife", 3, 4)])).status() == 400
+    expect set_plan(ann, game, "shop", plan_json([("knife", 5, 2)])).status() == 200
+    expect what_if(ann, game, 1, [("forge", plan_json([("blade", 6, 1)]))]).status() == 200
     expect what_if(ann, game, 2, []).status() == 400
-    expect what_if(ann, game, 2, [("forge", one_part_plan("blade", 6, 1))], through: 3).status()
+    expect what_if(ann, game, 2, [("forge", plan_json([("blade", 6, 1)]))], through: 3).status()
       == 200
     worlds.also_get(
       ["workshops/forge", "shifts/1", "shifts/2", "score"].map(path => "{game}/{path}")
@@ -1233,10 +1213,10 @@ test "plans and two calls for one shift, all at once, lose no plan and run one s
     with scenarios {
   with_server(() => {
     Class { game, tess, ann, bo } = knife_class()
-    (blades, knives) = (one_part_plan("blade", 5, 2), one_part_plan("knife", 6, 3))
+    (blades, knives) = (plan_json([("blade", 5, 2)]), plan_json([("knife", 6, 3)]))
     replies = simulate(only: [], () => tasks.map_index(4, i => match i {
-      0 => ann.put("{game}/workshops/forge/plan", blades)
-      1 => bo.put("{game}/workshops/shop/plan", knives)
+      0 => set_plan(ann, game, "forge", blades)
+      1 => set_plan(bo, game, "shop", knives)
       else => run_shift(tess, game, 1)
     }))
 
@@ -1391,11 +1371,11 @@ fn set_up_customer(name: Str) -> Customer {
   game = new_game(trainer, body)
   expect seat(trainer, game, "forge", player) == 201
   expect seat(trainer, game, "{name}-shop", leaver) == 201
-  expect player.put("{game}/workshops/forge/plan", one_part_plan("blade", 2, 2)).status() == 200
+  expect set_plan(player, game, "forge", plan_json([("blade", 2, 2)])).status() == 200
   expect run_shift(trainer, game, 1).status() == 201
   expect player.get("{game}/shifts/1").status() == 200
   expect player.get("{game}/score").status() == 200
-  (blades, knives) = (one_part_plan("blade", 4, 1), one_part_plan("{name}-knife", 4, 1))
+  (blades, knives) = (plan_json([("blade", 4, 1)]), plan_json([("{name}-knife", 4, 1)]))
   expect what_if(player, game, 1, [("forge", blades)]).status() == 200
   expect what_if(player, game, 1, [("forge", blades), ("{name}-shop", knives)]).status() == 200
   expect what_if(player, game, 2, [("forge", blades)], through: 3).status() == 200

@@ -106,3 +106,19 @@ pub fn tool_and_jig_game(tool_sales: [Int], jig_sales: [Int]) -> GameBody {
   jig = PartBody { name: "jig", minutes_per_bin: 5, sales: copy jig_sales }
   game_of([("shop", [tool, jig])], shifts: 5)
 }
+
+pub data SettingBody { part: Text, cards: Int, batch: Int }
+pub data PlanBody { order: List<SettingBody> }
+pub PlanBody is Json
+
+// Each setting is a part, its cards and its batch. The text is just as the server would show it.
+pub fn plan_json(order: [(Str, Int, Int)]) -> Text {
+  json.encode(PlanBody {
+    order: order.map(((part, cards, batch)) => SettingBody { part, cards, batch }),
+  })
+}
+
+// The plan that lets the bicycle factory's paint shop keep up.
+pub fn light_to_dark() -> Text {
+  plan_json([("white-frame", 5, 4), ("red-frame", 5, 4), ("black-frame", 5, 4)])
+}

@@ -21,6 +21,10 @@ pub fn new_game(trainer: TestClient, body: GameBody = bicycle_game(), shifts_run
   game
 }
 
+pub fn set_plan(client: TestClient, game: Str, workshop: Str, plan: Str) -> Reply {
+  client.put("{game}/workshops/{workshop}/plan", plan)
+}
+
 pub fn run_shift(client: TestClient, game: Str, number: Int) -> Reply {
   client.post("{game}/shifts", json.object().put("shift", number).finish())
 }
