@@ -4,214 +4,21 @@ import tasks
 import time
 import server/access_test { Customer }
 import server/request_search
-import server/scenarios {
-  Reply, TestClient, anonymous, as_user, day, kill, move_clock, start, wait,
-}
+import server/scenarios { Reply, TestClient, day, kill, move_clock, start, wait }
 import server/two_worlds
 import ./chain { Chain, PartId }
 import ./floor { Floor }
 import ./layout { Layout, Orders }
 import ./ripple { Tenths }
 import ./samples { Drawn, Scale, Sketch }
-import ./scenes/bodies {
-  GameBody, PlanBody, light_to_dark, plan_json, bicycle_game, big_batch_game, game_on, knife_game,
-  tool_and_jig_game, tool_game,
-}
-import ./scenes/steps { new_game, path_of, post_game, run_shift, run_shifts, set_plan, sign_up }
 import ./shift { Report }
-
-fn with_server(scenario: fn()) { scenarios.run(main, scenario) }
-
-test "a game is created once for each idempotency key, even across a crash" with scenarios {
-  with_server(() => {
-    tess = sign_up("tess").with_header("idempotency-key", "k")
-    game = new_game(tess)
-    kill()
-    start([])
-    expect new_game(tess) == game
-  })
+import ./scenes/bodies {
+  GameBody, PartBody, PlanBody, bicycle_game, big_batch_game, game_on, knife_game, light_to_dark,
+  plan_json, tool_and_jig_game, tool_game,
 }
-
-test "a game is shown to its trainer until it's deleted, and never to a stranger" with scenarios {
-  with_server(() => {
-    (tess, eve) = (sign_up("tess"), sign_up("eve"))
-    game = new_game(tess)
-    shown = tess.get(game)
-    expect shown.int_at("shifts") == 20 and shown.int_at("workshops.size") == 6
-    expect shown.json_at("workshops.4.parts.0.needs") == `{"rim":1,"hub":1}`
-    expect eve.get(game).status() == 404 and eve.delete(game).status() == 404
-    expect tess.delete(game).status() == 204 and tess.get(game).status() == 404
-  })
-}
-
-test "a trainer can bring their own chain, and is told what's wrong with it" with scenarios {
-  with_server(() => {
-    tess = sign_up("tess")
-    expect post_game(tess, knife_game()).text_at("workshops.1.name") == "shop"
-
-    var body = knife_game()
-    body.workshop(1).parts[0].needs = bodies.needing("handle")
-    refused = post_game(tess, body)
-    expect refused.status() == 400
-    expect refused.text_at("field") == "chain.workshops[1].parts[0].needs"
-    expect post_game(tess, knife_game(minutes: 0)).text_at("field")
-      == "chain.workshops[0].parts[0].minutes_per_bin"
-  })
-}
-
-// Returns one field of each part in a game, with a list for each workshop.
-fn of_each_part(shown: Reply, field: Str) -> List<List<Int>> {
-  List.filled_by(shown.int_at("workshops.size"), id => {
-    parts = "workshops.{id}.parts"
-    List.filled_by(shown.int_at("{parts}.size"), at => shown.int_at("{parts}.{at}.{field}"))
-  })
-}
-
-test "the bicycle factory's stock costs more the further it has come" with scenarios {
-  with_server(() => {
-    tess = sign_up("tess")
-    shown = tess.get(new_game(tess))
-    expect of_each_part(shown, "stock_price")
-      == [[1, 1], [1, 1], [2, 2], [3, 3, 3], [3, 3], [8, 8, 8]]
-    expect of_each_part(shown, "miss_price").all(prices => prices.all(price => price == 50))
-  })
-}
-
-type Price = stock_price | miss_price
-
-fn knives_priced(field: Price, price: F64) -> GameBody {
-  var body = knife_game()
-  edit knife = body.workshop(1).parts[0]
-  match field {
-    :stock_price => knife.stock_price = price
-    :miss_price => knife.miss_price = price
-  }
-
-  body
-}
-
-test "a price is a whole number within its limits" with scenarios {
-  with_server(() => {
-    tess = sign_up("tess")
-    for (field, default, highest) in [(Price.stock_price, 1, 1_000), (:miss_price, 50, 100_000)] {
-      for price in [0, highest] {
-        created = post_game(tess, knives_priced(field, F64(price)))
-        expect of_each_part(created, field.name) == [[default], [price]]
-      }
-
-      for price in [F64(highest + 1), -1.0, 1.5] {
-        refused = post_game(tess, knives_priced(field, price))
-        expect refused.status() == 400
-        expect refused.text_at("field") == "chain.workshops[1].parts[0].{field.name}"
-      }
-    }
-  })
-}
-
-fn invite(trainer: TestClient, game: Str, workshop: Str) -> Reply {
-  trainer.post("{game}/workshops/{workshop}/invitation", "")
-}
-
-fn seat(trainer: TestClient, game: Str, workshop: Str, player: TestClient) -> Int {
-  player.post("/seats", invite(trainer, game, workshop).body).status()
-}
-
-// Tess trains a knife game, in which Ann has the forge and Bo the shop.
-data Class { game: Text, tess: TestClient, ann: TestClient, bo: TestClient }
-
-fn knife_class(minutes: Int = 10, sales: [Int] = [8]) -> Class {
-  (tess, ann, bo) = (sign_up("tess"), sign_up("ann"), sign_up("bo"))
-  game = new_game(tess, knife_game(minutes, sales))
-  expect seat(tess, game, "forge", ann) == 201 and seat(tess, game, "shop", bo) == 201
-  Class { game, tess, ann, bo }
-}
-
-test "the trainer gives each player one workshop" with scenarios {
-  with_server(() => {
-    Class { game, tess, ann, bo } = knife_class()
-    expect bo.get(game).text_at("workshops.0.manager") == "ann"
-    expect ann.get("/games").text_at("games.0.workshop") == "forge"
-    expect tess.get("/games").json_at("games.0.is_trainer") == "true"
-
-    expect invite(tess, game, "forge").status() == 409
-    expect invite(tess, game, "canteen").status() == 404
-    expect invite(ann, game, "shop").status() == 403 and ann.delete(game).status() == 403
-
-    other = new_game(tess)
-    expect seat(tess, other, "mill", ann) == 201 and seat(tess, other, "paint", ann) == 409
-  })
-}
-
-test "only a workshop's latest invitation works" with scenarios {
-  with_server(() => {
-    (tess, ann) = (sign_up("tess"), sign_up("ann"))
-    game = new_game(tess)
-    (first, second) = (invite(tess, game, "paint"), invite(tess, game, "paint"))
-    expect ann.post("/seats", first.body).status() == 404
-    expect ann.post("/seats", second.body).text_at("workshop") == "paint"
-  })
-}
-
-test "a player who leaves or is removed no longer sees the game" with scenarios {
-  with_server(() => {
-    Class { game, tess, ann, bo } = knife_class()
-    forge = "{game}/workshops/forge/manager"
-    expect bo.delete(forge).status() == 403
-    expect ann.delete(forge).status() == 204
-    expect ann.get(game).status() == 404 and ann.get("/games").int_at("games.size") == 0
-
-    expect bo.delete("/me").status() == 204
-    wait(1m)
-    expect tess.get(game).json_at("workshops.1.manager") == "null"
-    expect tess.delete("{game}/workshops/shop/manager").status() == 404
-  })
-}
-
-test "when two players use one invitation at once, one gets the workshop" with scenarios {
-  with_server(() => {
-    (tess, players) = (sign_up("tess"), [sign_up("ann"), sign_up("bo")])
-    code = invite(tess, new_game(tess), "mill").body
-    statuses =
-      simulate(only: [], () => tasks.map_index(2, i => players[i].post("/seats", code).status()))
-    expect statuses.sorted() == [201, 404]
-  })
-}
-
-test "a plan is set by the workshop's manager, and moves no card until the next shift"
-    with scenarios {
-  with_server(() => {
-    Class { game, tess, ann, bo } = knife_class()
-    (forge, plan) = ("{game}/workshops/forge", plan_json([("blade", 5, 2)]))
-    expect set_plan(bo, game, "forge", plan).status() == 403
-    expect set_plan(tess, game, "forge", plan).status() == 403
-    expect set_plan(ann, game, "forge", plan).status() == 200
-
-    board = bo.get(forge)
-    expect board.json_at("plan") == plan
-    expect board.json_at("cards.blade")
-      == `{"free":[],"in_work":[],"shipping":[],"stocked":[3,1,2],"returning":[]}`
-
-    expect ann.delete("{forge}/manager").status() == 204
-    expect set_plan(tess, game, "forge", plan_json([("blade", 4, 1)])).status() == 200
-  })
-}
-
-test "a plan that can't run is refused, and the last one stands" with scenarios {
-  with_server(() => {
-    Class { game, ann, .. } = knife_class()
-    for (plan, field) in [
-      (plan_json([("knife", 3, 1)]), "order"),
-      (plan_json([("spoon", 3, 1)]), "order"),
-      (plan_json([("blade", 3, 4)]), "order[0].cards"),
-      (plan_json([("blade", 41, 1)]), "order[0].cards"),
-      (plan_json([("blade", 3, 0)]), "order[0].batch"),
-    ] {
-      refused = set_plan(ann, game, "forge", plan)
-      expect refused.status() == 400 and refused.text_at("field") == field
-    }
-
-    expect ann.get("{game}/workshops/forge").json_at("plan") == plan_json([("blade", 3, 1)])
-  })
+import ./scenes/steps {
+  Class, knife_class, new_game, path_of, post_game, run_shift, run_shifts, seat, set_plan, sign_up,
+  with_server,
 }
 
 test "the trainer runs each shift once and in order, until the game is over" with scenarios {
@@ -1254,20 +1061,6 @@ test "a shift runs in the night after each working day" with scenarios {
   })
 }
 
-test "a game needs a real time zone, and a first day within the coming year" with scenarios {
-  with_server(() => {
-    tess = sign_up("tess")
-    for (body, field) in [
-      (GameBody { ..bicycle_game(), time_zone: "Mars/Olympus" }, "time_zone"),
-      (GameBody { ..bicycle_game(), first_day: "2027-02-28" }, "first_day"),
-      (GameBody { ..bicycle_game(), first_day: "9999-12-31" }, "first_day"),
-    ] {
-      refused = post_game(tess, body)
-      expect refused.status() == 400 and refused.text_at("field") == field
-    }
-  })
-}
-
 test "after an outage one shift runs, and the rest wait for their own nights" with scenarios {
   with_server(() => {
     Class { game, ann, .. } = knife_class()
@@ -1339,15 +1132,6 @@ test "whatever fails in the night, the shift runs once and comes out the same" w
   })
 }
 
-test "an old session needs the password to delete the account" with scenarios {
-  with_server(() => {
-    ann = sign_up("ann")
-    wait(day)
-    expect ann.delete("/me").status() == 403
-    expect ann.call("DELETE", "/me", `{"password":"ann password"}`).status() == 204
-  })
-}
-
 // Makes one game and its people. The tests below find each route by themselves.
 fn set_up_customer(name: Str) -> Customer {
   trainer = sign_up(name)
@@ -1361,7 +1145,7 @@ fn set_up_customer(name: Str) -> Customer {
 
   edit shop = body.workshop(1)
   shop.name = "{name}-shop"
-  shop.parts[0] = bodies.PartBody {
+  shop.parts[0] = PartBody {
     ..shop.parts[0],
     name: "{name}-knife",
     stock_price: 4.0,

@@ -2,7 +2,10 @@
 // `game` is always a game's path, as in "/games/ID".
 import json
 import server/scenarios { Reply, TestClient, anonymous, as_user }
-import ./bodies { GameBody, bicycle_game }
+import ../main
+import ./bodies { GameBody, bicycle_game, knife_game }
+
+pub fn with_server(scene: fn()) { scenarios.run(main.main, scene) }
 
 pub fn sign_up(name: Str) -> TestClient {
   as_user(name).with_login(anonymous().post("/join", "name={name}&password={name}+password", :form))
@@ -32,4 +35,22 @@ pub fn run_shift(client: TestClient, game: Str, number: Int) -> Reply {
 // Expects each shift from `first` to `last` to run.
 pub fn run_shifts(trainer: TestClient, game: Str, first: Int, last: Int) {
   for number in first..=last { expect run_shift(trainer, game, number).status() == 201 }
+}
+
+pub fn invite(trainer: TestClient, game: Str, workshop: Str) -> Reply {
+  trainer.post("{game}/workshops/{workshop}/invitation", "")
+}
+
+pub fn seat(trainer: TestClient, game: Str, workshop: Str, player: TestClient) -> Int {
+  player.post("/seats", invite(trainer, game, workshop).body).status()
+}
+
+// Tess trains a knife game, in which Ann has the forge and Bo the shop.
+pub data Class { game: Text, tess: TestClient, ann: TestClient, bo: TestClient }
+
+pub fn knife_class(minutes: Int = 10, sales: [Int] = [8]) -> Class {
+  (tess, ann, bo) = (sign_up("tess"), sign_up("ann"), sign_up("bo"))
+  game = new_game(tess, knife_game(minutes, sales))
+  expect seat(tess, game, "forge", ann) == 201 and seat(tess, game, "shop", bo) == 201
+  Class { game, tess, ann, bo }
 }
