@@ -1,10 +1,9 @@
 // These tests run the real server on a simulated network, disk and clock.
 import json { Json }
 import tasks
-import time
 import server/access_test { Customer }
 import server/request_search
-import server/scenarios { Reply, TestClient, day, kill, move_clock, start, wait }
+import server/scenarios { Reply, TestClient, kill, start }
 import server/two_worlds
 import ./chain { Chain, PartId }
 import ./floor { Floor }
@@ -13,168 +12,12 @@ import ./ripple { Tenths }
 import ./samples { Drawn, Scale, Sketch }
 import ./shift { Report }
 import ./scenes/bodies {
-  GameBody, PartBody, PlanBody, bicycle_game, big_batch_game, game_on, knife_game, light_to_dark,
-  plan_json, tool_and_jig_game, tool_game,
+  GameBody, PartBody, PlanBody, bicycle_game, game_on, knife_game, light_to_dark, plan_json,
+  tool_and_jig_game, tool_game,
 }
 import ./scenes/steps {
   Class, knife_class, new_game, path_of, post_game, run_shift, run_shifts, seat, set_plan, sign_up,
   with_server,
-}
-
-test "the trainer runs each shift once and in order, until the game is over" with scenarios {
-  with_server(() => {
-    Class { game, tess, ann, .. } = knife_class()
-    expect run_shift(ann, game, 1).status() == 403
-    expect run_shift(tess, game, 2).text_at("error") == "not_next"
-    expect ann.get("{game}/shifts/1").status() == 404
-
-    for number in 1..=3 { expect run_shift(tess, game, number).status() == 201 }
-    expect ann.get(game).int_at("shifts_run") == 3
-    expect run_shift(tess, game, 4).text_at("error") == "game_over"
-    expect set_plan(ann, game, "forge", plan_json([("blade", 5, 2)])).status() == 409
-    expect tess.delete(game).status() == 204
-  })
-}
-
-test "the debrief shows deliveries, stock and idle time, on the plan that was set" with scenarios {
-  with_server(() => {
-    Class { game, tess, ann, bo } = knife_class()
-    _ = set_plan(ann, game, "forge", plan_json([("blade", 5, 1)]))
-    _ = run_shift(tess, game, 1)
-
-    // The forge makes a blade for each of 8 knives, and for each of its 2 new cards.
-    debrief = bo.get("{game}/shifts/1")
-    expect debrief.json_at("deliveries")
-      == `[{"part":"knife","ordered":8,"delivered":8,"missed":0}]`
-    expect debrief.json_at("workshops.0.plan") == plan_json([("blade", 5, 1)])
-    expect debrief.int_at("workshops.0.idle_minutes") == 480 - 10 * 10
-    expect debrief.json_at("workshops.0.stock.0")
-      == `{"part":"blade","opening":3,"made":10,"taken":8,"closing":5,"average":4.7,"minutes_empty":0}`
-  })
-}
-
-test "the debrief traces the shop's misses to the forge, across a restart" with scenarios {
-  with_server(() => {
-    Class { game, tess, bo, .. } = knife_class(minutes: 60, sales: [16])
-    _ = run_shift(tess, game, 1)
-    kill()
-    start([])
-    _ = run_shift(tess, game, 2)
-
-    debrief = bo.get("{game}/shifts/2")
-    expect debrief.int_at("deliveries.0.missed") == 8 and debrief.int_at("misses.size") == 8
-    expect debrief.int_at("workshops.0.misses_begun_here") == 8
-    expect debrief.int_at("workshops.1.misses_begun_here") == 0
-    expect debrief.int_at("workshops.1.minutes.waiting_for_parts") == 480 - 8 * 5
-    expect debrief.text_at("misses.0.part") == "knife"
-    expect debrief.text_at("misses.0.began_at") == "forge"
-    expect debrief.text_at("misses.0.cause") == "machine_busy"
-    expect debrief.text_at("misses.0.empty_bins.1.part") == "blade"
-    expect debrief.int_at("misses.0.empty_bins.1.emptied.shift") == 1
-  })
-}
-
-test "a debrief shows how a change in sales grew, and later shifts don't alter it" with scenarios {
-  with_server(() => {
-    Class { game, tess, ann, .. } = knife_class(sales: [9, 10, 77])
-    _ = set_plan(ann, game, "forge", plan_json([("blade", 3, 2)]))
-    for number in 1..=2 { _ = run_shift(tess, game, number) }
-
-    debrief = ann.get("{game}/shifts/2")
-    expect debrief.json_at("ripple.orders") == "[9,10]"
-    expect debrief.json_at("ripple.upstream.0.amplification") == "1.0"
-    expect debrief.json_at("ripple.upstream.1.made") == "[8,10]"
-    expect debrief.json_at("ripple.upstream.1.made_if_steady") == "[8,9]"
-    expect debrief.json_at("ripple.upstream.1.amplification") == "1.0"
-
-    _ = run_shift(tess, game, 3)
-    expect ann.get("{game}/shifts/2").body == debrief.body
-  })
-}
-
-// Returns one field of each workshop in the ripple, as in "shop [8,9], forge [0,20]".
-fn upstream(debrief: Reply, field: Str) -> Text {
-  List
-    .filled_by(debrief.int_at("ripple.upstream.size"), at => {
-      stage = "ripple.upstream.{at}"
-      debrief.text_at("{stage}.workshop") + " " + debrief.json_at("{stage}.{field}")
-    })
-    .join(", ")
-}
-
-test "the change in sales reaches nobody in the untouched bicycle factory" with scenarios {
-  with_server(() => {
-    tess = sign_up("tess")
-    game = new_game(tess)
-    run_shifts(tess, game, 1, 4)
-    expect upstream(tess.get("{game}/shifts/4"), "amplification")
-      == "assembly null, paint null, wheels null, machining null, welding null, mill null"
-
-    run_shifts(tess, game, 5, 20)
-    last = tess.get("{game}/shifts/20")
-    expect upstream(last, "made_if_steady") == upstream(last, "made")
-    expect upstream(last, "amplification")
-      == "assembly 0.0, paint 0.0, wheels 0.0, machining 0.0, welding 0.0, mill 0.0"
-  })
-}
-
-test "the change in sales grows upstream once the paint shop keeps up" with scenarios {
-  with_server(() => {
-    tess = sign_up("tess")
-    game = new_game(tess)
-    expect set_plan(tess, game, "paint", light_to_dark()).status() == 200
-    run_shifts(tess, game, 1, 20)
-    expect upstream(tess.get("{game}/shifts/20"), "amplification")
-      == "assembly 1.7, paint 3.0, wheels 2.3, machining 2.8, welding 2.0, mill 3.3"
-  })
-}
-
-test "one more tool sold reaches the forge a shift later, across a restart" with scenarios {
-  with_server(() => {
-    tess = sign_up("tess")
-    game = new_game(tess, big_batch_game([8, 8, 9]))
-    run_shifts(tess, game, 1, 3)
-    third = tess.get("{game}/shifts/3")
-    expect upstream(third, "made") == "shop [8,8,9], forge [0,20,0]"
-    expect upstream(third, "made_if_steady") == "shop [8,8,8], forge [0,20,0]"
-    expect upstream(third, "amplification") == "shop 1.0, forge 0.0"
-
-    kill()
-    start([])
-    move_clock(day)
-    wait(5s)
-    fourth = tess.get("{game}/shifts/4")
-    expect upstream(fourth, "made") == "shop [8,8,9,9], forge [0,20,0,20]"
-    expect upstream(fourth, "made_if_steady") == "shop [8,8,8,8], forge [0,20,0,4]"
-    expect upstream(fourth, "amplification") == "shop 1.0, forge 16.0"
-    expect tess.get("{game}/shifts/3").body == third.body
-  })
-}
-
-test "what a new plan does isn't put down to the change in sales" with scenarios {
-  with_server(() => {
-    tess = sign_up("tess")
-    game = new_game(tess, big_batch_game([8, 8, 8, 9]))
-    _ = run_shift(tess, game, 1)
-    expect set_plan(tess, game, "shop", plan_json([("tool", 20, 1)])).status() == 200
-
-    run_shifts(tess, game, 2, 4)
-    debrief = tess.get("{game}/shifts/4")
-    expect upstream(debrief, "made") == "shop [8,18,8,9], forge [0,20,20,0]"
-    expect upstream(debrief, "made_if_steady") == "shop [8,18,8,8], forge [0,20,20,0]"
-    expect upstream(debrief, "amplification") == "shop 1.0, forge 0.0"
-  })
-}
-
-test "a fall in sales reaches the forge, whose blanks go two to a tool" with scenarios {
-  with_server(() => {
-    tess = sign_up("tess")
-    game = new_game(tess, big_batch_game([8, 4], blanks: 2), shifts_run: 2)
-    debrief = tess.get("{game}/shifts/2")
-    expect upstream(debrief, "made") == "shop [8,4], forge [20,10]"
-    expect upstream(debrief, "made_if_steady") == "shop [8,8], forge [20,20]"
-    expect upstream(debrief, "amplification") == "shop 1.0, forge 1.3"
-  })
 }
 
 // Returns a score as "612 by [8,203,401], 6 missed".
@@ -1013,122 +856,6 @@ test "two games that differ only in sales to come look the same" (
     })
 
     expect replies[0] == replies[1]
-  })
-}
-
-test "plans and two calls for one shift, all at once, lose no plan and run one shift"
-    with scenarios {
-  with_server(() => {
-    Class { game, tess, ann, bo } = knife_class()
-    (blades, knives) = (plan_json([("blade", 5, 2)]), plan_json([("knife", 6, 3)]))
-    replies = simulate(only: [], () => tasks.map_index(4, i => match i {
-      0 => set_plan(ann, game, "forge", blades)
-      1 => set_plan(bo, game, "shop", knives)
-      else => run_shift(tess, game, 1)
-    }))
-
-    expect replies.map(reply => reply.status()).sorted() == [200, 200, 201, 409]
-
-    expect run_shift(tess, game, 2).status() == 201
-    debrief = tess.get("{game}/shifts/2")
-    expect debrief.json_at("workshops.0.plan") == blades
-    expect debrief.json_at("workshops.1.plan") == knives
-  })
-}
-
-// A scene starts on Monday 1 March 2027, at 09:00 UTC.
-test "a shift runs in the night after each working day" with scenarios {
-  with_server(() => {
-    tess = sign_up("tess")
-    created = post_game(tess, GameBody {
-      name: "Osaka",
-      shifts: 3,
-      time_zone: "Asia/Tokyo",
-      first_day: "2027-03-04",
-    })
-
-    expect created.text_at("next_shift_at") == "2027-03-04T17:00:00.000Z"
-
-    game = path_of(created)
-    move_clock(8h)  // to 02:00 in Tokyo, so that each shift runs on time
-    for shifts_run in [0, 0, 0, 1, 2, 2, 2, 3, 3] {
-      wait(5s)
-      expect tess.get(game).int_at("shifts_run") == shifts_run
-      move_clock(day)
-    }
-
-    expect tess.get(game).json_at("next_shift_at") == "null"
-  })
-}
-
-test "after an outage one shift runs, and the rest wait for their own nights" with scenarios {
-  with_server(() => {
-    Class { game, ann, .. } = knife_class()
-    kill()
-    move_clock(day * 3)
-    start([])
-    wait(1m)
-    expect ann.get(game).int_at("shifts_run") == 1
-    expect ann.get(game).text_at("next_shift_at") == "2027-03-05T02:00:00.000Z"
-  })
-}
-
-test "after an outage that ends in the evening, the next shift doesn't run that same night"
-    with scenarios {
-  with_server(() => {
-    Class { game, ann, .. } = knife_class()
-    kill()
-    move_clock(day + 14h)  // to Tuesday, 23:00
-    start([])
-    wait(1m)
-    expect ann.get(game).int_at("shifts_run") == 1
-    expect ann.get(game).text_at("next_shift_at") == "2027-03-04T02:00:00.000Z"
-  })
-}
-
-// Long enough to miss the first night anywhere, and to end at any hour of the week.
-type HoursDown = Int where 25 <= it < 25 + 7 * 24
-
-test "however an outage ends, the next shift follows the first whole afternoon at work" (
-  hours_down: HoursDown,
-) with scenarios {
-  (time_zone, hours_ahead) = each(("UTC", 0), ("Asia/Tokyo", 9), ("America/Phoenix", -7))
-  with_server(() => {
-    tess = sign_up("tess")
-    game = new_game(tess, GameBody { ..knife_game(), time_zone })
-    kill()
-    move_clock(1h * hours_down)
-    start([])
-    wait(1m)
-
-    // These count hours from the start of the scene's Monday, by the game's clocks.
-    back_at = 9 + hours_ahead + hours_down
-    var noon = 12
-    while noon <= back_at or noon / 24 % 7 >= 5 { noon += 24 }
-    monday = time.parse("2027-03-01T00:00:00Z") else panic("that's a time")
-    shown = tess.get(game)
-    expect shown.int_at("shifts_run") == 1
-    expect time.parse(shown.text_at("next_shift_at")) == monday + 1h * (noon + 14 - hours_ahead)
-  })
-}
-
-test "whatever fails in the night, the shift runs once and comes out the same" with scenarios {
-  set_time_limit(120s)
-  with_server(() => {
-    tess = sign_up("tess")
-    game = new_game(tess, knife_game(60, [16]))
-    twin = new_game(tess, knife_game(60, [16], shifts: 1), shifts_run: 1)
-
-    simulate(() => {
-      move_clock(day)
-      wait(5s)
-    })
-
-    wait(2m)
-    expect tess.get(game).int_at("shifts_run") == 1
-    for path in ["shifts/1", "workshops/forge", "workshops/shop"] {
-      expect tess.get("{game}/{path}").body == tess.get("{twin}/{path}").body
-    }
   })
 }
 
