@@ -12,133 +12,13 @@ import ./ripple { Tenths }
 import ./samples { Drawn, Scale, Sketch }
 import ./shift { Report }
 import ./scenes/bodies {
-  GameBody, PartBody, PlanBody, bicycle_game, game_on, knife_game, light_to_dark, plan_json,
+  GameBody, PartBody, bicycle_game, game_on, knife_game, light_to_dark, plan_json,
   tool_and_jig_game, tool_game,
 }
+import ./scenes/replies { cost_and_missed, of_each_workshop, summary }
 import ./scenes/steps {
   Class, knife_class, new_game, path_of, post_game, run_shift, run_shifts, seat, set_plan, sign_up,
-  with_server,
-}
-
-// Returns a score as "612 by [8,203,401], 6 missed".
-fn summary(score: Reply) -> Text {
-  "{score.int_at("cost")} by {score.json_at("by_shift")}, {score.int_at("missed")} missed"
-}
-
-fn of_each_workshop(score: Reply, field: Str) -> List<Int> {
-  List.filled_by(score.int_at("workshops.size"), id => score.int_at("workshops.{id}.{field}"))
-}
-
-test "a miss costs the price of what was ordered, and the workshop where it began pays"
-    with scenarios {
-  with_server(() => {
-    (tess, ann, eve) = (sign_up("tess"), sign_up("ann"), sign_up("eve"))
-    game = new_game(tess, tool_game())
-    expect seat(tess, game, "shop", ann) == 201
-    expect summary(ann.get("{game}/score")) == "0 by [], 0 missed"
-
-    run_shifts(tess, game, 1, 3)
-    score = ann.get("{game}/score")
-    expect score.int_at("ordered") == 30 and summary(score) == "612 by [8,203,401], 6 missed"
-    expect score.json_at("workshops.0")
-      == `{"name":"forge","stock_cost":0,"miss_cost":600,"cost":600,"by_shift":[0,200,400],`
-        + `"misses":{"too_few_cards":6,"filling_batch":0,"changeovers":0,"machine_busy":0}}`
-    expect score.json_at("workshops.1")
-      == `{"name":"shop","stock_cost":12,"miss_cost":0,"cost":12,"by_shift":[8,3,1],`
-        + `"misses":{"too_few_cards":0,"filling_batch":0,"changeovers":0,"machine_busy":0}}`
-
-    expect tess.get("{game}/score").body == score.body
-    expect eve.get("{game}/score").status() == 404
-  })
-}
-
-test "a game whose prices are all 0 costs nothing, and still counts its misses" with scenarios {
-  with_server(() => {
-    tess = sign_up("tess")
-    var body = tool_game()
-    for at in 0..2 {
-      edit part = body.workshop(at).parts[0]
-      part.stock_price = 0.0
-      part.miss_price = 0.0
-    }
-
-    score = tess.get("{new_game(tess, body, shifts_run: 3)}/score")
-    expect summary(score) == "0 by [0,0,0], 6 missed"
-    expect of_each_workshop(score, "misses.too_few_cards") == [6, 0]
-  })
-}
-
-test "the paint shop pays the most in the untouched bicycle factory" with scenarios {
-  with_server(() => {
-    tess = sign_up("tess")
-    score = tess.get("{new_game(tess, bicycle_game(), shifts_run: 20)}/score")
-    expect score.int_at("ordered") == 633 and score.int_at("missed") == 91
-    expect score.int_at("cost") == 7_427
-    expect of_each_workshop(score, "cost") == [632, 325, 460, 4_922, 628, 460]
-    expect score.int_at("workshops.3.stock_cost") == 372
-    expect score.int_at("workshops.3.misses.changeovers") == 91
-  })
-}
-
-// Each of `plans` is a workshop's name and its plan.
-fn what_if(
-  client: TestClient,
-  game: Str,
-  from_shift: Int,
-  plans: [(Text, Text)],
-  through: Int? = none,
-) -> Reply {
-  entries = plans.map(((workshop, plan)) => "\"{workshop}\":{plan}").join(",")
-  ahead = through.map(number => "\"through_shift\":{number},") else ""
-  client.post("{game}/what-if", "\{\"from_shift\":{from_shift},{ahead}\"plans\":\{{entries}}}")
-}
-
-test "a player can ask what if another workshop had planned otherwise, and nothing changes"
-    with scenarios {
-  with_server(() => {
-    (tess, ann) = (sign_up("tess"), sign_up("ann"))
-    game = new_game(tess, tool_game(), shifts_run: 3)
-    expect seat(tess, game, "shop", ann) == 201
-    paths = ["score", "shifts/1", "shifts/2", "shifts/3", "workshops/forge", "workshops/shop"]
-    before = paths.map(path => ann.get("{game}/{path}").body)
-
-    six_blanks = plan_json([("blank", 6, 1)])
-    from_second = what_if(ann, game, 2, [("forge", six_blanks)])
-    expect from_second.status() == 200 and summary(from_second) == "314 by [8,104,202], 3 missed"
-    expect of_each_workshop(from_second, "misses.machine_busy") == [3, 0]
-    expect summary(what_if(tess, game, 1, [("forge", six_blanks)])) == "26 by [10,10,6], 0 missed"
-    for from_shift in 1..=3 { expect what_if(ann, game, from_shift, []).body == before[0] }
-
-    expect paths.map(path => ann.get("{game}/{path}").body) == before
-  })
-}
-
-test "a what-if that can't be played is refused, naming the field" with scenarios {
-  with_server(() => {
-    tess = sign_up("tess")
-    game = new_game(tess, tool_game(), shifts_run: 3)
-    (blanks, knives) = (plan_json([("blank", 6, 1)]), plan_json([("knife", 6, 1)]))
-    for (refused, field) in [
-      (what_if(tess, game, 0, []), "from_shift"),
-      (what_if(tess, game, 4, []), "from_shift"),
-      (what_if(tess, new_game(tess, tool_game()), 1, []), "from_shift"),
-      (what_if(tess, new_game(tess, tool_game(), shifts_run: 2), 3, []), "from_shift"),
-      (what_if(tess, game, 1, [("nowhere", blanks)]), "plans.nowhere"),
-      (what_if(tess, game, 1, [("forge", blanks), ("shop", blanks)]), "plans.shop.order"),
-      (what_if(tess, game, 1, [("shop", knives)]), "plans.shop.order"),
-      (
-        what_if(tess, game, 1, [("forge", plan_json([("blank", 1, 2)]))]),
-        "plans.forge.order[0].cards",
-      ),
-      (
-        what_if(tess, game, 1, [("forge", plan_json([("blank", 41, 1)]))]),
-        "plans.forge.order[0].cards",
-      ),
-      (tess.post("{game}/what-if", `{"from_shift":1}`), "plans"),
-    ] {
-      expect refused.status() == 400 and refused.text_at("field") == field
-    }
-  })
+  what_if, with_server,
 }
 
 test "a score and a what-if hide the sales to come, and strangers get neither" with scenarios {
@@ -159,65 +39,6 @@ test "a score and a what-if hide the sales to come, and strangers get neither" w
     }
 
     expect eve.get("{game}/score").status() == 404
-  })
-}
-
-fn with_40_cards(plan: Str) -> Text {
-  var edited = json.decode<PlanBody>(plan)
-  for edit setting in edited.order { setting.cards = 40 }
-  json.encode(edited)
-}
-
-fn cost_and_missed(score: Reply) -> (Int, Int) { (score.int_at("cost"), score.int_at("missed")) }
-
-test "painting light to dark would have paid, and 40 cards of everything wouldn't" with scenarios {
-  with_server(() => {
-    (tess, ann) = (sign_up("tess"), sign_up("ann"))
-    game = new_game(tess, bicycle_game(), shifts_run: 20)
-    expect seat(tess, game, "mill", ann) == 201
-    expect cost_and_missed(what_if(ann, game, 1, [("paint", light_to_dark())])) == (3_471, 4)
-    expect cost_and_missed(what_if(ann, game, 11, [("paint", light_to_dark())])) == (5_418, 46)
-
-    var plans: List<(Text, Text)> = [("paint", with_40_cards(light_to_dark()))]
-    for name in ["mill", "machining", "welding", "wheels", "assembly"] {
-      plans.push((name, with_40_cards(ann.get("{game}/workshops/{name}").json_at("plan"))))
-    }
-
-    expect cost_and_missed(what_if(ann, game, 1, plans)) == (13_621, 10)
-  })
-}
-
-test "a what-if shows that assembly's batches caused misses that began elsewhere" with scenarios {
-  with_server(() => {
-    tess = sign_up("tess")
-    game = new_game(tess)
-    for (workshop, plan, first, last) in [
-      ("paint", light_to_dark(), 1, 3),
-      (
-        "assembly",
-        plan_json([("white-bike", 8, 8), ("red-bike", 13, 12), ("black-bike", 2, 1)]),
-        4,
-        6,
-      ),
-      ("mill", plan_json([("tube", 24, 16), ("rim", 24, 16)]), 7, 10),
-    ] {
-      expect set_plan(tess, game, workshop, plan).status() == 200
-      run_shifts(tess, game, first, last)
-    }
-
-    score = tess.get("{game}/score")
-    expect cost_and_missed(score) == (4_150, 47)
-    expect of_each_workshop(score, "miss_cost") == [0, 0, 7 * 50, 40 * 50, 0, 0]
-
-    tonight = plan_json([("rim", 1, 1), ("tube", 1, 1)])
-    expect set_plan(tess, game, "mill", tonight).status() == 200
-    kill()
-    start([])
-
-    kept = plan_json([("white-bike", 4, 2), ("red-bike", 4, 2), ("black-bike", 4, 2)])
-    expect summary(what_if(tess, game, 4, [("assembly", kept)]))
-      == "1663 by [158,164,176,179,173,164,150,137,184,178], 2 missed"
-    expect what_if(tess, game, 1, []).body == score.body
   })
 }
 

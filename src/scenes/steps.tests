@@ -54,3 +54,16 @@ pub fn knife_class(minutes: Int = 10, sales: [Int] = [8]) -> Class {
   expect seat(tess, game, "forge", ann) == 201 and seat(tess, game, "shop", bo) == 201
   Class { game, tess, ann, bo }
 }
+
+// Each of `plans` is a workshop's name and its plan.
+pub fn what_if(
+  client: TestClient,
+  game: Str,
+  from_shift: Int,
+  plans: [(Text, Text)],
+  through: Int? = none,
+) -> Reply {
+  entries = plans.map(((workshop, plan)) => "\"{workshop}\":{plan}").join(",")
+  ahead = through.map(number => "\"through_shift\":{number},") else ""
+  client.post("{game}/what-if", "\{\"from_shift\":{from_shift},{ahead}\"plans\":\{{entries}}}")
+}
