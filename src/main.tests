@@ -1,6 +1,5 @@
 // These tests run the real server on a simulated network, disk and clock.
 import json { Json }
-import tasks
 import server/access_test { Customer }
 import server/request_search
 import server/scenarios { Reply, TestClient, kill, start }
@@ -11,11 +10,8 @@ import ./layout { Layout, Orders }
 import ./ripple { Tenths }
 import ./samples { Drawn, Scale, Sketch }
 import ./shift { Report }
-import ./scenes/bodies {
-  GameBody, PartBody, bicycle_game, game_on, knife_game, light_to_dark, plan_json,
-  tool_and_jig_game, tool_game,
-}
-import ./scenes/replies { cost_and_missed, of_each_workshop, summary }
+import ./scenes/bodies { GameBody, PartBody, game_on, knife_game, plan_json, tool_game }
+import ./scenes/replies { assumed_sales, score_in }
 import ./scenes/steps {
   Class, knife_class, new_game, path_of, post_game, run_shift, run_shifts, seat, set_plan, sign_up,
   what_if, with_server,
@@ -39,218 +35,6 @@ test "a score and a what-if hide the sales to come, and strangers get neither" w
     }
 
     expect eve.get("{game}/score").status() == 404
-  })
-}
-
-test "a player can try a plan before the first shift, and nothing changes" with scenarios {
-  with_server(() => {
-    (tess, ann) = (sign_up("tess"), sign_up("ann"))
-    game = new_game(tess)
-    expect seat(tess, game, "paint", ann) == 201
-    board = ann.get("{game}/workshops/paint").body
-
-    untouched = what_if(ann, game, 1, [], through: 4)
-    expect untouched.int_at("ordered") == 120
-    expect summary(untouched) == "1094 by [207,244,345,298], 10 missed"
-    expect summary(what_if(ann, game, 1, [("paint", light_to_dark())], through: 4))
-      == "677 by [158,164,176,179], 0 missed"
-    expect summary(what_if(ann, game, 3, [("paint", light_to_dark())], through: 4))
-      == "797 by [207,244,191,155], 4 missed"
-
-    expect summary(ann.get("{game}/score")) == "0 by [], 0 missed"
-    expect ann.get("{game}/workshops/paint").body == board
-    run_shifts(tess, game, 1, 4)
-    expect ann.get("{game}/score").body == score_in(untouched)
-  })
-}
-
-test "the bicycle factory's last shifts run on the plan that paint has set for tonight"
-    with scenarios {
-  with_server(() => {
-    tess = sign_up("tess")
-    game = new_game(tess, bicycle_game(), shifts_run: 16)
-    expect set_plan(tess, game, "paint", light_to_dark()).status() == 200
-    ahead = what_if(tess, game, 17, [], through: 20)
-    expect cost_and_missed(ahead) == (6_617, 75)
-    expect json.decode<List<Int>>(ahead.json_at("by_shift"))[16..] == [286, 190, 241, 246]
-
-    kept = plan_json([("black-frame", 5, 4), ("red-frame", 5, 4), ("white-frame", 5, 4)])
-    expect cost_and_missed(what_if(tess, game, 17, [("paint", kept)], through: 20)) == (7_427, 91)
-
-    so_far = what_if(tess, game, 1, [])
-    expect so_far.int_at("cost") == 5_654 and so_far.body == tess.get("{game}/score").body
-  })
-}
-
-// Returns the path of a tool game that has run two of its five shifts.
-fn two_of_five(trainer: TestClient, sales: [Int] = [6, 12]) -> Text {
-  new_game(trainer, tool_game(sales, shifts: 5), shifts_run: 2)
-}
-
-fn forge_with(cards: Int) -> List<(Text, Text)> { [("forge", plan_json([("blank", cards, 1)]))] }
-
-test "a what-if runs on from the cards and stock that its replay left" with scenarios {
-  with_server(() => {
-    tess = sign_up("tess")
-    game = two_of_five(tess)
-    untouched = what_if(tess, game, 1, [], through: 5)
-    expect untouched.int_at("ordered") == 54
-    expect summary(untouched) == "1414 by [8,203,401,401,401], 14 missed"
-
-    for (from_shift, through, cost, by_shift) in [
-      (2, 5, 818, "[8,104,202,302,202]"),
-      (2, 3, 314, "[8,104,202]"),
-      (4, 5, 1_116, "[8,203,401,302,202]"),
-    ] {
-      answer = what_if(tess, game, from_shift, forge_with(6), through)
-      expect answer.int_at("cost") == cost and answer.json_at("by_shift") == by_shift
-      expect of_each_workshop(answer, "cost").sum() == cost
-    }
-  })
-}
-
-test "tonight's plan counts only in shifts ahead, until another takes over" with scenarios {
-  with_server(() => {
-    tess = sign_up("tess")
-    game = two_of_five(tess)
-    expect set_plan(tess, game, "forge", plan_json([("blank", 6, 1)])).status() == 200
-    for (answer, cost, by_shift) in [
-      (what_if(tess, game, 1, [], through: 5), 1_017, "[8,203,302,202,302]"),
-      (what_if(tess, game, 5, forge_with(1), through: 5), 1_117, "[8,203,302,202,402]"),
-      (what_if(tess, game, 1, [], through: 2), 211, "[8,203]"),
-    ] {
-      expect answer.int_at("cost") == cost and answer.json_at("by_shift") == by_shift
-    }
-
-    expect what_if(tess, game, 1, [], through: 2).body == tess.get("{game}/score").body
-  })
-}
-
-test "a what-if ends between the latest shift and the game's last" with scenarios {
-  with_server(() => {
-    (tess, eve) = (sign_up("tess"), sign_up("eve"))
-    game = two_of_five(tess)
-    for through in ["0", "1", "6", "2.5", "-1", "null", `"3"`, "99999999999999999999"] {
-      body = `{"from_shift":1,"through_shift":N,"plans":{}}`.replace("N", through)
-      refused = tess.post("{game}/what-if", body)
-      expect refused.status() == 400 and refused.text_at("field") == "through_shift"
-      expect eve.post("{game}/what-if", body).status() == 404
-    }
-
-    for (refused, field) in [
-      (what_if(tess, game, 5, [], through: 4), "from_shift"),
-      (what_if(tess, game, 0, [], through: 4), "from_shift"),
-      (what_if(tess, game, 3, []), "from_shift"),
-      (what_if(tess, game, 7, [], through: 6), "through_shift"),
-      (what_if(tess, new_game(tess), 1, [], through: 0), "through_shift"),
-      (what_if(tess, game, 3, forge_with(41), through: 4), "plans.forge.order[0].cards"),
-    ] {
-      expect refused.status() == 400 and refused.text_at("field") == field
-    }
-
-    expect what_if(eve, game, 1, [], through: 5).status() == 404
-
-    run_shifts(tess, game, 3, 5)
-    at_the_end = what_if(tess, game, 2, forge_with(6), through: 5)
-    expect at_the_end.int_at("cost") == 818
-    expect at_the_end.body == what_if(tess, game, 2, forge_with(6)).body
-  })
-}
-
-test "shifts ahead repeat the latest sales, and not those that are really to come" with scenarios {
-  with_server(() => {
-    tess = sign_up("tess")
-    rising = two_of_five(tess, [6, 12, 40, 0, 3])
-    expect what_if(tess, rising, 1, [], through: 5).body
-      == what_if(tess, two_of_five(tess), 1, [], through: 5).body
-
-    _ = run_shift(tess, rising, 3)
-    expect what_if(tess, rising, 1, [], through: 5).int_at("ordered") == 6 + 12 + 3 * 40
-    expect what_if(tess, new_game(tess, tool_game()), 1, [], through: 3).int_at("ordered") == 3 * 6
-  })
-}
-
-// Returns a what-if's `assumed_sales`, if it has that field.
-fn assumed_sales(answer: Reply) -> Text? {
-  if answer.contains("assumed_sales") { answer.json_at("assumed_sales") } else { none }
-}
-
-// Returns a what-if's answer without its `assumed_sales`.
-fn score_in(answer: Reply) -> Text {
-  shown = assumed_sales(answer) else return answer.body
-  answer.body.replace(",\"assumed_sales\":{shown}", "")
-}
-
-fn bikes_from(first_shift: Int, white: Int, red: Int, black: Int) -> Text {
-  orders = json.object().put("white-bike", white).put("red-bike", red).put("black-bike", black)
-  json.object().put("first_shift", first_shift).object("orders", orders).finish()
-}
-
-test "before any shift has run, only the first one's sales are known" with scenarios {
-  with_server(() => {
-    tess = sign_up("tess")
-    game = new_game(tess)
-    (first, four) = (what_if(tess, game, 1, [], through: 1), what_if(tess, game, 1, [], through: 4))
-    expect first.int_at("cost") == 207 and assumed_sales(first) is none
-    expect four.int_at("cost") == 1_094
-    expect assumed_sales(four)
-      == `{"first_shift":2,"orders":{"white-bike":10,"red-bike":10,"black-bike":10}}`
-  })
-}
-
-test "a plan that looks like a saving comes with the sales that it was tried on" with scenarios {
-  with_server(() => {
-    tess = sign_up("tess")
-    game = new_game(tess)
-    expect set_plan(tess, game, "paint", light_to_dark()).status() == 200
-    run_shifts(tess, game, 1, 4)
-
-    lean: List<(Text, Text)> = [
-      ("assembly", plan_json([("white-bike", 2, 2), ("red-bike", 2, 2), ("black-bike", 2, 2)])),
-    ]
-    for (answer, cost) in [
-      (what_if(tess, game, 5, [], through: 20), 3_545),
-      (what_if(tess, game, 5, lean, through: 20), 2_975),
-    ] {
-      expect answer.int_at("cost") == cost and assumed_sales(answer) == bikes_from(5, 10, 10, 10)
-    }
-
-    score = tess.get("{game}/score")
-    expect score.int_at("cost") == 677 and assumed_sales(score) is none
-    expect what_if(tess, game, 1, [], through: 4).body == score.body
-    expect what_if(tess, game, 1, []).body == score.body
-
-    run_shifts(tess, game, 5, 5)
-    risen = what_if(tess, game, 6, [], through: 20)
-    expect risen.int_at("cost") == 3_658 and assumed_sales(risen) == bikes_from(6, 11, 11, 11)
-
-    // Sales won't change again, but nobody knows that yet.
-    run_shifts(tess, game, 6, 16)
-    settled = what_if(tess, game, 17, [], through: 20)
-    expect settled.int_at("cost") == 3_471 and assumed_sales(settled) == bikes_from(17, 11, 10, 12)
-
-    run_shifts(tess, game, 17, 20)
-    exact = what_if(tess, game, 17, [], through: 20)
-    expect exact.int_at("cost") == 3_471 and assumed_sales(exact) is none
-    expect what_if(tess, game, 5, lean).int_at("cost") == 4_688
-  })
-}
-
-test "assumed sales leave out a part with no orders, even if it will have some" with scenarios {
-  with_server(() => {
-    tess = sign_up("tess")
-    games = [tool_and_jig_game([6, 0, 9], [0, 0, 4]), tool_and_jig_game([6, 0], [0])].map(
-      body => new_game(tess, body)
-    )
-    for (number, ordered, assumed) in [
-      (1, 30, `{"first_shift":2,"orders":{"tool":6}}`),
-      (2, 6, `{"first_shift":3,"orders":{}}`),
-    ] {
-      for game in games { run_shifts(tess, game, number, number) }
-      answer = what_if(tess, games[0], 1, [], through: 5)
-      expect answer.int_at("ordered") == ordered and assumed_sales(answer) == assumed
-      expect what_if(tess, games[1], 1, [], through: 5).body == answer.body
-    }
   })
 }
 
@@ -368,104 +152,6 @@ test "any what-if comes true, on the real sales or else on those that it shows" 
         expect orders > 0 and drawn.chain.find_part(name) is not none
       }
     }
-  })
-}
-
-test "a what-if that looks ahead while a shift runs uses one night's plans and sales"
-    with scenarios {
-  with_server(() => {
-    tess = sign_up("tess")
-    (game, twin) = (two_of_five(tess, [6, 12, 9]), two_of_five(tess, [6, 12, 9]))
-    for path in [game, twin] {
-      expect set_plan(tess, path, "forge", plan_json([("blank", 6, 1)])).status() == 200
-    }
-
-    before = what_if(tess, twin, 5, forge_with(1), through: 5).body
-    _ = run_shift(tess, twin, 3)
-    after = what_if(tess, twin, 5, forge_with(1), through: 5).body
-    expect before != after
-
-    replies = simulate(only: [], () => tasks.map_index(3, i => match i {
-      0 => run_shift(tess, game, 3)
-      else => what_if(tess, game, 5, forge_with(1), through: 5)
-    }))
-
-    expect replies[0].status() == 201
-    for answer in replies[1..] { expect answer.body == before or answer.body == after }
-    for path in ["score", "shifts/3", "workshops/forge", "workshops/shop"] {
-      expect tess.get("{game}/{path}").body == tess.get("{twin}/{path}").body
-    }
-  })
-}
-
-test "what-ifs, a plan and a shift, all at once, leave the game as if nobody had asked"
-    with scenarios {
-  with_server(() => {
-    tess = sign_up("tess")
-    body = tool_game(shifts: 4)
-    (game, twin) = (new_game(tess, body, shifts_run: 2), new_game(tess, body, shifts_run: 2))
-    (blanks, tools) = (plan_json([("blank", 6, 1)]), plan_json([("tool", 2, 1)]))
-    replies = simulate(only: [], () => tasks.map_index(4, i => match i {
-      0 => run_shift(tess, game, 3)
-      1 => set_plan(tess, game, "shop", tools)
-      else => what_if(tess, game, 2, [("forge", blanks)])
-    }))
-
-    // Each answer is for the game as it stood either before the shift or after it.
-    expect replies[0].status() == 201 and replies[1].status() == 200
-    for answer in replies[2..] {
-      expect ["112 by [8,104], 1 missed", "314 by [8,104,202], 3 missed"].has(summary(answer))
-    }
-
-    _ = run_shift(tess, twin, 3)
-    for path in ["score", "shifts/3", "workshops/forge", "workshops/shop"] {
-      expect tess.get("{game}/{path}").body == tess.get("{twin}/{path}").body
-    }
-  })
-}
-
-type Asking = rightly | wrongly
-type Askings = List<Asking> where it.size <= 4
-
-fn ask(client: TestClient, game: Str, how: Asking) -> Reply {
-  match how {
-    :rightly => what_if(client, game, 1, [], through: 3)
-    :wrongly => what_if(client, game, 0, [], through: 3)
-  }
-}
-
-// Runs two scripts side by side, each of which waits for one answer before it asks again.
-fn expect_two_scripts_served(client: TestClient, game: Str, answer: Str) {
-  tasks.map_index(2, _ => {
-    expect ask(client, game, :rightly).body == answer
-    expect ask(client, game, :wrongly).status() == 400
-    expect ask(client, game, :rightly).body == answer
-  })
-}
-
-test "whatever one member sends at once, it counts against nobody else, and not once it has ended" (
-  burst: Askings,
-) with scenarios {
-  set_time_limit(120s)
-  with_server(() => {
-    Class { game, ann, bo, .. } = knife_class()
-    answer = ask(ann, game, :rightly).body
-    askings = [Asking.rightly, :rightly] + burst
-    simulate(only: [], () => {
-      (replies, _) = tasks.all(
-        () => tasks.map(askings, how => ask(ann, game, how)),
-        () => expect_two_scripts_served(bo, game, answer),
-      )
-
-      for at, reply in replies {
-        match askings[at] {
-          :rightly => expect reply.body == answer or reply.text_at("error") == "too_many_what_ifs"
-          :wrongly => expect reply.status() == 400
-        }
-      }
-
-      expect_two_scripts_served(ann, game, answer)
-    })
   })
 }
 

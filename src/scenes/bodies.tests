@@ -122,3 +122,8 @@ pub fn plan_json(order: [(Str, Int, Int)]) -> Text {
 pub fn light_to_dark() -> Text {
   plan_json([("white-frame", 5, 4), ("red-frame", 5, 4), ("black-frame", 5, 4)])
 }
+
+// A what-if's plans, which give a tool game's forge this many cards.
+pub fn forge_with(cards: Int) -> List<(Text, Text)> {
+  [("forge", plan_json([("blank", cards, 1)]))]
+}

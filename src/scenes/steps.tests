@@ -3,7 +3,7 @@
 import json
 import server/scenarios { Reply, TestClient, anonymous, as_user }
 import ../main
-import ./bodies { GameBody, bicycle_game, knife_game }
+import ./bodies { GameBody, bicycle_game, knife_game, tool_game }
 
 pub fn with_server(scene: fn()) { scenarios.run(main.main, scene) }
 
@@ -66,4 +66,9 @@ pub fn what_if(
   entries = plans.map(((workshop, plan)) => "\"{workshop}\":{plan}").join(",")
   ahead = through.map(number => "\"through_shift\":{number},") else ""
   client.post("{game}/what-if", "\{\"from_shift\":{from_shift},{ahead}\"plans\":\{{entries}}}")
+}
+
+// Returns the path of a tool game that has run two of its five shifts.
+pub fn two_of_five(trainer: TestClient, sales: [Int] = [6, 12]) -> Text {
+  new_game(trainer, tool_game(sales, shifts: 5), shifts_run: 2)
 }
