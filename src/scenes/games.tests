@@ -1,7 +1,7 @@
 // Creating, showing and deleting games.
 import server/scenarios { Reply, kill, start }
 import ./bodies { GameBody, bicycle_game, knife_game, needing }
-import ./steps { new_game, post_game, sign_up, with_server }
+import ./steps { Class, knife_class, new_game, post_game, run_shifts, sign_up, with_server }
 
 with scenarios
 
@@ -60,6 +60,14 @@ test "a trainer can bring their own chain, and is told what's wrong with it" {
     expect refused.text_at("field") == "chain.workshops[1].parts[0].needs"
     expect post_game(tess, knife_game(minutes: 0)).text_at("field")
       == "chain.workshops[0].parts[0].minutes_per_bin"
+  })
+}
+
+test "a player sees the first shift's sales, even once they're past" {
+  with_server(() => {
+    Class { game, tess, ann, .. } = knife_class(sales: [8, 12])
+    run_shifts(tess, game, 1, 1)
+    expect ann.get(game).int_at("workshops.1.parts.0.opening_sales") == 8
   })
 }
 
