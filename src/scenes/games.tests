@@ -112,3 +112,16 @@ test "a game needs a real time zone, and a first day within the coming year" {
     }
   })
 }
+
+test "a trainer with 50 games has to delete one to make another" {
+  with_server(() => {
+    bob = sign_up("bob")
+    games = List.filled_by(50, _ => new_game(bob))
+    refused = post_game(bob, bicycle_game())
+    expect refused.status() == 409
+    expect refused.text_at("message") == "You have too many games. Delete an old one first."
+
+    expect bob.delete(games[0]).status() == 204
+    expect post_game(bob, bicycle_game()).status() == 201
+  })
+}

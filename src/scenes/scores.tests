@@ -1,10 +1,37 @@
 // What a game's shifts have cost, and which workshops pay.
-import server/scenarios
-import ./bodies { bicycle_game, tool_game }
-import ./replies { of_each_workshop, summary }
+import server/scenarios { Reply, TestClient }
+import ./bodies { GameBody, PartBody, bicycle_game, game_of, needing, tool_game }
+import ./replies { cost_and_missed, of_each_workshop, summary }
 import ./steps { new_game, run_shifts, seat, sign_up, with_server }
 
 with scenarios
+
+// A mill with slow tubes, and a shop that makes two parts from them in batches.
+fn rack_and_stand_game(tube_cards: Int) -> GameBody {
+  tube = PartBody { name: "tube", minutes_per_bin: 15, cards: tube_cards }
+  rack = PartBody {
+    name: "rack",
+    minutes_per_bin: 15,
+    changeover_minutes: 10,
+    needs: needing("tube"),
+    sales: [12],
+    cards: 2,
+    batch: 2,
+  }
+
+  game_of([("mill", [tube]), ("shop", [copy rack, PartBody { ..rack, name: "stand" }])])
+}
+
+// A mill that sells its tubes, and a shop that needs three of them at once.
+fn scarce_tube_game(tube_cards: Int) -> GameBody {
+  tube = PartBody { name: "tube", minutes_per_bin: 5, sales: [48], cards: tube_cards }
+  rack = PartBody { name: "rack", minutes_per_bin: 5, needs: needing("tube", 3), sales: [10] }
+  game_of([("mill", [tube]), ("shop", [rack])])
+}
+
+fn score_after_five(trainer: TestClient, body: GameBody) -> Reply {
+  trainer.get("{new_game(trainer, body, shifts_run: 5)}/score")
+}
 
 test "a miss costs the price of what was ordered, and the workshop where it began pays" {
   with_server(() => {
@@ -53,5 +80,25 @@ test "the paint shop pays the most in the untouched bicycle factory" {
     expect of_each_workshop(score, "cost") == [632, 325, 460, 4_922, 628, 460]
     expect score.int_at("workshops.3.stock_cost") == 372
     expect score.int_at("workshops.3.misses.changeovers") == 91
+  })
+}
+
+test "a shop can pay for misses that more cards at its supplier would have ended" {
+  with_server(() => {
+    tess = sign_up("tess")
+    score = score_after_five(tess, rack_and_stand_game(tube_cards: 1))
+    expect score.int_at("ordered") == 120 and cost_and_missed(score) == (2_005, 40)
+    expect of_each_workshop(score, "misses.filling_batch") == [0, 40]
+    expect cost_and_missed(score_after_five(tess, rack_and_stand_game(tube_cards: 40))) == (200, 0)
+  })
+}
+
+test "a mill pays when its customers leave a shop too few tubes to start on" {
+  with_server(() => {
+    tess = sign_up("tess")
+    score = score_after_five(tess, scarce_tube_game(tube_cards: 3))
+    expect score.int_at("ordered") == 290 and cost_and_missed(score) == (2_510, 50)
+    expect of_each_workshop(score, "misses.too_few_cards") == [50, 0]
+    expect cost_and_missed(score_after_five(tess, scarce_tube_game(tube_cards: 5))) == (65, 0)
   })
 }

@@ -21,6 +21,23 @@ test "the trainer gives each player one workshop" {
   })
 }
 
+test "a trainer can take one seat, and a code that's refused still works for someone else" {
+  with_server(() => {
+    (tess, ann) = (sign_up("tess"), sign_up("ann"))
+    game = new_game(tess, shifts_run: 2)
+    expect seat(tess, game, "mill", tess) == 201
+    listed = tess.get("/games")
+    expect listed.int_at("games.size") == 1 and listed.json_at("games.0.is_trainer") == "true"
+    expect listed.text_at("games.0.workshop") == "mill"
+
+    code = invite(tess, game, "paint").body
+    refused = tess.post("/seats", code)
+    expect refused.status() == 409 and refused.text_at("error") == "already_seated"
+    seated = ann.post("/seats", code)
+    expect seated.status() == 201 and seated.text_at("workshop") == "paint"
+  })
+}
+
 test "only a workshop's latest invitation works" {
   with_server(() => {
     (tess, ann) = (sign_up("tess"), sign_up("ann"))

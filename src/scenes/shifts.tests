@@ -1,8 +1,10 @@
 // The shifts that a trainer runs by hand.
 import tasks
 import server/scenarios
-import ./bodies { plan_json }
-import ./steps { Class, knife_class, run_shift, set_plan, with_server }
+import ./bodies { bicycle_game, plan_json }
+import ./steps {
+  Class, knife_class, path_of, post_game, run_shift, run_shifts, set_plan, sign_up, with_server,
+}
 
 with scenarios
 
@@ -18,6 +20,25 @@ test "the trainer runs each shift once and in order, until the game is over" {
     expect run_shift(tess, game, 4).text_at("error") == "game_over"
     expect set_plan(ann, game, "forge", plan_json([("blade", 5, 2)])).status() == 409
     expect tess.delete(game).status() == 204
+  })
+}
+
+test "shifts that are run by hand move the cards, and leave the night's shift when it was due" {
+  with_server(() => {
+    tess = sign_up("tess")
+    created = post_game(tess, bicycle_game())
+    game = path_of(created)
+    run_shifts(tess, game, 1, 2)
+    expect tess.get(game).text_at("next_shift_at") == created.text_at("next_shift_at")
+
+    again = run_shift(tess, game, 2)
+    expect again.status() == 409 and again.text_at("error") == "not_next"
+    expect again.text_at("message") == "shift 3 is next"
+
+    board = tess.get("{game}/workshops/paint")
+    expect board.text_at("set_up_for") == "black-frame"
+    expect board.json_at("cards.black-frame")
+      == `{"free":[5,1],"in_work":[4],"shipping":[3],"stocked":[2],"returning":[]}`
   })
 }
 
