@@ -1,10 +1,10 @@
 // A shift's report as the players read it.
 import json { Json }
 import ./chain { Chain, Minute, Part, shift_minutes }
+import ./plan_view { PlanView }
 import ./ripple { Ripple, Tenths }
 import ./shift { PartReport, Report, TimeSpent }
 import ./trace { Cause, EmptyBin, Trace }
-import ./workshops { PlanView, plan_view }
 
 pub type Debrief {
   shift: Int,
@@ -86,7 +86,7 @@ fn workshop_debriefs(chain: Chain, report: Report) -> List<WorkshopDebrief> {
     (workshop, minutes) = (chain.workshops[id], report.workshops[id].minutes)
     WorkshopDebrief {
       name: workshop.name,
-      plan: plan_view(chain, report.workshops[id].plan),
+      plan: PlanView(chain, report.workshops[id].plan),
       minutes,
       idle_minutes: minutes.waiting_for_parts + minutes.waiting_for_cards,
       stock: workshop.parts.map(part => Stock(chain.parts[part], report.parts[part])),

@@ -1,5 +1,4 @@
 // The routes that create, show and delete games.
-import error
 import json { Json }
 import time { Date }
 import server/http { Created, Reply, Request, Response, SignedIn }
@@ -10,6 +9,7 @@ import ./access { Viewer }
 import ./calendar { TimeZone }
 import ./chain { Chain, Part, WorkshopId }
 import ./layout { Layout }
+import ./refusal { bad_field }
 import ./shift
 import ./state { Game, GameName, Setup, ShiftCount, State, database }
 import ./steady { SteadyFloor }
@@ -107,7 +107,7 @@ fn NewGame.first_night(self, now: Moment) -> Moment {
   today = calendar.today(@time_zone, now)
   first_day = @first_day else today
   if not 0 <= time.days_between(today, first_day) <= 366 {
-    fail error.with_field(error.bad_request("must be within the coming year"), "first_day")
+    fail bad_field(:bad_request, "first_day", "must be within the coming year")
   }
 
   calendar.night_after(@time_zone, first_day)

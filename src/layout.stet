@@ -1,11 +1,11 @@
 // A chain as a trainer writes it, with parts that refer to each other by name.
-import error
 import json { Json }
 import ./chain {
   BinsNeeded, CardCount, Chain, MissPrice, Need, Part, PartId, StockPrice, Workshop, WorkshopId,
   max_shifts,
 }
 import ./plan { Plan, Setting }
+import ./refusal { bad_field, could_jam }
 
 const max_orders_per_shift = 480
 
@@ -56,22 +56,26 @@ pub fn Layout.to_chain(self) -> Chain {
   for maker, workshop in @workshops {
     path = "chain.workshops[{maker}]"
     if built.find_workshop(workshop.name) is not none {
-      fail invalid("{path}.name", "another workshop has this name")
+      fail bad_field(:bad_chain, "{path}.name", "another workshop has this name")
     }
 
     ids = List<PartId>.filled_by(workshop.parts.size, at => built.parts.size + at)
     for at, part in workshop.parts {
       part_path = "{path}.parts[{at}]"
       if built.find_part(part.name) is not none {
-        fail invalid("{part_path}.name", "another part has this name")
+        fail bad_field(:bad_chain, "{part_path}.name", "another part has this name")
       }
 
-      needs = resolve_needs(built, maker, part) else fail invalid(
+      needs = resolve_needs(built, maker, part) else fail bad_field(
+        :bad_chain,
         "{part_path}.needs",
         "must name parts of workshops that are listed earlier",
       )
-      changeover_from = resolve_changeovers(workshop, ids, part)
-        else fail invalid("{part_path}.changeover_from", "must name this workshop's other parts")
+      changeover_from = resolve_changeovers(workshop, ids, part) else fail bad_field(
+        :bad_chain,
+        "{part_path}.changeover_from",
+        "must name this workshop's other parts",
+      )
       built.parts.push(Part {
         name: part.name,
         maker,
@@ -107,10 +111,7 @@ pub fn Layout.starting_plans(self, built: Chain) -> List<Plan> {
     }
 
     if starting.flaw(built, id) is some(:too_few_cards(at, fewest)) {
-      fail invalid(
-        "chain.workshops[{id}].parts[{at}].cards",
-        "must be at least {fewest}, or the line could jam",
-      )
+      fail could_jam(:bad_chain, "chain.workshops[{id}].parts[{at}].cards", fewest)
     }
 
     plans.push(starting)
@@ -148,12 +149,11 @@ fn resolve_changeovers(
 
 fn check_sales(built: Chain) {
   totals = List.filled_by(max_shifts, at => built.orders_in(at + 1))
-  if totals.all(total => total == 0) { fail invalid("chain", "must have a part with sales") }
-  if totals.any(total => total > max_orders_per_shift) {
-    fail invalid("chain", "can't sell over {max_orders_per_shift} bins in one shift")
+  if totals.all(total => total == 0) {
+    fail bad_field(:bad_chain, "chain", "must have a part with sales")
   }
-}
 
-fn invalid(field: Str, take reason: error.Sentence) -> error.Error {
-  error.with_field(error.bad_request(reason, code: "bad_chain"), field)
+  if totals.any(total => total > max_orders_per_shift) {
+    fail bad_field(:bad_chain, "chain", "can't sell over {max_orders_per_shift} bins in one shift")
+  }
 }

@@ -1,3 +1,5 @@
+import error
+
 const two_workshops = """
   \{"workshops": [
     \{"name": "mill", "parts": [

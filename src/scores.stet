@@ -9,9 +9,10 @@ import ./access { Viewer }
 import ./chain { Chain, WorkshopId }
 import ./history { AssumedSales, History, Played }
 import ./plan { Plan }
+import ./plan_view { PlanView }
+import ./refusal { bad_field }
 import ./score { Bill, Score }
 import ./state { Setup, State, database }
-import ./workshops { PlanView }
 
 const what_ifs_per_member = slots.Limit { name: "what-ifs", max_per_key: 2 }
 
@@ -86,7 +87,7 @@ fn history_of(state: State, viewer: Viewer) -> History {
 fn WhatIf.checked_through_shift(self, shifts_run: Int, last_shift: Int) -> Int {
   through_shift = @through_shift else {
     if not 1 <= @from_shift <= shifts_run {
-      fail invalid("from_shift", "must be a shift that has run")
+      fail bad_field(:bad_request, "from_shift", "must be a shift that has run")
     }
 
     return shifts_run
@@ -94,11 +95,11 @@ fn WhatIf.checked_through_shift(self, shifts_run: Int, last_shift: Int) -> Int {
 
   earliest = max(1, shifts_run)
   if not earliest <= through_shift <= last_shift {
-    fail invalid("through_shift", "must be from {earliest} to {last_shift}")
+    fail bad_field(:bad_request, "through_shift", "must be from {earliest} to {last_shift}")
   }
 
   if not 1 <= @from_shift <= through_shift {
-    fail invalid("from_shift", "must be from 1 to {through_shift}")
+    fail bad_field(:bad_request, "from_shift", "must be from 1 to {through_shift}")
   }
 
   through_shift
@@ -107,13 +108,10 @@ fn WhatIf.checked_through_shift(self, shifts_run: Int, last_shift: Int) -> Int {
 fn WhatIf.other_plans(self, chain: Chain) -> Map<WorkshopId, Plan> {
   var by_id = Map<WorkshopId, Plan>()
   for name, sent in @plans {
-    id = chain.find_workshop(name) else fail invalid("plans.{name}", "must be one of the workshops")
+    id = chain.find_workshop(name)
+      else fail bad_field(:bad_request, "plans.{name}", "must be one of the workshops")
     by_id[id] = sent.to_plan(chain, id, "plans.{name}.order")
   }
 
   by_id
-}
-
-fn invalid(field: Str, take reason: error.Sentence) -> error.Error {
-  error.with_field(error.bad_request(reason), field)
 }

@@ -1,59 +1,16 @@
 // The routes for a player's day: seeing where their cards are, and setting their plan.
-import error
 import json { Json }
 import server/http { Request, Response, SignedIn }
 import server/private_rows { Private }
 import server/verbs { Verbs }
 import ./access
 import ./cards { Card, Loop }
-import ./chain { CardCount, Chain, WorkshopId }
-import ./plan { Flaw, Plan, Setting }
+import ./plan_view { PlanView }
 import ./state { database }
 
 pub fn add_routes(edit router: http.Router<Text>) {
   router.read("GET /games/:game/workshops/:workshop", show)
   router.write("PUT /games/:game/workshops/:workshop/plan", set_plan)
-}
-
-pub data SettingView { part: Text, cards: CardCount, batch: CardCount }
-
-// A plan as it's sent and shown, with its parts named.
-pub data PlanView { order: List<SettingView> }
-pub PlanView is Json
-
-pub fn plan_view(chain: Chain, plan: Plan) -> PlanView {
-  PlanView {
-    order: plan.order.map(setting => SettingView {
-      part: chain.parts[setting.part].name,
-      cards: setting.cards,
-      batch: setting.batch,
-    }),
-  }
-}
-
-// Fails with a 400 that names the field at fault. `path` is where `order` is in the request.
-pub fn PlanView.to_plan(self, chain: Chain, workshop: WorkshopId, path: Str) -> Plan {
-  var named = Plan { order: [] }
-  for setting in @order {
-    part = chain.find_part(setting.part) else fail refusal(:not_each_part_once, path)
-    named.order.push(Setting { part, cards: setting.cards, batch: setting.batch })
-  }
-
-  if named.flaw(chain, workshop) is some(flaw) { fail refusal(flaw, path) }
-  named
-}
-
-fn refusal(flaw: Flaw, path: Str) -> error.Error {
-  match flaw {
-    :not_each_part_once => error.with_field(
-      error.bad_request("must list each of the workshop's parts once", code: "bad_plan"),
-      path,
-    )
-    :too_few_cards(at, fewest) => error.with_field(
-      error.bad_request("must be at least {fewest}, or the line could jam", code: "bad_plan"),
-      "{path}[{at}].cards",
-    )
-  }
 }
 
 // The numbers of the cards that are in each place.
@@ -86,7 +43,7 @@ fn show(caller: SignedIn<Text>, request: Request, game: Str, workshop: Str) -> B
     (setup, floor) = (viewer.setup(state), viewer.floor(state))
     (chain, id) = (setup.chain, setup.workshop_named(workshop))
     Board {
-      plan: plan_view(chain, viewer.plan(state, id)),
+      plan: PlanView(chain, viewer.plan(state, id)),
       set_up_for: chain.parts[floor.machines[id].part].name,
       cards: Map.of(
         chain.workshops[id].parts,
