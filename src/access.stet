@@ -3,7 +3,7 @@ import error
 import server/http { SignedIn }
 import server/private_rows { Private, Reader }
 import server/saved_state { Tx }
-import ./chain { WorkshopId }
+import ./chain { Chain, WorkshopId }
 import ./floor { Floor }
 import ./plan { Plan }
 import ./shift { Report }
@@ -87,8 +87,20 @@ pub fn Viewer.plan(self, state: State, workshop: WorkshopId) -> Plan {
   @open(state.plans.get((@game(), workshop)))
 }
 
-pub fn Viewer.report(self, state: State, shift: Int) -> Report {
-  @open(state.reports.get((@game(), shift)))
+// Every workshop's plan for the next shift. `chain` is the game's.
+pub fn Viewer.tonights_plans(self, state: State, chain: Chain) -> List<Plan> {
+  List.filled_by(chain.workshops.size, workshop => @plan(state, workshop))
+}
+
+// Returns what `keep` makes of each report from shift 1 through `last_shift`. They're opened one at
+// a time, since a large game's reports take tens of megabytes.
+pub fn Viewer.map_reports<T: Owned>(
+  self,
+  state: State,
+  last_shift: Int,
+  keep: fn(take Report) -> T,
+) -> List<T> {
+  List.filled_by(last_shift, at => keep(@open(state.reports.get((@game(), at + 1)))))
 }
 
 fn Viewer.open<T: Copy + Owned>(self, row: Private<T>?) -> T {

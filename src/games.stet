@@ -117,6 +117,8 @@ fn create(caller: SignedIn<Text>, request: Request, new: NewGame) -> Response {
   chosen = new.chain else layout.bicycles()
   chain = chosen.to_chain()
   plans = chosen.starting_plans(chain)
+
+  // Players see the cards that the rehearsal leaves, so it's given no sales that are still secret.
   floor = request.compute(() => shift.opening_floor(chain.known_after(0), plans))
 
   database.write(request, caller, (state, tx) => {

@@ -30,7 +30,7 @@ fn show(caller: SignedIn<Text>, request: Request, game: Str) -> Score {
   database.read(request, state => {
     viewer = access.viewer_for(state, caller, game)
     chain = viewer.setup(state).chain
-    bills = List.filled_by(state.shifts_run(game), at => Bill(chain, viewer.report(state, at + 1)))
+    bills = viewer.map_reports(state, state.shifts_run(game), report => Bill(chain, report))
     Score(chain, bills)
   })
 }
@@ -75,11 +75,10 @@ fn history_of(state: State, viewer: Viewer) -> History {
       "this game was saved by a version that didn't keep how it began",
       code: "no_history",
     ),
-    shifts: List.filled_by(state.shifts_run(viewer.game()), at => {
-      report = viewer.report(state, at + 1)
+    shifts: viewer.map_reports(state, state.shifts_run(viewer.game()), report => {
       Played { plans: report.workshops.map(workshop => workshop.plan), bill: Bill(chain, report) }
     }),
-    tonights_plans: List.filled_by(chain.workshops.size, workshop => viewer.plan(state, workshop)),
+    tonights_plans: viewer.tonights_plans(state, chain),
   }
 }
 

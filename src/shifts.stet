@@ -24,12 +24,11 @@ pub fn add_routes(edit router: http.Router<Text>) {
   )
 }
 
-// The floors and the report are saved in one change, so a shift has either run or it hasn't.
-fn run_next(edit state: State, viewer: Viewer) {
+// `number` is the game's next shift. The floors and the report are saved in one change, so a shift
+// has either run or it hasn't.
+fn run_next(edit state: State, viewer: Viewer, number: Int) {
   (game, setup) = (viewer.game(), viewer.setup_for_next_shift(state))
-  setup.check_not_over(state.shifts_run(game))
-  number = state.shifts_run(game) + 1
-  plans = List.filled_by(setup.chain.workshops.size, workshop => viewer.plan(state, workshop))
+  plans = viewer.tonights_plans(state, setup.chain)
 
   var floor = viewer.floor(state), steady = viewer.steady_floor(state)
   var report = shift.run(edit floor, setup.chain, plans)
@@ -48,9 +47,9 @@ fn schedule(edit state: State, game: Str, at: Moment?) {
 // players still get a day to plan each shift.
 fn run_overnight(edit state: State, edit tx: Tx, game: Str) {
   viewer = access.night_shift(state, tx, game)
-  time_zone = viewer.setup(state).time_zone
-  schedule(edit state, game, calendar.next_night(time_zone, tx.now))
-  run_next(edit state, viewer)
+  setup = viewer.setup(state)
+  schedule(edit state, game, calendar.next_night(setup.time_zone, tx.now))
+  run_next(edit state, viewer, setup.shift_after(state.shifts_run(game)))
 }
 
 // The trainer says which shift they mean, so that asking twice can't run two.
@@ -60,13 +59,12 @@ fn run_now(caller: SignedIn<Text>, request: Request, game: Str, wanted: ShiftNum
   database.write(request, caller, (state, tx) => {
     viewer = access.writer_for(state, tx, game)
     viewer.permit(state, :run_game)
-    viewer.setup(state).check_not_over(state.shifts_run(game))
-    next = state.shifts_run(game) + 1
+    next = viewer.setup(state).shift_after(state.shifts_run(game))
     if wanted.shift != next {
       fail error.conflict("shift {next} is next", code: "not_next")
     }
 
-    run_next(edit state, viewer)
+    run_next(edit state, viewer, next)
     Created(wanted).respond()
   })
 }
@@ -75,6 +73,6 @@ fn show(caller: SignedIn<Text>, request: Request, game: Str, number: Int) -> Deb
   database.read(request, state => {
     viewer = access.viewer_for(state, caller, game)
     if not 1 <= number <= state.shifts_run(game) { fail error.not_found() }
-    Debrief(viewer.setup(state).chain, List.filled_by(number, at => viewer.report(state, at + 1)))
+    Debrief(viewer.setup(state).chain, viewer.map_reports(state, number, report => report))
   })
 }

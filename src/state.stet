@@ -45,6 +45,12 @@ pub fn Setup.check_not_over(self, shifts_run: Int) {
   if shifts_run >= @shifts { fail error.conflict("the game is over", code: "game_over") }
 }
 
+// Returns the number of the next shift, or fails with 409 if the game is over.
+pub fn Setup.shift_after(self, shifts_run: Int) -> Int {
+  @check_not_over(shifts_run)
+  shifts_run + 1
+}
+
 pub data SeatIndexes { member_and_game: store.Index<(Text, Text)> }
 
 pub SeatIndexes is store.Indexes<(Text, Int), Text> {
