@@ -12,16 +12,16 @@ import server/private_rows
 import server/saved_state
 import server/slots
 import ./access
-import ./accounts
+import ./account_routes
 import ./cards
 import ./floor
-import ./games
+import ./game_routes
 import ./history
 import ./privacy
-import ./scores
-import ./seats
-import ./shifts
-import ./workshops
+import ./score_routes
+import ./seat_routes
+import ./shift_routes
+import ./workshop_routes
 import ./state { database }
 
 // A game's rows are only read for someone who takes part in it, for a shift that's due, or to
@@ -34,10 +34,10 @@ claim never uses private_rows.read_as except [
 ]
 
 // No request passes for the night shift.
-claim never uses access.night_shift except [shifts.run_overnight]
+claim never uses access.night_shift except [shift_routes.run_overnight]
 
 // A shift's sales are read only to run it. privacy.stet proves that `Viewer.setup` hides them.
-claim never uses access.Viewer.setup_for_next_shift except [shifts.run_next]
+claim never uses access.Viewer.setup_for_next_shift except [shift_routes.run_next]
 
 claim never uses access.Viewer.setup_known_after except [
   access.Viewer.setup,
@@ -50,18 +50,18 @@ claim never uses cards.Loop.start_bin except [floor.Floor.start_bin]
 // Full bins come only from a machine, or from the stores that a new game starts with. A what-if
 // starts the game again on a floor of its own, and can neither save that nor give it out.
 claim never uses cards.Loop.ship_bin except [floor.Floor.deliver]
-claim never uses cards.Loop.new except [games.create, history.History.what_if]
+claim never uses cards.Loop.new except [game_routes.create, history.History.what_if]
 
 // Whichever route asks for a what-if, it's only worked out while it holds a slot.
 claim before history.History.what_if(_, _, _, _) inside slots.try_run { true }
 
 fn add_routes(edit router: http.Router<Text>) {
-  accounts.add_routes(edit router)
-  games.add_routes(edit router)
-  seats.add_routes(edit router)
-  workshops.add_routes(edit router)
-  shifts.add_routes(edit router)
-  scores.add_routes(edit router)
+  account_routes.add_routes(edit router)
+  game_routes.add_routes(edit router)
+  seat_routes.add_routes(edit router)
+  workshop_routes.add_routes(edit router)
+  shift_routes.add_routes(edit router)
+  score_routes.add_routes(edit router)
   router.health("/healthz", () => true)
 }
 
