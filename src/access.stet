@@ -6,7 +6,7 @@ import server/saved_state { Tx }
 import ./chain { Chain, WorkshopId }
 import ./floor { Floor }
 import ./plan { Plan }
-import ./shift { Report }
+import ./shift_record { ShiftRecord }
 import ./state { Setup, State }
 import ./steady { SteadyFloor }
 
@@ -92,13 +92,13 @@ pub fn Viewer.tonights_plans(self, state: State, chain: Chain) -> List<Plan> {
   List.filled_by(chain.workshops.size, workshop => @plan(state, workshop))
 }
 
-// Returns what `keep` makes of each report from shift 1 through `last_shift`. They're opened one at
-// a time, since a large game's reports take tens of megabytes.
-pub fn Viewer.map_reports<T: Owned>(
+// Returns what `keep` makes of each shift's record, from shift 1 through `last_shift`. They're
+// opened one at a time, since a large game's records take tens of megabytes.
+pub fn Viewer.map_records<T: Owned>(
   self,
   state: State,
   last_shift: Int,
-  keep: fn(take Report) -> T,
+  keep: fn(take ShiftRecord) -> T,
 ) -> List<T> {
   List.filled_by(last_shift, at => keep(@open(state.reports.get((@game(), at + 1)))))
 }

@@ -1,9 +1,10 @@
-// A shift's report as the players read it.
+// A shift's record as the players read it.
 import json { Json }
 import ./chain { Chain, Minute, Part, shift_minutes }
 import ./plan_view { PlanView }
 import ./ripple { Ripple, Tenths }
-import ./shift { PartReport, Report, TimeSpent }
+import ./shift { PartReport, TimeSpent }
+import ./shift_record { ShiftRecord }
 import ./trace { Cause, EmptyBin, Trace }
 
 pub type Debrief {
@@ -16,31 +17,31 @@ pub type Debrief {
 
 pub Debrief is Json
 
-// `reports` runs from shift 1 to the one that the debrief is for.
-pub fn Debrief.new(chain: Chain, reports: [Report]) -> Debrief {
-  require reports.size >= 1
+// `records` runs from shift 1 to the one that the debrief is for.
+pub fn Debrief.new(chain: Chain, records: [ShiftRecord]) -> Debrief {
+  require records.size >= 1
 
-  report = reports[reports.size - 1]
+  record = records[records.size - 1]
   Debrief {
-    shift: reports.size,
-    deliveries: deliveries(chain, report),
-    workshops: workshop_debriefs(chain, report),
+    shift: records.size,
+    deliveries: deliveries(chain, record),
+    workshops: workshop_debriefs(chain, record),
     ripple: Ripple(
       chain,
-      reports.map(earlier => earlier.parts.map(part => part.made)),
-      reports.map(earlier => earlier.made_if_steady),
+      records.map(earlier => earlier.parts.map(part => part.made)),
+      records.map(earlier => earlier.made_if_steady),
     ),
-    misses: report.misses.map(trace => Miss(chain, trace)),
+    misses: record.misses.map(trace => Miss(chain, trace)),
   }
 }
 
 data Deliveries { part: Text, ordered: Int, delivered: Int, missed: Int }
 
-fn deliveries(chain: Chain, report: Report) -> List<Deliveries> {
+fn deliveries(chain: Chain, record: ShiftRecord) -> List<Deliveries> {
   var all = List<Deliveries>()
   for id, part in chain.parts {
     (delivered, missed) =
-      (report.parts[id].sold, report.misses.count(miss => miss.missed().part == id))
+      (record.parts[id].sold, record.misses.count(miss => miss.missed().part == id))
     ordered = delivered + missed
     if ordered > 0 {
       all.push(Deliveries { part: part.name, ordered, delivered, missed })
@@ -81,16 +82,16 @@ data WorkshopDebrief {
   misses_begun_here: Int,
 }
 
-fn workshop_debriefs(chain: Chain, report: Report) -> List<WorkshopDebrief> {
+fn workshop_debriefs(chain: Chain, record: ShiftRecord) -> List<WorkshopDebrief> {
   List.filled_by(chain.workshops.size, id => {
-    (workshop, minutes) = (chain.workshops[id], report.workshops[id].minutes)
+    (workshop, minutes) = (chain.workshops[id], record.workshops[id].minutes)
     WorkshopDebrief {
       name: workshop.name,
-      plan: PlanView(chain, report.workshops[id].plan),
+      plan: PlanView(chain, record.workshops[id].plan),
       minutes,
       idle_minutes: minutes.waiting_for_parts + minutes.waiting_for_cards,
-      stock: workshop.parts.map(part => Stock(chain.parts[part], report.parts[part])),
-      misses_begun_here: report.misses.count(miss => miss.blame(chain).workshop == id),
+      stock: workshop.parts.map(part => Stock(chain.parts[part], record.parts[part])),
+      misses_begun_here: record.misses.count(miss => miss.blame(chain).workshop == id),
     }
   })
 }

@@ -30,7 +30,8 @@ fn show(caller: SignedIn<Text>, request: Request, game: Str) -> Score {
   database.read(request, state => {
     viewer = access.viewer_for(state, caller, game)
     chain = viewer.setup(state).chain
-    bills = viewer.map_reports(state, state.shifts_run(game), report => Bill(chain, report))
+    bills =
+      viewer.map_records(state, state.shifts_run(game), record => Bill(chain, record.into_report()))
     Score(chain, bills)
   })
 }
@@ -75,7 +76,8 @@ fn history_of(state: State, viewer: Viewer) -> History {
       "this game was saved by a version that didn't keep how it began",
       code: "no_history",
     ),
-    shifts: viewer.map_reports(state, state.shifts_run(viewer.game()), report => {
+    shifts: viewer.map_records(state, state.shifts_run(viewer.game()), record => {
+      report = record.into_report()
       Played { plans: report.workshops.map(workshop => workshop.plan), bill: Bill(chain, report) }
     }),
     tonights_plans: viewer.tonights_plans(state, chain),

@@ -33,12 +33,11 @@ pub data PartReport {
   sold: Int = 0,
 }
 
-// `workshops` and `parts` are in the chain's order.
+// What happened on one floor in one shift. `workshops` and `parts` are in the chain's order.
 pub data Report {
   workshops: List<WorkshopReport>,
   parts: List<PartReport>,
   misses: List<Trace> = [],
-  made_if_steady: List<Int> = [],  // by part. `run` leaves this for the game's steady floor.
 }
 
 // Returns the floor as shift 1 finds it. A rehearsal has run, since the stores start full, and the

@@ -10,6 +10,7 @@ import ./access { Viewer }
 import ./calendar
 import ./debrief { Debrief }
 import ./shift
+import ./shift_record { ShiftRecord }
 import ./state { ShiftCount, State, database }
 
 pub fn add_routes(edit router: http.Router<Text>) {
@@ -24,18 +25,18 @@ pub fn add_routes(edit router: http.Router<Text>) {
   )
 }
 
-// `number` is the game's next shift. The floors and the report are saved in one change, so a shift
+// `number` is the game's next shift. The floors and the record are saved in one change, so a shift
 // has either run or it hasn't.
 fn run_next(edit state: State, viewer: Viewer, number: Int) {
   (game, setup) = (viewer.game(), viewer.setup_for_next_shift(state))
   plans = viewer.tonights_plans(state, setup.chain)
 
   var floor = viewer.floor(state), steady = viewer.steady_floor(state)
-  var report = shift.run(edit floor, setup.chain, plans)
-  report.made_if_steady = steady.run(setup.chain, plans)
+  report = shift.run(edit floor, setup.chain, plans)
+  record = ShiftRecord(report, made_if_steady: steady.run(setup.chain, plans))
   state.floors.put(game, Private(game, floor))
   state.steady_floors.put(game, Private(game, steady))
-  state.reports.insert((game, number), Private(game, report))
+  state.reports.insert((game, number), Private(game, record))
   if number == setup.shifts { schedule(edit state, game, none) }
 }
 
@@ -73,6 +74,6 @@ fn show(caller: SignedIn<Text>, request: Request, game: Str, number: Int) -> Deb
   database.read(request, state => {
     viewer = access.viewer_for(state, caller, game)
     if not 1 <= number <= state.shifts_run(game) { fail error.not_found() }
-    Debrief(viewer.setup(state).chain, viewer.map_reports(state, number, report => report))
+    Debrief(viewer.setup(state).chain, viewer.map_records(state, number, record => record))
   })
 }

@@ -7,7 +7,7 @@ import ./calendar { TimeZone }
 import ./chain { Chain, WorkshopId, max_shifts }
 import ./floor { Floor }
 import ./plan { Plan }
-import ./shift { Report }
+import ./shift_record { ShiftRecord }
 import ./steady { SteadyFloor }
 
 const max_games_per_trainer = 50
@@ -72,7 +72,7 @@ pub type State {
   pub setups: store.Table<Text, Private<Setup>> = store.Table(),
   pub floors: store.Table<Text, Private<Floor>> = store.Table(),
   pub steady_floors: store.Table<Text, Private<SteadyFloor>> = store.Table(),
-  pub reports: store.Table<(Text, Int), Private<Report>> = store.Table(),
+  pub reports: store.Table<(Text, Int), Private<ShiftRecord>> = store.Table(),
 
   // Each workshop's plan for the next shift.
   pub plans: store.Table<(Text, Int), Private<Plan>> = store.Table(),

@@ -34,8 +34,12 @@ fn replan(edit state: State, workshop: Int, cards: Int) {
   state.plans.put(("g", workshop), Private("g", samples.plan_of([(0, cards, 1)])))
 }
 
+fn record_of(take parts: List<PartReport>) -> ShiftRecord {
+  ShiftRecord { workshops: [], parts, made_if_steady: [] }
+}
+
 fn add_report(edit state: State, shift: Int) {
-  state.reports.put(("g", shift), Private("g", Report { workshops: [], parts: [] }))
+  state.reports.put(("g", shift), Private("g", record_of([])))
 }
 
 fn is_allowed(user_id: Str, make_edit: fn(edit State)) -> Bool {
@@ -101,7 +105,7 @@ test "shifts run once and in order, and their reports never change" {
   expect not is_allowed("tess", state => add_report(edit state, 3))
   expect not is_allowed("tess", state => state.reports.remove(("g", 1)))
 
-  rewritten = Report { workshops: [], parts: [PartReport { opening_stock: 1, closing_stock: 1 }] }
+  rewritten = record_of([PartReport { opening_stock: 1, closing_stock: 1 }])
   expect not is_allowed("tess", state => state.reports.put(("g", 1), Private("g", rewritten)))
 }
 
