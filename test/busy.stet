@@ -2,27 +2,13 @@
 // running, since its work takes no time.
 import error
 import exec
-import json { Json }
-import settings
+import json
 import tasks
 import web
-import ./built
+import ./built { create_game, error_code, sign_in }
 import ./largest
 
-data Joined is Json { token: Text }
-data Game is Json { id: Text }
-data Refusal is Json { error: Text }
-
 const too_many = "429 too_many_what_ifs"
-
-// `route` is "join" or "login".
-fn sign_in(route: Str, name: Str) -> web.Client {
-  url = settings.url("URL") else panic("URL isn't set")
-  var api = web.Client { site: web.site(url), timeout: 5m }
-  body = json.object().put("name", name).put("password", "a long password").finish()
-  api.auth = web.bearer_from_secret(copy api.post_json<Joined>("/{route}", body).token, url)
-  api
-}
 
 // Returns the status, with the code of a 429. If its task is canceled, it hangs up.
 fn send(api: web.Client, method: Str, path: Url, body: Str) -> Text {
@@ -30,7 +16,7 @@ fn send(api: web.Client, method: Str, path: Url, body: Str) -> Text {
   sent = api.send(path, request)
   if sent is :canceled(_) { return "hung up" }
   :response(reply) = sent else panic("a request got no answer")
-  if reply.status == 429 { "429 {reply.parse_json<Refusal>().error}" } else { "{reply.status}" }
+  if reply.status == 429 { "429 {error_code(reply)}" } else { "{reply.status}" }
 }
 
 fn what_if(
@@ -101,11 +87,11 @@ fn one_after_another(api: web.Client, game: Str) {
 fn main() {
   // Ann's connections land on several cores, which have to share one count.
   server = built.start([exec.EnvVar { name: "STET_CORES", value: "4" }])
-  (ann, tess) = (sign_in("join", "ann"), sign_in("join", "tess"))
-  logins = [copy ann, sign_in("login", "ann")]
-  large = List.filled_by(2, _ => ann.post_json<Game>("/games", json.encode(largest.game())).id)
-  bicycles = ann.post_json<Game>("/games", `{"name":"Ann's"}`).id
-  not_hers = tess.post_json<Game>("/games", `{"name":"Tess's"}`).id
+  (ann, tess) = (sign_in(:join, "ann", timeout: 5m), sign_in(:join, "tess", timeout: 5m))
+  logins = [copy ann, sign_in(:login, "ann", timeout: 5m)]
+  large = List.filled_by(2, _ => create_game(ann, json.encode(largest.game())))
+  bicycles = create_game(ann, `{"name":"Ann's"}`)
+  not_hers = create_game(tess, `{"name":"Tess's"}`)
   invitation = ann.post("/games/{bicycles}/workshops/paint/invitation", :empty)
   check("a seat", send(tess, "POST", "/seats", invitation.text()), "201")
 

@@ -4,27 +4,20 @@
 import exec
 import io
 import json { Json }
-import settings
 import web
-import ./built
+import ./built { Game, error_code, sign_in }
 
 const old_data = embed "before_prices/"
 
-data Joined is Json { token: Text }
-data Game { id: Text }
 data Games is Json { games: List<Game> }
 data Score is Json { cost: Int, by_shift: List<Int> }
-data Refusal is Json { error: Text }
 
 fn main() {
   io.make_folders("data")
   for (name, bytes) in old_data { io.save("data/{name}", bytes) }
 
-  url = settings.url("URL") else panic("URL isn't set")
   server = built.start()
-  var api = web.Client { site: web.site(url) }
-  token = api.post_json<Joined>("/login", `{"name":"tess","password":"a long password"}`).token
-  api.auth = web.bearer_from_secret(copy token, url)
+  api = sign_in(:login, "tess")
   id = api.get_json<Games>("/games").games[0].id
 
   // If the last shift is overdue, the night's job may run it first. The score shows that it ran.
@@ -36,7 +29,7 @@ fn main() {
   for body in [`{"from_shift":1,"plans":{}}`, `{"from_shift":1,"through_shift":3,"plans":{}}`] {
     :response(refused) =
       api.send("/games/{id}/what-if", post(body)) else panic("a what-if got no answer")
-    if refused.status != 409 or json.decode<Refusal>(refused.body).error != "no_history" {
+    if refused.status != 409 or error_code(refused) != "no_history" {
       panic("a what-if on an old game should get 409, no_history")
     }
   }

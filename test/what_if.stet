@@ -2,18 +2,16 @@
 // go on. It plays 4 shifts, unless SHIFTS says otherwise.
 import exec
 import json { Json }
-import settings
 import tasks
 import web
-import ./built
+import ./built { create_game, run_shifts, sign_in }
 import ./largest
 
-data Joined is Json { token: Text }
-data Game is Json { id: Text }
-data Shift is Json { shift: Int }
 data Setting { part: Text, cards: Int, batch: Int }
 data Plan { order: List<Setting> }
 data WhatIf is Json { from_shift: Int, through_shift: Int?, plans: Map<Text, Plan> }
+
+data AssumedSales is Json { first_shift: Int, orders: Map<Text, Int> }
 
 // Names every workshop, with the plan that it really has.
 fn largest_what_if(through_shift: Int?) -> WhatIf {
@@ -26,19 +24,13 @@ fn largest_what_if(through_shift: Int?) -> WhatIf {
   WhatIf { from_shift: 1, through_shift, plans }
 }
 
-fn play(api: web.Client, id: Str, shifts: Int) {
-  for shift in 1..=shifts {
-    _ = api.post_json<Shift>("/games/{id}/shifts", json.encode(Shift { shift }))
-  }
-}
-
 // Returns the what-if's answer.
 fn ask_beside_another_game(api: web.Client, id: Str, what_if: WhatIf) -> List<u8> {
   ((answer, answered_at), played_at) = tasks.all(
     () => (api.post("/games/{id}/what-if", :json(json.encode(what_if))).body, Clock.monotonic()),
     () => {
       _ = tasks.sleep(200ms)
-      play(api, api.post_json<Game>("/games", `{"name":"Bicycles"}`).id, 1)
+      run_shifts(api, create_game(api, `{"name":"Bicycles"}`), 1, 1)
       Clock.monotonic()
     },
   )
@@ -48,24 +40,22 @@ fn ask_beside_another_game(api: web.Client, id: Str, what_if: WhatIf) -> List<u8
 }
 
 fn main() {
-  url = settings.url("URL") else panic("URL isn't set")
   shifts = Env.get("SHIFTS")?.to_int() else 4
 
   // With more cores, another could serve the requests that a what-if held up.
   server = built.start([exec.EnvVar { name: "STET_CORES", value: "1" }])
-  var api = web.Client { site: web.site(url), timeout: 5m }
-  token = api.post_json<Joined>("/join", `{"name":"tess","password":"a long password"}`).token
-  api.auth = web.bearer_from_secret(copy token, url)
-  id = api.post_json<Game>("/games", json.encode(largest.game())).id
+  api = sign_in(:join, "tess", timeout: 5m)
+  id = create_game(api, json.encode(largest.game()))
 
   foretold = ask_beside_another_game(api, id, largest_what_if(shifts))
-  play(api, id, shifts)
+  run_shifts(api, id, 1, shifts)
   replayed = ask_beside_another_game(api, id, largest_what_if(none))
 
   score = api.get("/games/{id}/score").body
-  orders = List.filled_by(5, at => "\"p39-{at}\":96").join(",")
-  assumed = ",\"assumed_sales\":\{\"first_shift\":2,\"orders\":\{{orders}}}"
-  if foretold != concat([score[..score.size - 1], assumed, "}"]) {
+  orders = Map.of([0, 1, 2, 3, 4], at => ("p39-{at}", 96))
+  var expected = json.decode<Map<Text, json.RawJson>>(score)
+  expected["assumed_sales"] = json.encode_raw(AssumedSales { first_shift: 2, orders })
+  if foretold != json.encode(expected).bytes {
     panic(
       "on steady sales, a look ahead should give the later score, and the sales that it supposed"
     )

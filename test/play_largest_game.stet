@@ -1,16 +1,11 @@
-// Plays the largest game that the limits allow on the built server, and kills it partway. PROGRAM
-// is the server's path, and URL its address.
+// Plays the largest game that the limits allow on the built server, and kills it partway.
 import exec
 import json { Json }
-import settings
 import unix
-import web
-import ./built
+import ./built { create_game, run_shifts, sign_in }
 import ./largest
 
-data Joined is Json { token: Text }
-data Game is Json { id: Text, shifts_run: Int }
-data Shift is Json { shift: Int }
+data Progress is Json { shifts_run: Int }
 data Link { part: Text }
 data Miss { began_at: Text, empty_bins: List<Link> }
 data Stage { made: List<Int>, made_if_steady: List<Int> }
@@ -19,22 +14,15 @@ data Debrief is Json { misses: List<Miss>, ripple: Ripple }
 data Score is Json { ordered: Int }
 
 fn main() {
-  url = settings.url("URL") else panic("URL isn't set")
-  var api = web.Client { site: web.site(url) }, server = built.start()
-  token = api.post_json<Joined>("/join", `{"name":"tess","password":"a long password"}`).token
-  api.auth = web.bearer_from_secret(copy token, url)
-  id = api.post_json<Game>("/games", json.encode(largest.game())).id
+  var server = built.start()
+  api = sign_in(:join, "tess")
+  id = create_game(api, json.encode(largest.game()))
+  run_shifts(api, id, 1, 30)
+  _ = exec.stop(server, :kill, 0s)
+  server = built.start()
+  run_shifts(api, id, 31, 31)
 
-  for shift in 1..=31 {
-    if shift == 31 {
-      _ = exec.stop(server, :kill, 0s)
-      server = built.start()
-    }
-
-    _ = api.post_json<Shift>("/games/{id}/shifts", json.encode(Shift { shift }))
-  }
-
-  if api.get_json<Game>("/games/{id}").shifts_run != 31 { panic("a shift is lost") }
+  if api.get_json<Progress>("/games/{id}").shifts_run != 31 { panic("a shift is lost") }
   _ = api.get("/games/{id}/workshops/w39")
   Debrief { misses, ripple } = api.get_json<Debrief>("/games/{id}/shifts/31")
   if misses.size != 480 { panic("every order should have been missed") }
