@@ -1,20 +1,15 @@
-import ./samples { layout_of, plan_of }
-import ./shift
+import ./samples { SampleGame, game_of, plan_of }
 
 // Two workshops, each of which is partway through a bin as the rehearsal ends.
-fn busy_factory() -> (Chain, List<Plan>, Floor) {
-  layout = layout_of([
+fn busy_factory() -> SampleGame {
+  game_of([
     `{"name":"hub","minutes_per_bin":100}`,
     `{"name":"wheel","minutes_per_bin":100,"needs":{"hub":1},"sales":[48]}`,
   ])
-  built = layout.to_chain()
-  plans = layout.starting_plans(built)
-  floor = shift.opening_floor(built, plans)
-  (built, plans, floor)
 }
 
 test "a floor is in order only for its own chain" {
-  (built, _, floor) = busy_factory()
+  SampleGame { chain: built, floor, .. } = busy_factory()
   expect is_in_order(floor, built)
 
   var swapped = copy built
@@ -23,14 +18,14 @@ test "a floor is in order only for its own chain" {
 }
 
 test "plans suit a chain only if each is for its own workshop's parts" {
-  (built, plans, _) = busy_factory()
+  SampleGame { chain: built, plans, .. } = busy_factory()
   expect suit(plans, built)
   expect not suit(plans.reversed(), built) and not suit(plans[..1], built)
   expect not suit([plan_of([(0, 10, 1)]), plan_of([(2, 10, 1)])], built)
 }
 
 test "a part needs as many cards as anyone takes of it at once" {
-  (built, plans, floor) = busy_factory()
+  SampleGame { chain: built, plans, floor } = busy_factory()
   var greedy = copy built
   greedy.parts[1].needs[0].bins = 10
   expect suit(plans, greedy) and is_in_order(floor, greedy)
@@ -40,7 +35,7 @@ test "a part needs as many cards as anyone takes of it at once" {
 }
 
 test "a floor isn't timed if a minute went unrecorded, or a bin took the wrong time" {
-  (built, _, floor) = busy_factory()
+  SampleGame { chain: built, floor, .. } = busy_factory()
   expect is_timed(floor, built, :before_delivery)
 
   var untraced = copy floor

@@ -1,9 +1,11 @@
-// Chains and plans that several modules' tests use.
+// Chains, plans and games that several modules' tests use.
 import json
 import random
 import ./chain { CardCount, Chain, PartId }
+import ./floor { Floor }
 import ./layout { Layout, Orders, PartLayout, WorkshopLayout }
 import ./plan { Plan, Setting }
+import ./shift { Report }
 
 // Each text is the JSON of one workshop's parts. The workshops are named w0, w1 and so on.
 pub fn layout_of(workshops: [Str]) -> Layout {
@@ -22,6 +24,24 @@ pub fn mill_and_assembly() -> Layout {
     `{"name":"bike","minutes_per_bin":20,"needs":{"tube":1,"rim":2},"sales":[8]}`,
   ])
 }
+
+// A game without a server. Its shifts run on `plans`, which a test may change.
+pub data SampleGame { chain: Chain, plans: List<Plan>, floor: Floor }
+
+// The game as shift 1 finds it, after a rehearsal on these plans.
+pub fn SampleGame.new(take chain: Chain, take plans: List<Plan>) -> SampleGame {
+  SampleGame { floor: shift.opening_floor(chain, plans), chain, plans }
+}
+
+pub fn game_on(layout: Layout) -> SampleGame {
+  built = layout.to_chain()
+  SampleGame(built, layout.starting_plans(built))
+}
+
+// `workshops` is as for `layout_of`.
+pub fn game_of(workshops: [Str]) -> SampleGame { game_on(layout_of(workshops)) }
+
+pub fn SampleGame.run_shift(edit self) -> Report { shift.run(edit @floor, @chain, @plans) }
 
 pub type Small = Int where 1 <= it <= 3
 pub type Minutes = Int where 1 <= it <= 30
@@ -148,8 +168,8 @@ fn wide_part(edit rng: random.Rng, name: Str, siblings: [Text], earlier_parts: I
 }
 
 // Draws settings at random until each plan is accepted, so that many are only just.
-pub fn Drawn.plans(self, shift: Int) -> List<Plan> {
-  var rng = random.stream(@seed, shift), plans = List<Plan>()
+pub fn Drawn.plans(self, number: Int) -> List<Plan> {
+  var rng = random.stream(@seed, number), plans = List<Plan>()
   for id, workshop in @chain.workshops {
     var drawn = Plan { order: workshop.parts.map(part => @setting(edit rng, part)) }
     rng.shuffle(edit drawn.order)

@@ -1,14 +1,15 @@
 import random
-import ./samples { Scale, Sketch, layout_of }
+import ./samples { Scale, Sketch, game_of }
 import ./shift { opening_floor }
 
 fn score_after(shifts: Int, workshops: [Str]) -> Score {
-  layout = layout_of(workshops)
-  built = layout.to_chain()
-  plans = layout.starting_plans(built)
-  var floor = opening_floor(built, plans), bills = List<Bill>()
-  for _ in 0..shifts { bills.push(Bill(built, shift.run(edit floor, built, plans))) }
-  Score(built, bills)
+  var game = game_of(workshops), bills = List<Bill>()
+  for _ in 0..shifts {
+    report = game.run_shift()
+    bills.push(Bill(game.chain, report))
+  }
+
+  Score(game.chain, bills)
 }
 
 // Each shift has 4,720 bin-minutes of these, which cost 29.5.

@@ -1,12 +1,9 @@
 import ./layout { bicycles }
-import ./samples { Scale, Sketch, layout_of, plan_of }
+import ./samples { Scale, Sketch, game_of, game_on, plan_of }
 
 fn first_report(workshops: [Str]) -> Report {
-  layout = layout_of(workshops)
-  built = layout.to_chain()
-  plans = layout.starting_plans(built)
-  var floor = opening_floor(built, plans)
-  run(edit floor, built, plans)
+  var game = game_of(workshops)
+  game.run_shift()
 }
 
 test "every order falls due within its shift" {
@@ -90,12 +87,11 @@ test "no plans that are accepted can jam a chain" (sketch: Sketch) {
 
 // Plays the default game, and returns where each miss began and why.
 fn bicycle_misses(paint_plan: Plan?) -> List<Text> {
-  built = bicycles().to_chain()
-  var plans = bicycles().starting_plans(built)
-  var floor = opening_floor(built, plans), found = List<Text>()
-  if paint_plan is some(plan) { plans[3] = plan }
+  var game = game_on(bicycles()), found = List<Text>()
+  built = copy game.chain
+  if paint_plan is some(plan) { game.plans[3] = plan }
   for _ in 0..20 {
-    for miss in run(edit floor, built, plans).misses {
+    for miss in game.run_shift().misses {
       found.push("{built.workshops[built.parts[miss.origin().part].maker].name}: {miss.cause.name}")
     }
   }

@@ -1,15 +1,13 @@
-import ./samples { Scale, Sketch, layout_of }
+import ./samples { Scale, Sketch, game_of }
 import ./shift { opening_floor }
 
 test "a steady floor goes on selling what shift 1 did, even if that's nothing" {
-  layout = layout_of([
+  game = game_of([
     `{"name":"a","minutes_per_bin":5,"sales":[8,20,0]}`,
     `{"name":"b","minutes_per_bin":5,"sales":[0,9]}`,
   ])
-  built = layout.to_chain()
-  plans = layout.starting_plans(built)
-  var steady = SteadyFloor(opening_floor(built, plans))
-  for _ in 1..=3 { expect steady.run(built, plans) == [8, 0] }
+  var steady = SteadyFloor(game.floor)
+  for _ in 1..=3 { expect steady.run(game.chain, game.plans) == [8, 0] }
 }
 
 test "a steady floor makes what a real one does when sales are held, however plans change" (

@@ -1,18 +1,14 @@
 import ./chain { Chain, Need }
 import ./floor { Activity, Floor }
 import ./observer { Observer }
-import ./samples { Drawn, Scale, Sketch, Small, layout_of, plan_of }
+import ./samples { Drawn, SampleGame, Scale, Sketch, Small, game_of, layout_of, plan_of }
 import ./shift
 
 // Returns each different path and cause among the misses of a chain's first shift.
 fn findings(workshops: [Str]) -> List<Text> {
-  layout = layout_of(workshops)
-  built = layout.to_chain()
-  plans = layout.starting_plans(built)
-  var floor = shift.opening_floor(built, plans)
-  Set.of(shift.run(edit floor, built, plans).misses.map(miss => describe(built, miss)))
-    .keys()
-    .sorted()
+  var game = game_of(workshops)
+  misses = game.run_shift().misses
+  Set.of(misses.map(miss => describe(game.chain, miss))).keys().sorted()
 }
 
 fn describe(built: Chain, miss: Trace) -> Text {
@@ -79,11 +75,10 @@ test "a supplier is found after it has caught up, in a later shift" {
     `{"name":"hub","minutes_per_bin":1,"travel_minutes":100}`,
     `{"name":"wheel","minutes_per_bin":1,"travel_minutes":60,"needs":{"hub":1},"sales":[48]}`,
   ]).to_chain()
-  plans = [plan_of([(0, 1, 1)]), plan_of([(1, 3, 1)])]
+  var game = SampleGame(built, [plan_of([(0, 1, 1)]), plan_of([(1, 3, 1)])])
 
   // The only hub is taken at 64, 265 and 466. The wheel that's begun then is shipping until 527.
-  var floor = shift.opening_floor(built, plans)
-  expect shift.run(edit floor, built, plans).misses[0] == Trace {
+  expect game.run_shift().misses[0] == Trace {
     bins: [
       EmptyBin { part: 1, card: 3, emptied_at: 24, wanted_at: 484 },
       EmptyBin { part: 0, card: 1, emptied_at: 265, wanted_at: 465 },
@@ -158,11 +153,8 @@ test "the workshop that holds a line back is named, and not those that cost it a
     line.push(link(2 + at, minutes, minutes, cards, if at == downstream.size - 1 { 8 } else { 0 }))
   }
 
-  layout = layout_of(line.map(part => part[..]))
-  built = layout.to_chain()
-  plans = layout.starting_plans(built)
-  var floor = shift.opening_floor(built, plans), misses = List<Trace>()
-  for _ in 1..=6 { misses.append(shift.run(edit floor, built, plans).misses) }
+  var game = game_of(line.map(part => part[..])), misses = List<Trace>()
+  for _ in 1..=6 { misses.append(game.run_shift().misses) }
 
   expect misses.size > 0
   for miss in misses {
