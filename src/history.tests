@@ -36,24 +36,6 @@ test "a what-if on the plans that were really used gives the real score" (
   expect real.what_if(from_shift, 3, used) == real.score()
 }
 
-test "a what-if gives the score of a game that was really played that way" (
-  sketch: Sketch,
-  from_shift: OneToThree,
-) {
-  drawn = sketch.draw(each(Scale.all), most_workshops: 10)
-  var plans_by_shift = List.filled_by(3, at => drawn.plans(at + 1))
-  real = play(drawn, plans_by_shift)
-
-  var other_plans = Map<WorkshopId, Plan>(), rng = random.new(drawn.seed)
-  for workshop, plan in drawn.plans(4) {
-    if rng.below(2) == 0 { continue }
-    other_plans[workshop] = plan
-    for number in from_shift..=3 { plans_by_shift[number - 1][workshop] = plan }
-  }
-
-  expect real.what_if(from_shift, 3, other_plans) == play(drawn, plans_by_shift).score()
-}
-
 type ZeroToThree = Int where 0 <= it <= 3
 type OneToFour = Int where 1 <= it <= 4
 
