@@ -34,7 +34,7 @@ pub data GameBody {
 pub GameBody is Json
 
 // Each of `workshops` is a name and its parts.
-pub fn game_of(workshops: [(Str, List<PartBody>)], shifts: Int? = none) -> GameBody {
+pub fn custom_game(workshops: [(Str, List<PartBody>)], shifts: Int? = none) -> GameBody {
   listed = workshops.map(((name, parts)) => WorkshopBody { name, parts })
   GameBody { name: "Ours", shifts, chain: ChainBody { workshops: listed } }
 }
@@ -49,7 +49,7 @@ pub fn GameBody.workshop(edit self, at: Int) -> edit WorkshopBody {
 // The built-in factory, for 20 shifts.
 pub fn bicycle_game() -> GameBody { GameBody { name: "March" } }
 
-pub fn game_on(layout: Layout) -> GameBody {
+pub fn drawn_game(layout: Layout) -> GameBody {
   GameBody { name: "Drawn", chain: json.decode_strict<ChainBody>(json.encode(layout)) }
 }
 
@@ -68,7 +68,7 @@ pub fn knife_game(minutes: Int = 10, sales: [Int] = [8], shifts: Int = 3) -> Gam
     batch: 1,
   }
 
-  game_of([("forge", [blade]), ("shop", [knife])], shifts)
+  custom_game([("forge", [blade]), ("shop", [knife])], shifts)
 }
 
 // A forge that makes blanks 20 at a time, and a shop that turns `blanks` of them into each tool.
@@ -81,7 +81,7 @@ pub fn big_batch_game(sales: [Int], blanks: Int = 1) -> GameBody {
     sales: copy sales,
   }
 
-  game_of([("forge", [blank]), ("shop", [tool])])
+  custom_game([("forge", [blank]), ("shop", [tool])])
 }
 
 // A forge with one card for its slow blanks, and a shop that turns them into tools.
@@ -97,14 +97,14 @@ pub fn tool_game(sales: [Int] = [6, 12, 12], shifts: Int = 3) -> GameBody {
     miss_price: 100.0,
   }
 
-  game_of([("forge", [blank]), ("shop", [tool])], shifts)
+  custom_game([("forge", [blank]), ("shop", [tool])], shifts)
 }
 
 // One shop that makes two parts, for five shifts.
 pub fn tool_and_jig_game(tool_sales: [Int], jig_sales: [Int]) -> GameBody {
   tool = PartBody { name: "tool", minutes_per_bin: 5, sales: copy tool_sales }
   jig = PartBody { name: "jig", minutes_per_bin: 5, sales: copy jig_sales }
-  game_of([("shop", [tool, jig])], shifts: 5)
+  custom_game([("shop", [tool, jig])], shifts: 5)
 }
 
 pub data SettingBody { part: Text, cards: Int, batch: Int }

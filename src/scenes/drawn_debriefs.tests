@@ -6,7 +6,7 @@ import ../floor { Floor }
 import ../ripple { Tenths }
 import ../samples { Scale, Sketch }
 import ../shift { Report }
-import ./bodies { game_on }
+import ./bodies { drawn_game }
 import ./drawing { set_drawn_plans }
 import ./steps { new_game, run_shifts, sign_up, with_server }
 
@@ -131,7 +131,7 @@ test "any game's ripple sets it against the same game on steady sales, and leave
 
   with_server(() => {
     tess = sign_up("tess")
-    game = new_game(tess, game_on(layout))
+    game = new_game(tess, drawn_game(layout))
 
     var real_floor = shift.opening_floor(built, layout.starting_plans(built))
     var held_floor = copy real_floor, real = List<Report>(), steady = List<Report>()

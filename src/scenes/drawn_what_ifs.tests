@@ -3,7 +3,7 @@ import json { Json }
 import server/scenarios { TestClient, kill, start }
 import ../layout { Layout, Orders }
 import ../samples { Drawn, Scale, Sketch }
-import ./bodies { game_on }
+import ./bodies { drawn_game }
 import ./drawing { ShiftsRun, named_plans, set_drawn_plans, with_sales_held }
 import ./replies { assumed_sales, score_in }
 import ./steps { new_game, run_shift, sign_up, what_if, with_server }
@@ -38,7 +38,7 @@ test "of any two games that part ways, each one's what-if is the other's score" 
   drawn = sketch.draw(each(Scale.all), most_workshops: 4)
   with_server(() => {
     tess = sign_up("tess")
-    body = game_on(drawn.layout)
+    body = drawn_game(drawn.layout)
     (game, other) = (new_game(tess, body), new_game(tess, body))
     for plans_number in [1, 2, 2] { run_on_drawn_plans(tess, game, drawn, plans_number) }
     for plans_number in [1, 3, 3] { run_on_drawn_plans(tess, other, drawn, plans_number) }
@@ -59,7 +59,7 @@ test "a what-if foretells any game whose sales stay as they are" (
   drawn = sketch.draw(each(Scale.all), most_workshops: 4)
   with_server(() => {
     tess = sign_up("tess")
-    game = new_game(tess, game_on(with_sales_held(drawn, shifts_run)))
+    game = new_game(tess, drawn_game(with_sales_held(drawn, shifts_run)))
     for plans_number in 1..=shifts_run { run_on_drawn_plans(tess, game, drawn, plans_number) }
     set_drawn_plans(tess, game, drawn, 4)
 
@@ -81,13 +81,13 @@ test "any what-if comes true, on the real sales or else on those that it shows" 
   drawn = sketch.draw(each(Scale.all), most_workshops: 4)
   with_server(() => {
     tess = sign_up("tess")
-    game = new_game(tess, game_on(drawn.layout), shifts_run)
+    game = new_game(tess, drawn_game(drawn.layout), shifts_run)
     known = max(1, shifts_run)
     for through in known..=known + 2 {
       answer = what_if(tess, game, 1, [], through)
       shown = assumed_sales(answer).map(text => json.decode_strict<SalesShown>(text))
       layout = shown.map(sales => with_sales_shown(drawn, sales)) else drawn.layout
-      twin = new_game(tess, game_on(layout), shifts_run: through)
+      twin = new_game(tess, drawn_game(layout), shifts_run: through)
       expect score_in(answer) == tess.get("{twin}/score").body
 
       // It owns up to a guess even when that's right, and names only parts that have orders.

@@ -1,12 +1,12 @@
 // The exact words of the refusals that name a field.
 import server/scenarios { Reply }
-import ./bodies { GameBody, PartBody, game_of, plan_json }
+import ./bodies { GameBody, PartBody, custom_game, plan_json }
 import ./steps { new_game, post_game, set_plan, sign_up, what_if, with_server }
 
 with scenarios
 
 fn one_shop(cards: Int? = none, batch: Int? = none) -> GameBody {
-  game_of([("shop", [PartBody { name: "tool", minutes_per_bin: 5, sales: [8], cards, batch }])])
+  custom_game([("shop", [PartBody { name: "tool", minutes_per_bin: 5, sales: [8], cards, batch }])])
 }
 
 fn expect_refusal(reply: Reply, code: Str, field: Str, reason: Str) {

@@ -1,6 +1,6 @@
 // What a game's shifts have cost, and which workshops pay.
 import server/scenarios { Reply, TestClient }
-import ./bodies { GameBody, PartBody, bicycle_game, game_of, needing, tool_game }
+import ./bodies { GameBody, PartBody, bicycle_game, custom_game, needing, tool_game }
 import ./replies { cost_and_missed, of_each_workshop, summary }
 import ./steps { new_game, run_shifts, seat, sign_up, with_server }
 
@@ -19,14 +19,14 @@ fn rack_and_stand_game(tube_cards: Int) -> GameBody {
     batch: 2,
   }
 
-  game_of([("mill", [tube]), ("shop", [copy rack, PartBody { ..rack, name: "stand" }])])
+  custom_game([("mill", [tube]), ("shop", [copy rack, PartBody { ..rack, name: "stand" }])])
 }
 
 // A mill that sells its tubes, and a shop that needs three of them at once.
 fn scarce_tube_game(tube_cards: Int) -> GameBody {
   tube = PartBody { name: "tube", minutes_per_bin: 5, sales: [48], cards: tube_cards }
   rack = PartBody { name: "rack", minutes_per_bin: 5, needs: needing("tube", 3), sales: [10] }
-  game_of([("mill", [tube]), ("shop", [rack])])
+  custom_game([("mill", [tube]), ("shop", [rack])])
 }
 
 fn score_after_five(trainer: TestClient, body: GameBody) -> Reply {

@@ -2,7 +2,7 @@
 import server/scenarios { Reply, TestClient }
 import server/two_worlds
 import ../samples { Drawn, Scale, Sketch }
-import ./bodies { game_on, knife_game, plan_json, tool_game }
+import ./bodies { drawn_game, knife_game, plan_json, tool_game }
 import ./drawing { ShiftsRun, named_plans, with_sales_held }
 import ./steps {
   new_game, path_of, post_game, run_shift, seat, set_plan, sign_up, what_if, with_server,
@@ -85,7 +85,7 @@ test "two games that differ only in sales to come look the same" (
   with_server(() => {
     tess = sign_up("tess")
     replies = [copy drawn.layout, with_sales_held(drawn, shifts_run)].map(layout => {
-      all_replies(tess, new_game(tess, game_on(layout), shifts_run), drawn)
+      all_replies(tess, new_game(tess, drawn_game(layout), shifts_run), drawn)
     })
 
     expect replies[0] == replies[1]
