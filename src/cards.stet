@@ -120,10 +120,11 @@ spec fn has_let_in(before: [Card], after: [Card], now: Minute) -> Bool {
 
 pub fn Loop.start_bin(edit self) {
   require @free.size > 0
-  claim @free.size == old @free.size - 1 and @in_work.size == old @in_work.size + 1
-  claim @shipping == old @shipping and @stocked == old @stocked
+
+  // The first free card goes into work, and no other card moves.
   claim @in_work == old @in_work + [(old @free)[0]] and @free == (old @free)[1..]
-  claim @returning == old @returning and @line() == old @line()
+  claim @shipping == old @shipping and @stocked == old @stocked
+  claim @returning == old @returning and @withdrawn == old @withdrawn and @line() == old @line()
 
   @in_work.push(@free.remove(0))
 }
@@ -141,14 +142,17 @@ pub fn Loop.ship_bin(edit self, due: Minute) {
 // Uses up the oldest bins in the store, and sends their cards back.
 pub fn Loop.empty_bins(edit self, bins: Size, now: Minute, due: Minute) {
   require @stocked.size >= bins
-  claim @stocked.size == old @stocked.size - bins and @returning.size == old @returning.size + bins
-  claim @free == old @free
-  claim @in_work == old @in_work and @shipping == old @shipping
+
+  // Just those cards leave the store, and they join the end of the returning ones in that order.
   claim @stocked == (old @stocked)[bins..] and (old @returning).is_prefix_of(@returning)
   claim every at in 0..bins {
     @returning[old @returning.size + at]
       == Card { number: (old @stocked)[at].number, emptied_at: now, due }
   }
+
+  // No other card moves.
+  claim @free == old @free and @in_work == old @in_work and @shipping == old @shipping
+  claim @withdrawn == old @withdrawn
 
   for _ in 0..bins {
     @returning.push(Card { number: @stocked.remove(0).number, emptied_at: now, due })

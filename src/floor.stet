@@ -1,5 +1,8 @@
 // The factory floor, a minute at a time. In each minute the caller calls `deliver`, `sell` for each
 // order, `work` and then `tick`.
+//
+// A function's first claims are the game's rules. Any that follow "For the proofs" only hand a fact
+// on to its callers, as invariants and proof steps do within it.
 part floor_terms
 
 import server/store
@@ -45,16 +48,17 @@ pub fn Floor.new(take plans: List<Plan>) -> Floor {
 
 pub fn Floor.adopt(edit self, chain: Chain, take plans: List<Plan>) {
   proved require audit.is_in_order(self, chain) and audit.suit(plans, chain)
-  claim audit.is_in_order(self, chain) and @has_same_work_as(old self)
-
-  claim @now == old @now
-  claim if audit.is_timed(old self, chain, :before_delivery) {
-    audit.is_timed(self, chain, :before_delivery)
-  }
 
   // New plans neither add stock nor take any away.
   claim @loops.size == old @loops.size
   claim every part in 0..@loops.size { @loops[part].stock() == (old @loops)[part].stock() }
+
+  // For the proofs:
+  claim audit.is_in_order(self, chain) and @has_same_work_as(old self)
+  claim @now == old @now
+  claim if audit.is_timed(old self, chain, :before_delivery) {
+    audit.is_timed(self, chain, :before_delivery)
+  }
 
   for setting in plans.flat_map(plan => plan.order) {
     spec was = @loops[setting.part]
@@ -79,45 +83,30 @@ pub fn Floor.adopt(edit self, chain: Chain, take plans: List<Plan>) {
 // that was finished.
 pub fn Floor.deliver(edit self, chain: Chain) -> List<PartId> {
   proved require audit.is_in_order(self, chain)
-  claim audit.is_in_order(self, chain) and @now == old @now
-
-  claim if audit.is_timed(old self, chain, :before_delivery) {
-    audit.is_timed(self, chain, :after_delivery)
-  }
 
   // When its time is up, a machine ships the bin that it has in work. No other bin joins the stock.
   claim every id in 0..@loops.size {
     is_shipped_if_done(old self, chain, id, @loops[id], result.count_of(id))
   }
 
+  // A part gains the bins that were finished, and loses just those that went into them.
   claim every id in 0..@loops.size {
     bins_held(self, chain, id) + result.sum(product => bins_in(chain, product, id))
       == bins_held(old self, chain, id) + result.count_of(id)
   }
 
+  // For the proofs:
+  claim audit.is_in_order(self, chain) and @now == old @now
+  claim if audit.is_timed(old self, chain, :before_delivery) {
+    audit.is_timed(self, chain, :after_delivery)
+  }
+
   var finished = List<PartId>()
   for workshop in 0..@machines.size {
-    invariant every id in 0..@loops.size {
-      bins_held(self, chain, id) + finished.sum(product => bins_in(chain, product, id))
-        == bins_held(old self, chain, id) + finished.count_of(id)
-    }
-
     invariant audit.is_in_order(self, chain) and @now == old @now
-    invariant every later in workshop..@machines.size { @machines[later] == (old @machines)[later] }
-    invariant every id in 0..@loops.size {
-      if chain.parts[id].maker < workshop {
-        is_shipped_if_done(old self, chain, id, @loops[id], finished.count_of(id))
-      } else {
-        @loops[id] == (old @loops)[id] and finished.count_of(id) == 0
-      }
-    }
-
+    invariant has_delivered_up_to(workshop, old self, self, chain, finished)
     invariant if audit.is_timed(old self, chain, :before_delivery) {
       audit.is_timed(self, chain, :before_delivery)
-    }
-
-    invariant every done in 0..workshop {
-      @machines[done].task is :idle or @machines[done].until > @now
     }
 
     edit machine = @machines[workshop]
@@ -137,18 +126,20 @@ pub fn Floor.deliver(edit self, chain: Chain) -> List<PartId> {
 // Gives a customer one bin. Returns false if the store is empty.
 pub fn Floor.sell(edit self, chain: Chain, part: PartId) -> Bool {
   proved require audit.is_in_order(self, chain)
-  claim audit.is_in_order(self, chain) and @has_same_work_as(old self)
+
+  // It's sold just when there's a bin in the store, and that bin is all the stock that's lost.
+  claim result == ((old @loops)[part].stocked.size > 0)
+  claim @loops[part].stocked.size == (old @loops)[part].stocked.size - if result { 1 } else { 0 }
   claim every id in 0..@loops.size {
     @loops[id].stock() == (old @loops)[id].stock() - if result and id == part { 1 } else { 0 }
   }
 
+  // For the proofs:
+  claim audit.is_in_order(self, chain) and @has_same_work_as(old self)
   claim @now == old @now
   claim if audit.is_timed(old self, chain, :after_delivery) {
     audit.is_timed(self, chain, :after_delivery)
   }
-
-  claim result == ((old @loops)[part].stocked.size > 0)
-  claim @loops[part].stocked.size == (old @loops)[part].stocked.size - if result { 1 } else { 0 }
 
   if @loops[part].stocked.is_empty() { return false }
   @loops[part].empty_bins(1, @now, @now + chain.parts[part].travel_minutes)
@@ -160,14 +151,13 @@ pub fn Floor.sell(edit self, chain: Chain, part: PartId) -> Bool {
 // first, so that workshops take turns at a part that's scarce.
 pub fn Floor.work(edit self, chain: Chain) {
   proved require audit.is_in_order(self, chain)
-  claim audit.is_in_order(self, chain) and @now == old @now
 
-  // A machine that has a task is left to it. A bin goes into work on the first free card, for as
-  // long as it takes to make.
+  // A machine that has a task is left to it.
   claim every workshop, machine in old @machines {
     machine.task is :idle or @machines[workshop] == machine
   }
 
+  // A bin goes into work on the first free card, for as long as it takes to make.
   claim every id in 0..@loops.size { is_kept_or_started(old self, self, chain, id) }
 
   // What leaves the stores is just what goes into the bins that are started.
@@ -175,6 +165,9 @@ pub fn Floor.work(edit self, chain: Chain) {
 
   // No machine is left standing that could work.
   claim every workshop in 0..@machines.size { is_busy_or_stuck(self, chain, workshop) }
+
+  // For the proofs:
+  claim audit.is_in_order(self, chain) and @now == old @now
   claim if audit.is_timed(old self, chain, :after_delivery) {
     audit.is_timed(self, chain, :after_delivery)
   }
@@ -182,21 +175,12 @@ pub fn Floor.work(edit self, chain: Chain) {
   turns = @idle_workshops()
   for turn, workshop in turns {
     invariant audit.is_in_order(self, chain) and @now == old @now
-    invariant every other, machine in old @machines {
-      machine.task is :idle or @machines[other] == machine
-    }
-
-    invariant every id in 0..@loops.size { is_kept_or_started(old self, self, chain, id) }
-    invariant every id in 0..@loops.size {
-      bins_held(self, chain, id) == bins_held(old self, chain, id)
-    }
-
+    invariant has_only_started_bins(old self, self, chain)
+    invariant every at in 0..turn { is_busy_or_stuck(self, chain, turns[at]) }
+    invariant every at in turn..turns.size { @machines[turns[at]].task is :idle }
     invariant if audit.is_timed(old self, chain, :after_delivery) {
       audit.is_timed(self, chain, :after_delivery)
     }
-
-    invariant every at in 0..turn { is_busy_or_stuck(self, chain, turns[at]) }
-    invariant every at in turn..turns.size { @machines[turns[at]].task is :idle }
 
     // A batch ends early only if a new plan has withdrawn its cards.
     if @loops[@machines[workshop].part].free.is_empty() { @machines[workshop].batch_left = 0 }
@@ -212,6 +196,7 @@ pub fn Floor.work(edit self, chain: Chain) {
 
 // The one that has stood longest comes first.
 fn Floor.idle_workshops(self) -> List<WorkshopId> {
+  // For the proofs:
   claim every id in result { id < @machines.size and @machines[id].task is :idle }
   claim every id, machine in @machines { machine.task is not :idle or result.has(id) }
   claim every a in 0..result.size {
@@ -227,13 +212,14 @@ fn Floor.idle_workshops(self) -> List<WorkshopId> {
 pub fn Floor.tick(edit self, chain: Chain) {
   proved require audit.is_in_order(self, chain) and audit.is_timed(self, chain, :after_delivery)
   proved require every workshop in 0..@machines.size { is_busy_or_stuck(self, chain, workshop) }
-  claim audit.is_in_order(self, chain) and @has_same_work_as(old self)
-  claim every id in 0..@loops.size { @loops[id].stock() == (old @loops)[id].stock() }
-
-  claim audit.is_timed(self, chain, :before_delivery) and @now == old @now + 1
 
   // Each card on the board is charged one minute, of a holdup that's really so.
   claim every id in 0..@loops.size { is_charged_fairly(old self, chain, id, @loops[id]) }
+
+  // For the proofs:
+  claim audit.is_in_order(self, chain) and @has_same_work_as(old self)
+  claim every id in 0..@loops.size { @loops[id].stock() == (old @loops)[id].stock() }
+  claim audit.is_timed(self, chain, :before_delivery) and @now == old @now + 1
 
   proof timed_is_traceable(self, chain)
   for id, part in chain.parts {
@@ -270,6 +256,7 @@ pub fn Floor.tick_untraced(edit self) { @now += 1 }
 // Goes around the plan's order to the next part that has a batch of free cards, and what it needs
 // for one bin. The part that was made last comes last.
 fn Floor.begin_batch(edit self, chain: Chain, workshop: WorkshopId) {
+  // For the proofs:
   claim identical(self, Floor { ..old self, machines: @machines })
   claim workshop < @machines.size
     and @machines == (old @machines).with_item_at(workshop, @machines[workshop])
@@ -325,17 +312,7 @@ fn Floor.start_bin(edit self, chain: Chain, part: PartId) -> Bool {
       (old @loops).get(need.part) is some(input) and input.stocked.size >= need.bins
     })
 
-  // It then takes that card and exactly those parts. Otherwise it takes nothing.
-  claim @loops.size == old @loops.size
-  claim if result { @loops[part].free.size == (old @loops)[part].free.size - 1 }
-  claim if result {
-    every input in 0..@loops.size {
-      @loops[input].stocked.size
-        == (old @loops)[input].stocked.size - bins_of(input, chain.parts[part].needs)
-    }
-  }
-
-  claim identical(self, Floor { ..old self, loops: @loops })
+  // It then takes the first free card, and exactly those parts.
   claim if result {
     every id, was in old @loops {
       @loops[id].shipping == was.shipping
@@ -347,18 +324,31 @@ fn Floor.start_bin(edit self, chain: Chain, part: PartId) -> Bool {
     }
   }
 
-  claim if not result {
-    (old @loops)[part].free.is_empty() or lacks_parts(old @loops, chain, part)
+  claim if result {
+    every input in 0..@loops.size {
+      @loops[input].stocked.size
+        == (old @loops)[input].stocked.size - bins_of(input, chain.parts[part].needs)
+    }
   }
 
-  claim every id, was in old @loops { @loops[id].stocked.size <= was.stocked.size }
+  // Otherwise it takes nothing.
+  claim if not result { identical(self, old self) }
+
+  // For the proofs:
+  claim @loops.size == old @loops.size
+  claim identical(self, Floor { ..old self, loops: @loops })
   claim if audit.is_timed(old self, chain, :after_delivery) {
     every id in 0..chain.parts.size {
       audit.is_returning(@loops[id], chain.parts[id], @now, :after_delivery)
     }
   }
 
-  claim if not result { identical(self, old self) }
+  // The rules above settle these two, but `work`'s proof that no machine is left standing needs
+  // them. With only one it takes a long search, and with neither it fails.
+  claim every id, was in old @loops { @loops[id].stocked.size <= was.stocked.size }
+  claim if not result {
+    (old @loops)[part].free.is_empty() or lacks_parts(old @loops, chain, part)
+  }
 
   if @loops[part].free.is_empty() or not @has_parts_for(chain, part) { return false }
 

@@ -30,6 +30,48 @@ spec fn is_shipped_if_done(
   }
 }
 
+// `deliver`'s rules hold for the workshops before `next`, and it hasn't touched the others.
+spec fn has_delivered_up_to(
+  next: Int,
+  before: Floor,
+  after: Floor,
+  chain: Chain,
+  finished: [PartId],
+) -> Bool {
+  after.loops.size == before.loops.size
+    and after.loops.size == chain.parts.size
+    and after.machines.size == before.machines.size
+    and every id in 0..after.loops.size {
+      bins_held(after, chain, id) + finished.sum(product => bins_in(chain, product, id))
+        == bins_held(before, chain, id) + finished.count_of(id)
+    }
+    and every id in 0..after.loops.size {
+      if chain.parts[id].maker < next {
+        is_shipped_if_done(before, chain, id, after.loops[id], finished.count_of(id))
+      } else {
+        after.loops[id] == before.loops[id] and finished.count_of(id) == 0
+      }
+    }
+    and every workshop, machine in after.machines {
+      if workshop < next {
+        machine.task is :idle or machine.until > after.now
+      } else {
+        machine == before.machines[workshop]
+      }
+    }
+}
+
+// `work`'s first three rules, which hold after each workshop's turn.
+spec fn has_only_started_bins(before: Floor, after: Floor, chain: Chain) -> Bool {
+  every id in 0..after.loops.size { is_kept_or_started(before, after, chain, id) }
+    and every id in 0..after.loops.size {
+      bins_held(after, chain, id) == bins_held(before, chain, id)
+    }
+    and every workshop, machine in before.machines {
+      machine.task is :idle or after.machines.get(workshop) == machine
+    }
+}
+
 spec fn is_kept_or_started(before: Floor, after: Floor, chain: Chain, id: Int) -> Bool {
   part = chain.parts.get(id) else return false
   machine = after.machines.get(part.maker) else return false
