@@ -343,9 +343,8 @@ fn Floor.start_bin(edit self, chain: Chain, part: PartId) -> Bool {
     }
   }
 
-  // The rules above settle these two, but `work`'s proof that no machine is left standing needs
-  // them. With only one it takes a long search, and with neither it fails.
-  claim every id, was in old @loops { @loops[id].stocked.size <= was.stocked.size }
+  // The first rule settles this, but `work`'s proof that no machine is left standing needs it in
+  // the terms of `is_busy_or_stuck`.
   claim if not result {
     (old @loops)[part].free.is_empty() or lacks_parts(old @loops, chain, part)
   }
