@@ -18,14 +18,13 @@
 
 ## Other rules
 - If two workshops or causes cost a machine equally many minutes of waiting, a trace follows the later. If `filling_batch` and `changeovers` tie, the first is named.
-- A missed delivery is a lost sale. Only a customer's order counts as a delivery. A workshop that lacks parts waits, which shows as idle time.
+- Only a customer's order counts as a delivery. A workshop that lacks parts waits, which shows as idle time.
 - Shifts run at 02:00 in the game's time zone, in the night after each of Monday to Friday. The first day has to be within the coming year.
 - A shift that the trainer runs by hand is an extra one. The next still runs when it was due.
 - After an outage only one overdue shift runs, so players get a day to plan each. If it runs at noon or later, that's the next working day.
 - Stores start full, and a rehearsal runs on the starting plans when a game is created. It has no debrief, but a trace can reach back into it, as shift 0.
 - The clock stands still between shifts, so bins, batches and changeovers carry on where they were.
 - A part's orders are spread evenly over the shift, and nothing is random.
-- A workshop has one machine. It goes around the plan's order to the next part that has a batch of free cards and the parts for one bin.
 - A batch that runs out of parts holds the machine. It ends early only if a new plan withdraws its cards.
 - A part has one store. Customers draw on it first, and then the workshop whose machine has stood longest.
 - Stock counts full bins that are in the store or on their way to it.
@@ -33,7 +32,6 @@
 - A plan is refused if it could jam the line: a part needs at least its batch, plus the most that anyone takes of it at once, less one, in cards.
 - A plan stands until it's changed, even if its workshop is vacant. It can't be changed once the game is over.
 - An invitation works once, and a new one replaces it. A member manages at most one workshop in a game.
-- A member trains at most 50 games, and plays in at most 50.
 - Deleting an account deletes the games that it trains, and leaves its workshops vacant.
 - A what-if needs `plans`, even if it's empty. A stranger gets 404, and a game with no history 409, whatever fields are sent.
 - If a what-if's `from_shift` and `through_shift` are both out of range, `through_shift` is named.
